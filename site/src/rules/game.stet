@@ -1,0 +1,109 @@
+// One dish from start to finish: its hidden noodles, the fork's answers, and the verdict on a
+// naming.
+import json { Json }
+import ./loops { count_loops }
+import ./pairing { Pairing }
+
+// Some joins that the fork was asked about, and its answer.
+pub data Test { joins: Pairing, loops: Int }
+pub Test is Json
+
+// A contradiction holds the position of the test that rules the naming out.
+pub type Verdict = right | contradicts(test: Int) | wrong_but_possible
+
+pub type Game {
+  noodles: Pairing,
+  pub readonly is_see_through: Bool,
+  pub readonly tests: List<Test> = [],
+  pub readonly wrong_names: List<Pairing> = [],
+  pub readonly is_solved: Bool = false,
+}
+  // Every answer that the fork has given is true of the noodles in the dish.
+  claim every test in @tests { test.allows(@noodles) }
+  // Nothing disturbs the dish.
+  claim every method {
+    @noodles == old @noodles and @is_see_through == old @is_see_through
+  }
+
+pub Game is Json
+
+// Whether the fork would have given this answer, if these were the noodles.
+pub fn Test.allows(self, noodles: Pairing) -> Bool {
+  noodles.size() == @joins.size() and count_loops(noodles, @joins) == @loops
+}
+
+pub fn Game.new(noodles: Pairing, is_see_through: Bool = false) -> Game {
+  Game { noodles, is_see_through }
+}
+
+pub fn Game.end_count(self) -> Int { @noodles.size() }
+pub fn Game.noodle_count(self) -> Int { @noodles.size() / 2 }
+
+// The right naming is free, so that it pays to work the last step out.
+pub fn Game.turns(self) -> Int { @tests.size + @wrong_names.size }
+
+// This is the only way for the rest of the page to see the noodles.
+pub fn Game.revealed(self) -> Pairing? {
+  claim (result is none) == (not @is_solved and not @is_see_through)
+  claim if result is some(shown) { shown == @noodles }
+
+  if @is_solved or @is_see_through { @noodles } else { none }
+}
+
+// Returns the test's position in `tests`. Asking the same thing again costs nothing.
+pub fn Game.ask(edit self, joins: Pairing) -> Int {
+  require joins.size() == @end_count()
+  claim @tests.get(result) == Test { joins, loops: count_loops(@noodles, joins) }
+  claim if old @tests.any(test => test.joins == joins) {
+    @tests == old @tests
+  } else {
+    @tests == old @tests + [@tests[result]]
+  }
+
+  claim @wrong_names == old @wrong_names and @is_solved == old @is_solved
+
+  if @tests.find_where(test => test.joins == joins) is some(position) { return position }
+  @tests.push(Test { joins, loops: count_loops(@noodles, joins) })
+  @tests.size - 1
+}
+
+// Making the same mistake again costs nothing.
+pub fn Game.name(edit self, guess: Pairing) -> Verdict {
+  require guess.size() == @end_count()
+  claim (result is :right) == (guess == @noodles)
+  claim @is_solved == (old @is_solved or guess == @noodles)
+  claim @tests == old @tests
+  claim if guess == @noodles or old @wrong_names.has(guess) {
+    @wrong_names == old @wrong_names
+  } else {
+    @wrong_names == old @wrong_names + [guess]
+  }
+
+  // A wrong naming is answered with a test that it contradicts, whenever there is one.
+  claim (result is :contradicts(_)) == any test in @tests { not test.allows(guess) }
+  claim if result is :contradicts(at) {
+    0 <= at < @tests.size and count_loops(guess, @tests[at].joins) != @tests[at].loops
+  }
+
+  // Nobody who has seen the fork count a loop for each noodle is then told that they're wrong.
+  claim every test in @tests {
+    if test.joins == guess { (result is :right) == (test.loops == @noodle_count()) }
+  }
+
+  if guess == @noodles {
+    @is_solved = true
+    return :right
+  }
+
+  if not @wrong_names.has(guess) { @wrong_names.push(guess) }
+  :contradicts(find_contradiction(@tests, guess) else return :wrong_but_possible)
+}
+
+// A test of the guess itself is the easiest to follow. After that, the latest is freshest in mind.
+fn find_contradiction(tests: [Test], guess: Pairing) -> Int? {
+  if tests.find_where(test => test.joins == guess and not test.allows(guess)) is some(own) {
+    return own
+  }
+
+  tests.find_last_where(test => not test.allows(guess))
+}

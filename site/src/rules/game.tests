@@ -1,0 +1,60 @@
+import json
+import ./samples { paired, shuffled }
+
+fn small_game() -> Game { Game(paired("1-4 2-6 3-5")) }
+
+test "the fork's answers are kept in order, and a repeated question is free" {
+  var game = small_game()
+  expect game.ask(paired("1-2 3-4 5-6")) == 0
+  expect game.ask(paired("1-4 2-3 5-6")) == 1
+  expect game.ask(paired("1-2 3-4 5-6")) == 0
+  expect game.tests.map(test => test.loops) == [1, 2] and game.turns() == 2
+}
+
+test "the noodles stay hidden until they're named, even after a perfect test" {
+  var game = small_game()
+  _ = game.ask(paired("1-4 2-6 3-5"))
+  expect game.revealed() is none
+  expect game.name(paired("1-4 2-6 3-5")) == :right
+  expect game.revealed() == paired("1-4 2-6 3-5") and game.turns() == 1
+}
+
+test "a wrong naming that fits every test is only called wrong" {
+  var game = small_game()
+  expect game.name(paired("1-2 3-4 5-6")) == :wrong_but_possible
+  _ = game.ask(paired("1-2 3-4 5-6"))
+  expect game.name(paired("1-3 2-5 4-6")) == :wrong_but_possible
+  expect game.turns() == 3 and not game.is_solved
+}
+
+test "a wrong naming is shown the test that it contradicts, though later ones agree with it" {
+  var game = small_game()
+  _ = game.ask(paired("1-2 3-4 5-6"))
+  _ = game.ask(paired("1-4 2-3 5-6"))
+  expect game.name(paired("1-4 2-5 3-6")) == :wrong_but_possible
+  expect game.name(paired("1-2 3-5 4-6")) == :contradicts(1)
+  expect game.name(paired("1-5 2-3 4-6")) == :wrong_but_possible
+  expect game.name(paired("1-6 2-3 4-5")) == :wrong_but_possible
+  expect game.name(paired("1-3 2-4 5-6")) == :contradicts(0)
+}
+
+test "a naming that has been tested is shown its own test, and is charged for once" {
+  var game = small_game()
+  _ = game.ask(paired("1-2 3-4 5-6"))
+  _ = game.ask(paired("1-3 2-4 5-6"))
+  expect game.name(paired("1-2 3-4 5-6")) == :contradicts(0)
+  expect game.name(paired("1-2 3-4 5-6")) == :contradicts(0)
+  expect game.turns() == 3
+}
+
+test "a game reads back as it was saved" (seed: Int, asked: List<u8>) {
+  var game = Game(shuffled(8, seed))
+  for join_seed in asked { _ = game.ask(shuffled(8, join_seed)) }
+  expect json.try_decode<Game>(json.encode(game)) == game
+}
+
+test "a saved game in which the fork lied is refused" {
+  var game = small_game()
+  _ = game.ask(paired("1-2 3-4 5-6"))
+  expect json.try_decode<Game>(json.encode(game).replace(`"loops":1`, `"loops":2`)) is none
+}
