@@ -1,0 +1,16 @@
+// Points and curves in the picture's own units, with y pointing down.
+
+pub data Point { x: F64 = 0.0, y: F64 = 0.0 }
+pub Point is vector
+
+pub fn Point.polar(radius: F64, angle: F64) -> Point {
+  Point { x: radius * angle.cos(), y: radius * angle.sin() }
+}
+
+pub fn Point.length(self) -> F64 { @x.hypot(@y) }
+pub fn Point.toward(self, other: Point, share: F64) -> Point { self + (other - self) * share }
+
+// Returns points along a curve, evenly spaced from 0 to 1 with both of those included.
+pub fn sample(count: Int, point_at: fn(F64) -> Point) -> List<Point> {
+  List.filled_by(count, i => point_at(F64(i) / F64(count - 1)))
+}
