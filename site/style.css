@@ -69,3 +69,85 @@ body {
   width: 100%;
   height: 100%;
 }
+
+.noodle-end {
+  position: absolute;
+  aspect-ratio: 1;
+  min-height: 0;
+  padding: 0;
+  translate: -50% -50%;
+  border-radius: 50%;
+  background: none;
+  cursor: grab;
+  touch-action: none;
+  -webkit-tap-highlight-color: transparent;
+}
+
+.noodle-end:focus-visible {
+  outline: 3px solid var(--tomato);
+  outline-offset: -0.9rem;
+}
+
+@media (hover: hover) {
+  .noodle-end:hover {
+    background: radial-gradient(closest-side, transparent 52%, rgb(242 189 78 / 0.6) 54%, transparent 80%);
+  }
+}
+
+.pad {
+  grid-area: pad;
+  display: flex;
+  flex-direction: column;
+  gap: 0.9rem;
+  min-height: 0;
+  padding: 1.1rem 1.25rem;
+  overflow-y: auto;
+  border-radius: 14px;
+  background: var(--paper);
+  color: var(--ink);
+  box-shadow: 0 12px 32px rgb(0 0 0 / 0.4);
+}
+
+.pad header {
+  display: flex;
+  align-items: center;
+  min-height: 2rem;
+}
+
+.pad header h2 {
+  margin-inline-end: auto;
+  color: var(--faint-ink);
+  font: 700 0.75rem var(--font-sans);
+  letter-spacing: 0.09em;
+  text-transform: uppercase;
+}
+
+.chips {
+  display: grid;
+  grid-template: repeat(2, 2.1rem) / repeat(4, 1fr);
+  gap: 0.35rem;
+}
+
+.chip,
+.rest {
+  display: flex;
+  align-items: center;
+  justify-content: center;
+  gap: 0.3rem;
+  min-height: 0;
+  padding: 0;
+  border: 1px solid #d9c494;
+  border-radius: 2rem;
+  background: #fdeec2;
+  color: inherit;
+  box-shadow: none;
+  font-weight: 600;
+  font-variant-numeric: tabular-nums;
+  white-space: nowrap;
+}
+
+.rest {
+  border: 1px dashed var(--faint-ink);
+  background: none;
+  font-size: 0.8rem;
+}

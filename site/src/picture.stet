@@ -1,6 +1,9 @@
 // The canvas, and the loop that keeps it up to date.
 import browser
 import ./art/scene { Easel, Scene }
+import ./art/tips { Tip }
+import ./hand
+import ./play
 
 pub view Picture() {
   <canvas
@@ -10,17 +13,36 @@ pub view Picture() {
   ></canvas>
 }
 
+live resting_places = tips.resting_places(play.board, hand.grip)
+
 fn animate(canvas: HTMLCanvasElement) {
   var easel = Easel(canvas, pixels_needed())
+  var moving_tips = List<Tip>()
   var painted: Scene? = none
+  var last_frame = await Window.next_frame()
   loop {
-    _ = await Window.next_frame()
+    // A hidden tab gets no frames, so a long gap counts as a short one.
+    now = await Window.next_frame()
+    seconds = min(now - last_frame, 250.0) / 1000.0
+    last_frame = now
+
+    move_tips(edit moving_tips, seconds)
+    scene = Scene { board: play.board, tips: moving_tips, held: hand.grip?.end }
     if canvas.width != pixels_needed() { (easel, painted) = (Easel(canvas, pixels_needed()), none) }
-    scene = Scene { end_count: 16 }
     if painted != scene { easel.paint(scene) }
     painted = scene
   }
 }
+
+fn move_tips(edit moving: List<Tip>, seconds: F64) {
+  if moving.size != @resting_places.size or prefers_stillness() {
+    moving = @resting_places.map(place => Tip.at_rest(place))
+  }
+
+  for end, place in @resting_places { moving[end].follow(place, seconds) }
+}
+
+fn prefers_stillness() -> Bool { Window.matches_media("(prefers-reduced-motion: reduce)") }
 
 // The picture is never much wider than the window's shorter side.
 fn pixels_needed() -> Int {

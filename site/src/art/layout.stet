@@ -1,6 +1,6 @@
 // Where things lie on the table. Nothing here is ever read by the rules.
 import math { pi, tau }
-import ./point { Point, sample }
+import ./point { Point, bezier, sample }
 
 pub const width = 1120.0
 pub const height = 1000.0
@@ -8,6 +8,9 @@ pub const center = Point { x: 500.0, y: 496.0 }
 pub const plate_radius = 478.0
 pub const sauce_radius = 282.0
 pub const tag_radius = 35.0
+
+// How far from the middle of a tag a press still counts.
+pub const reach = 70.0
 
 const tag_orbit = 398.0
 
@@ -35,4 +38,33 @@ pub fn loose_tip(end: Int, end_count: Int, point_count: Int) -> List<Point> {
   sample(point_count, along => {
     tag_at(end, end_count) + Point.polar(74.0 * along, end_angle(end, end_count) + curl * along)
   })
+}
+
+// The end that a finger at this point means, if any. No two ends' reaches overlap.
+pub fn end_near(point: Point, end_count: Int) -> Int? {
+  List
+    .filled_by(end_count, end => tag_at(end, end_count))
+    .find_where(tag => (tag - point).length() <= reach)
+}
+
+// A point on the curve that a join makes over the sauce, from one tag to the other.
+pub fn on_join(from: Int, to: Int, end_count: Int, along: F64) -> Point {
+  if from > to { return on_join(to, from, end_count, 1.0 - along) }
+  (start, finish) = (tag_at(from, end_count), tag_at(to, end_count))
+  length = (finish - start).length()
+
+  // A long join is nearly straight, so that the joins don't crowd in the middle. A short one bows
+  // in over the sauce, where it shows up.
+  outward = Point.polar(1.0, (end_angle(from, end_count) + end_angle(to, end_count)) / 2.0)
+  inward = if 2 * (to - from) > end_count { outward } else { outward * -1.0 }
+  bow = 24.0 + 130.0 * (1.0 - length / (2.0 * tag_orbit))
+  ripple = 0.014 * length * (along * length / 38.0 + F64(from)).sin()
+  start.toward(finish, along) + inward * ((bow + ripple) * (along * pi).sin())
+}
+
+// An end that's been picked up, and stretched to a point.
+pub fn stretched_tip(end: Int, end_count: Int, to: Point, point_count: Int) -> List<Point> {
+  tag = tag_at(end, end_count)
+  sag = tag.toward(to, 0.5).toward(center, 0.15)
+  sample(point_count, along => bezier(tag, tag.toward(sag, 0.7), sag, to, along))
 }

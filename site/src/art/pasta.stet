@@ -6,6 +6,7 @@ import ./point { Point }
 
 pub table Dough | thickness: F64 | edge: Str | body: Str | shine: Str {
   noodle        | 19.0           | "#b9771c" | "#f2bd4e" | "#fde7a4"
+  join          | 14.0           | "#a8803c" | "#fdeec2" | "#ffffff"
 }
 
 pub fn paint_strand(pen: Pen, points: [Point], dough: Dough, scale: F64 = 1.0) {
@@ -16,10 +17,22 @@ pub fn paint_strand(pen: Pen, points: [Point], dough: Dough, scale: F64 = 1.0) {
   brush.line(pen, points, thickness * 0.2, dough.shine, offset: Point { x: -2.0, y: -2.6 })
 }
 
-pub fn paint_tag(pen: Pen, end: Int, at: Point, scale: F64 = 1.0) {
+// The little knot where two ends are pinched together.
+pub fn paint_pinch(pen: Pen, at: Point, dough: Dough) {
+  radius = dough.thickness * 0.95
+  brush.disc(pen, at, radius, dough.edge)
+  brush.ball(pen, at, radius - 2.0, dough.shine, dough.body)
+}
+
+pub table Glaze | lit: Str  | dark: Str | ink: Str {
+  plain         | "#3f74a8" | "#234a73" | "#fffaf0"
+  held          | "#ffe08a" | "#f0a81e" | "#3a2206"
+}
+
+pub fn paint_tag(pen: Pen, end: Int, at: Point, glaze: Glaze = :plain, scale: F64 = 1.0) {
   radius = tag_radius * scale
   brush.disc(pen, at + Point { x: 3.0, y: 6.0 }, radius, brush.shadow)
-  brush.ball(pen, at, radius, "#3f74a8", "#234a73")
-  brush.ring(pen, at, radius - 1.5, 3.0, "#fffaf0")
-  brush.write(pen, "{end + 1}", at, 1.08 * radius, "#fffaf0")
+  brush.ball(pen, at, radius, glaze.lit, glaze.dark)
+  brush.ring(pen, at, radius - 1.5, 3.0, glaze.ink)
+  brush.write(pen, "{end + 1}", at, 1.08 * radius, glaze.ink)
 }

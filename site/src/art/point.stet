@@ -14,3 +14,10 @@ pub fn Point.toward(self, other: Point, share: F64) -> Point { self + (other - s
 pub fn sample(count: Int, point_at: fn(F64) -> Point) -> List<Point> {
   List.filled_by(count, i => point_at(F64(i) / F64(count - 1)))
 }
+
+pub fn bezier(from: Point, leaving: Point, arriving: Point, to: Point, along: F64) -> Point {
+  middle = leaving.toward(arriving, along)
+  early = from.toward(leaving, along).toward(middle, along)
+  late = middle.toward(arriving.toward(to, along), along)
+  early.toward(late, along)
+}

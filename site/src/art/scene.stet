@@ -1,12 +1,14 @@
 // One frame of the picture, as a plain value, so that a frame that's like the last can be skipped.
 import browser
+import ../rules/board { Board }
 import ./brush { Pen }
 import ./layout
-import ./pasta
+import ./pasta { Glaze }
 import ./plate
 import ./sauce
+import ./tips { Tip }
 
-pub data Scene { end_count: Int }
+pub data Scene { board: Board, tips: List<Tip>, held: Int? }
 
 // The plate and the sauce take hundreds of strokes, so each is painted once, on a canvas of its
 // own.
@@ -37,14 +39,31 @@ fn fit(canvas: HTMLCanvasElement, pixels_across: Int) -> Pen {
 }
 
 pub fn Easel.paint(self, scene: Scene) {
-  count = scene.end_count
+  count = scene.board.size()
   @pen.clear_rect(0, 0, layout.width, layout.height)
   @show(@plate)
   for end in 0..count { pasta.paint_strand(@pen, layout.stub(end, count), :noodle) }
   @show(@sauce)
+  paint_tips(@pen, scene)
   for end in 0..count {
-    pasta.paint_strand(@pen, layout.loose_tip(end, count, 12), :noodle)
-    pasta.paint_tag(@pen, end, layout.tag_at(end, count))
+    glaze: Glaze = if scene.held == end { :held } else { :plain }
+    pasta.paint_tag(@pen, end, layout.tag_at(end, count), glaze: glaze)
+  }
+}
+
+// Two tips that have met are painted as one strand, so that no other can pass between them.
+fn paint_tips(pen: Pen, scene: Scene) {
+  for end, tip in scene.tips {
+    partner = scene.board.partners[end]
+    other = scene.tips[partner]
+    if partner == end {
+      pasta.paint_strand(pen, tip.points, if scene.held == end { :join } else { :noodle })
+    } else if (tip.last_point() - other.last_point()).length() > 12.0 {
+      pasta.paint_strand(pen, tip.points, :join)
+    } else if end < partner {
+      pasta.paint_strand(pen, tip.points + other.points.reversed(), :join)
+      pasta.paint_pinch(pen, tip.last_point(), :join)
+    }
   }
 }
 

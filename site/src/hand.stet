@@ -1,0 +1,88 @@
+// The two ways to join ends: press one and then another, or drag one to another.
+import ./art/layout
+import ./art/point { Point }
+import ./art/tips { Grip }
+import ./play
+
+// A press only becomes a drag once the pointer has left the end that it went down on.
+data Press { end: Int, pointer_id: Int, dragged_to: Point? = none }
+
+var picked: Int? = none
+var press: Press? = none
+
+// A mouse sends a click at the end of a drag, which mustn't pick the end up again.
+var has_just_dragged = false
+
+pub live grip: Grip? = if @press is some(press) and press.dragged_to is some(pointer) {
+  Grip { end: press.end, pointer }
+} else {
+  @picked.map(end => Grip { end })
+}
+
+pub fn let_go() {
+  @picked = none
+  @press = none
+}
+
+fn choose(end: Int, event: PointerEvent) {
+  is_from_keyboard = event.click_count == 0
+  if @has_just_dragged and not is_from_keyboard { return }
+  match @picked.take() {
+    none => @picked = end
+    some(first) => if first != end { play.join(first, end) }
+  }
+}
+
+fn press_down(end: Int, event: PointerEvent) {
+  @has_just_dragged = false
+  if event.button == 0 { @press = Press { end, pointer_id: event.id } }
+}
+
+fn drag(event: PointerEvent) {
+  current = own_press(event) else return
+  pointer = pointer_at(current.end, event)
+  is_home = layout.end_near(pointer, play.board.size()) == current.end
+  if is_home and current.dragged_to is none { return }
+  @press = Press { ..current, dragged_to: pointer }
+  @picked = none
+}
+
+fn release(event: PointerEvent) {
+  current = own_press(event) else return
+  @press = none
+  if current.dragged_to is none { return }
+  @has_just_dragged = true
+  target = layout.end_near(pointer_at(current.end, event), play.board.size()) else return
+  if target != current.end { play.join(current.end, target) }
+}
+
+// A second finger's events are ignored.
+fn own_press(event: PointerEvent) -> Press? {
+  if @press?.pointer_id == event.id { @press } else { none }
+}
+
+// An event is measured from the corner of the end's button, which is centered on its tag.
+fn pointer_at(end: Int, event: PointerEvent) -> Point {
+  share = Point { x: event.x / event.width - 0.5, y: event.y / event.height - 0.5 }
+  layout.tag_at(end, play.board.size()) + share * (2.0 * layout.reach)
+}
+
+// An unseen button lies over each tag, for the pointer, the keyboard and a screen reader.
+pub view EndButtons() {
+  for end in 0..play.board.size() {
+    tag = layout.tag_at(end, play.board.size())
+    <button
+      class="plain noodle-end"
+      aria-label="End {end + 1}"
+      aria-pressed={@picked == end}
+      style.left="{100.0 * tag.x / layout.width}%"
+      style.top="{100.0 * tag.y / layout.height}%"
+      style.width="{200.0 * layout.reach / layout.width}%"
+      on.click={choose(end, event)}
+      on.pointerdown={press_down(end, event)}
+      on.pointermove={drag(event)}
+      on.pointerup={release(event)}
+      on.pointercancel={@press = none}
+    ></button>
+  }
+}
