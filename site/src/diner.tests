@@ -1,7 +1,18 @@
 // What the page tests do and read, in a player's terms.
-import test_tabs { BrowserTab, css }
+import test_tabs { BrowserTab, css, open_tab }
 import ./art/layout
 import ./art/point { Point }
+
+// The tests play dish 7, and their answers are worked out by hand from its noodles.
+pub const noodles_of_dish_7 = "1-11 2-4 3-15 5-12 6-8 7-9 10-14 13-16"
+
+pub fn open_dish_7() -> BrowserTab {
+  tab = open_tab("/?dish=7")
+
+  // The tests' clock waits for each frame to be painted.
+  tab.set_frame_rate(5)
+  tab
+}
 
 // Presses the two ends of each pair, which are written as in "1-2 3-4".
 pub fn join(tab: BrowserTab, pairs: Str) {
@@ -12,6 +23,16 @@ pub fn join(tab: BrowserTab, pairs: Str) {
 
 pub fn joins(tab: BrowserTab) -> Text { tab.texts(css(".chip")).join(" ").replace("–", "-") }
 
+// Makes these joins, joins any ends that are left loose, and asks the fork.
+pub fn ask(tab: BrowserTab, pairs: Str) {
+  join(tab, pairs)
+  if tab.is_visible("Join the rest") { tab.click("Join the rest") }
+  tab.click("Ask the fork")
+}
+
+pub fn headline(tab: BrowserTab) -> Text { tab.texts(css(".remark h2")).join("") }
+pub fn advice(tab: BrowserTab) -> Text { tab.texts(css(".remark p")).join(" ") }
+
 pub type Paint = sauce | cream | other
 
 // What's painted at a point of the picture.
@@ -19,6 +40,6 @@ pub fn paint_at(tab: BrowserTab, point: Point) -> Paint {
   scale = tab.bounding_box(css("canvas")).width / layout.width
   color = tab.color_at(css("canvas"), point.x * scale, point.y * scale)
   if color.a < 255 { return :other }
-  if color.r > 2 * color.g { return :sauce }
+  if color.r > 120 and color.r > 2 * color.g { return :sauce }
   if color.r > 245 and color.g > 225 { :cream } else { :other }
 }

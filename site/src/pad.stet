@@ -1,12 +1,33 @@
 // The waiter's pad beside the dish, which has the player's joins and the buttons.
 import icons { Icon }
+import ./hand
+import ./notebook { Notebook }
 import ./play
+import ./remark { Remark }
 import ./words
 
 pub view Pad() {
   <section class="pad light" aria-label="Your moves">
+    <Remark/>
+    <Moves/>
     <Joins/>
+    <Notebook/>
   </section>
+}
+
+view Moves() {
+  <div class="moves">
+    <button
+      class="primary"
+      disabled={play.board.loose_count() > 0}
+      on.click={
+        hand.let_go()
+        play.ask()
+      }
+    >
+      <Icon name={icons.sparkles}/>"Ask the fork"
+    </button>
+  </div>
 }
 
 view Joins() {

@@ -19,6 +19,7 @@ fn animate(canvas: HTMLCanvasElement) {
   var easel = Easel(canvas, pixels_needed())
   var moving_tips = List<Tip>()
   var painted: Scene? = none
+  var age = 0.0, shows_seen = 0
   var last_frame = await Window.next_frame()
   loop {
     // A hidden tab gets no frames, so a long gap counts as a short one.
@@ -26,8 +27,19 @@ fn animate(canvas: HTMLCanvasElement) {
     seconds = min(now - last_frame, 250.0) / 1000.0
     last_frame = now
 
+    age = if shows_seen == play.shows_begun { age + seconds } else { 0.0 }
+    shows_seen = play.shows_begun
+    if age > play.show.seconds() or prefers_stillness() { age = play.show.seconds() }
+
     move_tips(edit moving_tips, seconds)
-    scene = Scene { board: play.board, tips: moving_tips, held: hand.grip?.end }
+    scene = Scene {
+      board: play.board,
+      tips: moving_tips,
+      held: hand.grip?.end,
+      show: play.show,
+      age,
+    }
+
     if canvas.width != pixels_needed() { (easel, painted) = (Easel(canvas, pixels_needed()), none) }
     if painted != scene { easel.paint(scene) }
     painted = scene

@@ -1,4 +1,27 @@
 // How things are put on the screen, where ends are numbered from 1.
+import ./rules/clue { Clue }
 import ./rules/pairing { Pair }
 
 pub fn pair(ends: Pair) -> Text { "{ends.low + 1}–{ends.high + 1}" }
+pub fn loops(count: Int) -> Text { count.with_noun("loop", "loops") }
+
+fn both(pairs: (Pair, Pair)) -> Text { "{pair(pairs.0)} and {pair(pairs.1)}" }
+
+pub fn explain(clue: Clue) -> Text {
+  (undone, made, earlier) = (both(clue.undone), both(clue.made), "test {clue.earlier + 1}")
+  match clue.effect {
+    :split => "A split! {undone} were on one loop in {earlier}. Now {made} are on different loops."
+    :merged => "A merge. {undone} were on different loops in {earlier}. Now {made} are on one."
+    :twisted(third_way) => "Only a twist: {undone} were on one loop in {earlier}. Joining {both(third_way)} would split it."
+  }
+}
+
+pub fn summarize(clue: Clue) -> Text {
+  effect = match clue.effect {
+    :split => "split"
+    :merged => "merge"
+    :twisted(_) => "twist"
+  }
+
+  "{effect} of test {clue.earlier + 1}"
+}

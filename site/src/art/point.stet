@@ -21,3 +21,11 @@ pub fn bezier(from: Point, leaving: Point, arriving: Point, to: Point, along: F6
   late = middle.toward(arriving.toward(to, along), along)
   early.toward(late, along)
 }
+
+// Rises smoothly from 0 to 1 as `time` goes from `from` to `to`.
+pub fn ease(time: F64, from: F64, to: F64) -> F64 {
+  share = ((time - from) / (to - from)).clamp(0.0, 1.0)
+  share * share * (3.0 - 2.0 * share)
+}
+
+pub fn blend(from: F64, to: F64, share: F64) -> F64 { from + (to - from) * share }

@@ -2,13 +2,25 @@
 import browser
 import ../rules/board { Board }
 import ./brush { Pen }
+import ./fork
 import ./layout
 import ./pasta { Glaze }
 import ./plate
 import ./sauce
 import ./tips { Tip }
 
-pub data Scene { board: Board, tips: List<Tip>, held: Int? }
+// What's being acted out on the table.
+pub type Show = nothing | counting(loops: Int)
+
+pub fn Show.seconds(self) -> F64 {
+  match self {
+    :nothing => 0.0
+    :counting(_) => fork.counting_seconds
+  }
+}
+
+// `age` is how many seconds of the show have been played.
+pub data Scene { board: Board, tips: List<Tip>, held: Int?, show: Show, age: F64 }
 
 // The plate and the sauce take hundreds of strokes, so each is painted once, on a canvas of its
 // own.
@@ -39,11 +51,19 @@ fn fit(canvas: HTMLCanvasElement, pixels_across: Int) -> Pen {
 }
 
 pub fn Easel.paint(self, scene: Scene) {
-  count = scene.board.size()
   @pen.clear_rect(0, 0, layout.width, layout.height)
-  @show(@plate)
+  @paint_dish(scene)
+  match scene.show {
+    :nothing => fork.paint(@pen, fork.at_rest)
+    :counting(loops) => fork.paint_counting(@pen, loops, scene.age)
+  }
+}
+
+fn Easel.paint_dish(self, scene: Scene) {
+  count = scene.board.size()
+  @copy_layer(@plate)
   for end in 0..count { pasta.paint_strand(@pen, layout.stub(end, count), :noodle) }
-  @show(@sauce)
+  @copy_layer(@sauce)
   paint_tips(@pen, scene)
   for end in 0..count {
     glaze: Glaze = if scene.held == end { :held } else { :plain }
@@ -67,6 +87,6 @@ fn paint_tips(pen: Pen, scene: Scene) {
   }
 }
 
-fn Easel.show(self, layer: HTMLCanvasElement) {
+fn Easel.copy_layer(self, layer: HTMLCanvasElement) {
   @pen.draw_image(layer, 0, 0, layout.width, layout.height)
 }

@@ -1,0 +1,38 @@
+// The list of tests so far, with the latest on top.
+import ./play
+import ./rules/clue
+import ./rules/game { Test }
+import ./words
+
+pub view Notebook() {
+  <section class="notebook">
+    <header><h2>"Your tests"</h2></header>
+    if play.game.tests.is_empty() {
+      <p class="blank">"Each answer from the fork will be written here."</p>
+    }
+    <ol>
+      for position in reverse 0..play.game.tests.size {
+        <li><Entry position={position} test={play.game.tests[position]}/></li>
+      }
+    </ol>
+  </section>
+}
+
+view Entry(position: Int, test: Test) {
+  found = clue.find(play.game.tests, position)
+
+  <div class="entry" aria-current={play.board.partners == test.joins.partners}>
+    <span class="ordinal">"{position + 1}"</span>
+    <span class="pairs">
+      for pair in test.joins.pairs() key pair.low {
+        <span class.changed={found?.made.0 == pair or found?.made.1 == pair}>
+          {words.pair(pair)}
+        </span>
+      }
+    </span>
+    <span class="outcome">
+      <span class="count">{words.loops(test.loops)}</span>
+      if found is some(it) { <small>{words.summarize(it)}</small> }
+    </span>
+  </div>
+}

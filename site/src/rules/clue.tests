@@ -1,0 +1,58 @@
+import ./board { Board }
+import ./game { Game }
+import ./loops { count_loops, trace_loops }
+import ./samples { all_pairings, paired, shuffled }
+
+fn tests_of(noodles: Pairing, asked: [Pairing]) -> List<Test> {
+  var game = Game(noodles)
+  for joins in asked { _ = game.ask(joins) }
+  game.tests
+}
+
+fn rejoined(joins: Pairing, pair: Pair) -> Pairing {
+  var board = Board(joins.size())
+  board.restore(joins)
+  _ = board.join(pair.low, pair.high)
+  board.pairing() else panic("a swap leaves nothing loose")
+}
+
+fn share_a_loop(pairs: (Pair, Pair), noodles: Pairing, joins: Pairing) -> Bool {
+  trace_loops(noodles, joins).any(it => it.ends.has(pairs.0.low) and it.ends.has(pairs.1.low))
+}
+
+// Checks all that the pad says about a clue against the real loops.
+fn check_clue(noodles: Pairing, before: Pairing, new_join: Pair) {
+  if new_join.low == new_join.high or before.has(new_join) { return }
+  after = rejoined(before, new_join)
+  clue = find(tests_of(noodles, [before, after]), 1) else panic("a swap is always a clue")
+  expect before.has(clue.undone.0) and before.has(clue.undone.1)
+  expect after.has(clue.made.0) and after.has(clue.made.1)
+  expect share_a_loop(clue.undone, noodles, before) == (clue.effect != :merged)
+  expect share_a_loop(clue.made, noodles, after) == (clue.effect != :split)
+  if clue.effect is :twisted((first, second)) {
+    third = rejoined(after, first)
+    expect third.has(second) and count_loops(noodles, third) == count_loops(noodles, after) + 1
+  }
+}
+
+// Any other noodles are these with their ends renumbered.
+test "every clue about eight ends is true" {
+  for before in all_pairings(4) {
+    for high in 0..8 {
+      for low in 0..high {
+        check_clue(paired("1-2 3-4 5-6 7-8"), before, Pair { low, high })
+      }
+    }
+  }
+}
+
+test "a clue about sixteen ends is true" (dish_seed: Int, join_seed: Int, a: u8, b: u8) {
+  check_clue(shuffled(8, dish_seed), shuffled(8, join_seed), Pair.of(a % 16, b % 16))
+}
+
+test "a clue skips the tests that are more than two joins away" {
+  asked = [paired("1-2 3-4 5-6"), paired("1-6 2-3 4-5"), paired("1-2 3-5 4-6")]
+  tests = tests_of(paired("1-4 2-6 3-5"), asked)
+  expect find(tests, 0) is none and find(tests, 1) is none
+  expect find(tests, 2)?.earlier == 0
+}

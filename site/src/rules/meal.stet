@@ -1,0 +1,18 @@
+// All that belongs to one sitting: which dish was served, the game, and the player's joins.
+import random
+import ./board { Board }
+import ./game { Game }
+import ./pairing { Pairing }
+
+pub const dish_count = 1_000_000
+
+pub type DishNumber = Int where 0 <= it < dish_count
+
+pub data Meal { number: DishNumber, game: Game, board: Board }
+
+// The same number always serves the same noodles.
+pub fn Meal.serve(number: DishNumber) -> Meal {
+  var rng = random.new(number)
+  game = Game(Pairing.shuffled(8, edit rng))
+  Meal { number, board: Board(game.end_count()), game }
+}
