@@ -94,6 +94,25 @@ body {
   }
 }
 
+.slate-cover {
+  position: absolute;
+  inset: 0 10.7% 0 0;
+  display: flex;
+  align-items: end;
+  justify-content: center;
+  width: auto;
+  background: none;
+}
+
+.slate-cover span {
+  padding: 0.45rem 1.1rem;
+  border-radius: 2rem;
+  background: var(--pasta);
+  color: var(--ink);
+  box-shadow: 0 3px 10px rgb(0 0 0 / 0.4);
+  font-weight: 700;
+}
+
 .pad {
   grid-area: pad;
   display: flex;
@@ -180,7 +199,7 @@ body {
 }
 
 .moves button {
-  flex: 1;
+  flex: auto;
   min-height: 2.8rem;
   font-size: 1rem;
   font-weight: 600;
@@ -191,6 +210,11 @@ body {
   flex: 1;
   flex-direction: column;
   min-height: 9rem;
+}
+
+.notebook .turns {
+  color: var(--faint-ink);
+  font-size: 0.85rem;
 }
 
 .notebook .blank {
@@ -228,6 +252,11 @@ body {
 .entry[aria-current="true"] {
   background: #f8ebc8;
   box-shadow: inset 3px 0 var(--tomato);
+}
+
+.entry.evidence {
+  outline: 2px solid var(--tomato);
+  outline-offset: -2px;
 }
 
 .entry .ordinal {

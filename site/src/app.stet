@@ -2,15 +2,32 @@
 import ./hand { EndButtons }
 import ./pad { Pad }
 import ./picture { Picture }
+import ./play
 
 view Page() {
-  <main class="bistro" on.keydown.escape={hand.let_go()}>
+  <main
+    class="bistro"
+    on.keydown.escape={
+      hand.let_go()
+      play.put_slate_away()
+    }
+  >
     <header class="masthead">
       <h1>"Count the " <em>"Noodle"</em> " Loops"</h1>
     </header>
     <section class="place" aria-label="The dish">
-      <div class="dish"><Picture/><EndButtons/></div>
+      <div class="dish">
+        <Picture/>
+        if play.is_slate_out { <SlateButton/> } else if not play.game.is_solved { <EndButtons/> }
+      </div>
     </section>
     <Pad/>
   </main>
+}
+
+// A press anywhere on the slate puts it away.
+view SlateButton() {
+  <button class="plain slate-cover" on.click={play.put_slate_away()}>
+    <span>"Back to the dish"</span>
+  </button>
 }

@@ -30,10 +30,17 @@ pub fn ask(tab: BrowserTab, pairs: Str) {
   tab.click("Ask the fork")
 }
 
+pub fn name(tab: BrowserTab, pairs: Str) {
+  join(tab, pairs)
+  if tab.is_visible("Join the rest") { tab.click("Join the rest") }
+  tab.click("Name the noodles")
+}
+
+pub fn picture(tab: BrowserTab) -> Text { tab.name_of(css("canvas")) }
 pub fn headline(tab: BrowserTab) -> Text { tab.texts(css(".remark h2")).join("") }
 pub fn advice(tab: BrowserTab) -> Text { tab.texts(css(".remark p")).join(" ") }
 
-pub type Paint = sauce | cream | other
+pub type Paint = sauce | cream | noodle | other
 
 // What's painted at a point of the picture.
 pub fn paint_at(tab: BrowserTab, point: Point) -> Paint {
@@ -41,5 +48,6 @@ pub fn paint_at(tab: BrowserTab, point: Point) -> Paint {
   color = tab.color_at(css("canvas"), point.x * scale, point.y * scale)
   if color.a < 255 { return :other }
   if color.r > 120 and color.r > 2 * color.g { return :sauce }
+  if color.r > 230 and color.g > 170 and color.b < 170 { return :noodle }
   if color.r > 245 and color.g > 225 { :cream } else { :other }
 }

@@ -6,7 +6,15 @@ import ./words
 
 pub view Notebook() {
   <section class="notebook">
-    <header><h2>"Your tests"</h2></header>
+    <header>
+      <h2>"Your tests"</h2>
+      <span class="turns">
+        {words.turns(play.game.turns())}
+        if not play.game.wrong_names.is_empty() {
+          ", with {play.game.wrong_names.size.with_noun("wrong naming", "wrong namings")}"
+        }
+      </span>
+    </header>
     if play.game.tests.is_empty() {
       <p class="blank">"Each answer from the fork will be written here."</p>
     }
@@ -21,7 +29,13 @@ pub view Notebook() {
 view Entry(position: Int, test: Test) {
   found = clue.find(play.game.tests, position)
 
-  <div class="entry" aria-current={play.board.partners == test.joins.partners}>
+  is_evidence = play.remark is :contradiction(_, cited) and cited == position
+
+  <div
+    class="entry"
+    class.evidence={is_evidence}
+    aria-current={play.board.partners == test.joins.partners}
+  >
     <span class="ordinal">"{position + 1}"</span>
     <span class="pairs">
       for pair in test.joins.pairs() key pair.low {

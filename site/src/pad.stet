@@ -19,13 +19,22 @@ view Moves() {
   <div class="moves">
     <button
       class="primary"
-      disabled={play.board.loose_count() > 0}
+      disabled={play.ready_joins is none}
       on.click={
         hand.let_go()
         play.ask()
       }
     >
       <Icon name={icons.sparkles}/>"Ask the fork"
+    </button>
+    <button
+      disabled={play.ready_joins is none}
+      on.click={
+        hand.let_go()
+        play.name()
+      }
+    >
+      <Icon name={icons.utensils}/>"Name the noodles"
     </button>
   </div>
 }

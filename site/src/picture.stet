@@ -1,16 +1,19 @@
 // The canvas, and the loop that keeps it up to date.
 import browser
+import ./art/rings
 import ./art/scene { Easel, Scene }
 import ./art/tips { Tip }
 import ./hand
 import ./play
+import ./words
+
+live description = match play.show {
+  :untangling(knot) => words.describe_rings(rings.arrange(knot).map(ring => ring.ends))
+  else => "A plate of noodles under a heap of sauce"
+}
 
 pub view Picture() {
-  <canvas
-    role="img"
-    aria-label="A plate of noodles under a heap of sauce"
-    on.mount={await animate(element)}
-  ></canvas>
+  <canvas role="img" aria-label={@description} on.mount={await animate(element)}></canvas>
 }
 
 live resting_places = tips.resting_places(play.board, hand.grip)

@@ -1,10 +1,18 @@
 // The state of play, and every move that changes it.
 import router
+import ./art/rings { Knot }
 import ./art/scene { Show }
+import ./rules/board { Board }
 import ./rules/meal { DishNumber, Meal }
+import ./rules/pairing { Pairing }
 
 // What the pad has to say about the latest move.
-pub type Remark = welcome | answer(test: Int, is_repeat: Bool)
+pub type Remark =
+  | welcome
+  | answer(test: Int, is_repeat: Bool)
+  | contradiction(guess: Pairing, test: Int)
+  | wrong_but_possible
+  | solved
 
 var sitting = Meal.serve(linked_dish() else Random.below(meal.dish_count))
 pub var remark = Remark.welcome
@@ -15,6 +23,10 @@ pub var shows_begun = 0
 
 pub live game = @sitting.game
 pub live board = @sitting.board
+pub live is_slate_out = @show is :untangling(_)
+
+// The joins that the fork could be asked about, or that could be named.
+pub live ready_joins = if @game.is_solved { none } else { @board.pairing() }
 
 fn linked_dish() -> DishNumber? { DishNumber.of(try router.query("dish")?.to_int()) }
 
@@ -23,14 +35,43 @@ fn begin(next: Show) {
   @shows_begun += 1
 }
 
-pub fn join(a: Int, b: Int) { _ = @sitting.board.join(a, b) }
-pub fn join_the_rest() { @sitting.board.join_the_rest() }
-pub fn loosen() { @sitting.board.loosen() }
+// The slate hides the joins, so it's put away before they change.
+fn change_board(change: fn(edit Board)) {
+  if @game.is_solved { return }
+  put_slate_away()
+  change(edit @sitting.board)
+}
+
+pub fn join(a: Int, b: Int) { change_board(it => _ = it.join(a, b)) }
+pub fn join_the_rest() { change_board(it => it.join_the_rest()) }
+pub fn loosen() { change_board(it => it.loosen()) }
+
+pub fn put_slate_away() {
+  if @is_slate_out { begin(:nothing) }
+}
 
 pub fn ask() {
-  joins = @board.pairing() else return
+  joins = @ready_joins else return
   known = @game.tests.size
   test = @sitting.game.ask(joins)
   @remark = :answer(test, test < known)
   begin(:counting(@game.tests[test].loops))
+}
+
+pub fn name() {
+  guess = @ready_joins else return
+  match @sitting.game.name(guess) {
+    :right => {
+      @remark = :solved
+      begin(:nothing)
+    }
+    :contradicts(test) => {
+      @remark = :contradiction(guess, test)
+      begin(:untangling(Knot { noodles: guess, joins: @game.tests[test].joins }))
+    }
+    :wrong_but_possible => {
+      @remark = :wrong_but_possible
+      begin(:nothing)
+    }
+  }
 }

@@ -1,6 +1,8 @@
 // What the pad says about the latest move.
 import ./play
 import ./rules/clue
+import ./rules/loops { count_loops }
+import ./rules/pairing { Pairing }
 import ./words
 
 pub view Remark() {
@@ -8,6 +10,9 @@ pub view Remark() {
     match play.remark {
       :welcome => <Welcome/>
       :answer(test, is_repeat) => <Answer position={test} is_repeat={is_repeat}/>
+      :contradiction(guess, test) => <Contradiction guess={guess} position={test}/>
+      :wrong_but_possible => <WrongButPossible/>
+      :solved => <Solved/>
     }
   </div>
 }
@@ -39,4 +44,32 @@ view Answer(position: Int, is_repeat: Bool) {
       "Drag an end to a new partner, which changes two joins, and ask again. You're after {play.game.noodle_count()}."
     }
   </p>
+}
+
+view Contradiction(guess: Pairing, position: Int) {
+  test = play.game.tests.get(position) else return
+
+  <h2><strong>"No."</strong> " Test {position + 1} rules that out"</h2>
+  <p>
+    "If your pairs were the noodles, the joins in test {position + 1} would have made "
+    "{words.loops(count_loops(guess, test.joins))}. The fork counted {test.loops}."
+    if play.is_slate_out {
+      " The slate has your pairs in gold, and those joins in white."
+    }
+  </p>
+}
+
+view WrongButPossible() {
+  <h2><strong>"No."</strong> " But it could have been"</h2>
+  <p>
+    if play.game.tests.is_empty() {
+      "Those aren't the noodles. You have no tests to go on yet, so ask the fork."
+    } else {
+      "Those pairs fit every test so far, but they aren't the noodles. You need more tests."
+    }
+  </p>
+}
+
+view Solved() {
+  <h2><strong>"Bravo!"</strong> " Solved in {words.turns(play.game.turns())}"</h2>
 }

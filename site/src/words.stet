@@ -4,6 +4,7 @@ import ./rules/pairing { Pair }
 
 pub fn pair(ends: Pair) -> Text { "{ends.low + 1}–{ends.high + 1}" }
 pub fn loops(count: Int) -> Text { count.with_noun("loop", "loops") }
+pub fn turns(count: Int) -> Text { count.with_noun("turn", "turns") }
 
 fn both(pairs: (Pair, Pair)) -> Text { "{pair(pairs.0)} and {pair(pairs.1)}" }
 
@@ -24,4 +25,9 @@ pub fn summarize(clue: Clue) -> Text {
   }
 
   "{effect} of test {clue.earlier + 1}"
+}
+
+pub fn describe_rings(rings: [List<Int>]) -> Text {
+  listed = rings.map(ends => ends.map(end => "{end + 1}").join(", "))
+  "A slate with {loops(rings.size)}: {listed.join("; ")}"
 }

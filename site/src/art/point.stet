@@ -29,3 +29,10 @@ pub fn ease(time: F64, from: F64, to: F64) -> F64 {
 }
 
 pub fn blend(from: F64, to: F64, share: F64) -> F64 { from + (to - from) * share }
+
+// The point that's this share of the way through a list of two or more.
+pub fn along_points(points: [Point], along: F64) -> Point {
+  position = along * F64(points.size - 1)
+  before = position.floor().to_int_clamped(0, points.size - 2)
+  points[before].toward(points[before + 1], position - F64(before))
+}

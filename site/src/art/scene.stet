@@ -6,16 +6,18 @@ import ./fork
 import ./layout
 import ./pasta { Glaze }
 import ./plate
+import ./rings { Knot }
 import ./sauce
 import ./tips { Tip }
 
 // What's being acted out on the table.
-pub type Show = nothing | counting(loops: Int)
+pub type Show = nothing | counting(loops: Int) | untangling(Knot)
 
 pub fn Show.seconds(self) -> F64 {
   match self {
     :nothing => 0.0
     :counting(_) => fork.counting_seconds
+    :untangling(_) => rings.untangling_seconds
   }
 }
 
@@ -56,6 +58,10 @@ pub fn Easel.paint(self, scene: Scene) {
   match scene.show {
     :nothing => fork.paint(@pen, fork.at_rest)
     :counting(loops) => fork.paint_counting(@pen, loops, scene.age)
+    :untangling(knot) => {
+      fork.paint(@pen, fork.at_rest)
+      rings.paint(@pen, knot, scene.age)
+    }
   }
 }
 

@@ -1,0 +1,71 @@
+import test_tabs { css, wait }
+import ./art/layout
+import ./art/point { Point }
+import ./diner { advice, headline, noodles_of_dish_7, open_dish_7, paint_at, picture }
+
+with test_tabs
+
+// Like dish 7's noodles, these pairs make one loop with 1-2 3-4…, and two once 5 is joined to 12.
+const near_miss = "1-16 2-3 4-5 6-7 8-9 10-11 12-13 14-15"
+
+test "a wrong naming is answered with the test that it contradicts" {
+  tab = open_dish_7()
+  diner.ask(tab, "")
+  diner.ask(tab, "5-12 2-4")
+  diner.ask(tab, "1-2")
+  diner.name(tab, near_miss)
+  expect headline(tab) == "No. Test 2 rules that out"
+  expect advice(tab).contains("the joins in test 2 would have made 2 loops. The fork counted 3.")
+  expect tab.texts(css(".evidence .ordinal")) == ["2"]
+  expect picture(tab)
+    == "A slate with 2 loops: 1, 16, 15, 14, 13, 12, 5, 4, 2, 3; 6, 7, 8, 9, 10, 11"
+  expect tab.texts(css(".turns")) == ["4 turns, with 1 wrong naming"]
+}
+
+test "the slate draws the named pairs as noodles, and the test's pairs as joins" {
+  tab = open_dish_7()
+  diner.ask(tab, "5-12 2-4 6-11")
+  diner.name(tab, near_miss)
+  wait(3s)
+
+  // The ring of ten ends is on the left, with a radius of 192, and it begins with a noodle.
+  ring_center = layout.center + Point { x: -210.0 }
+  for i in 0..10 {
+    between_tags = ring_center + Point.polar(192.0, (180.0 + 36.0 * (F64(i) + 0.5)).to_radians())
+    expect paint_at(tab, between_tags) == if i % 2 == 0 { :noodle } else { :cream }
+  }
+}
+
+test "the slate is put away by its button, by Escape, or by a change to the joins" {
+  tab = open_dish_7()
+  diner.ask(tab, "")
+  diner.name(tab, "")
+  expect picture(tab).starts_with("A slate with 8 loops") and not tab.is_visible("End 1")
+  tab.click("Back to the dish")
+  expect picture(tab).starts_with("A plate") and tab.is_visible("End 1")
+  diner.name(tab, "")
+  tab.press("escape")
+  expect picture(tab).starts_with("A plate")
+  diner.name(tab, "")
+  tab.click("Loosen")
+  expect picture(tab).starts_with("A plate")
+  expect tab.texts(css(".turns")) == ["2 turns, with 1 wrong naming"]
+}
+
+test "a wrong naming that fits every test is told so, and gives nothing more away" {
+  tab = open_dish_7()
+  diner.name(tab, "")
+  expect advice(tab).contains("no tests to go on")
+  diner.ask(tab, "")
+  diner.ask(tab, "5-12")
+  diner.name(tab, near_miss)
+  expect headline(tab) == "No. But it could have been" and advice(tab).contains("fit every test")
+  expect picture(tab).starts_with("A plate") and tab.count(css(".entry")) == 2
+}
+
+test "the right naming solves the dish, and takes no turn" {
+  tab = open_dish_7()
+  diner.ask(tab, "")
+  diner.name(tab, noodles_of_dish_7)
+  expect headline(tab) == "Bravo! Solved in 1 turn" and not tab.is_visible("End 1")
+}
