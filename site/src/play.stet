@@ -63,7 +63,7 @@ pub fn name() {
   match @sitting.game.name(guess) {
     :right => {
       @remark = :solved
-      begin(:nothing)
+      begin(:lifting(guess))
     }
     :contradicts(test) => {
       @remark = :contradiction(guess, test)

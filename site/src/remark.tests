@@ -69,3 +69,14 @@ test "the right naming solves the dish, and takes no turn" {
   diner.name(tab, noodles_of_dish_7)
   expect headline(tab) == "Bravo! Solved in 1 turn" and not tab.is_visible("End 1")
 }
+
+test "the fork lifts the noodles one at a time, until all eight hang on the rack" {
+  tab = open_dish_7()
+  diner.name(tab, noodles_of_dish_7)
+  expect picture(tab) == "The noodles hang on a rack: 1–11, 2–4, 3–15, 5–12, 6–8, 7–9, 10–14, 13–16"
+  hooks = List.filled_by(8, i => Point { x: 80.0 + 120.0 * F64(i), y: 46.0 })
+  wait(5500ms)
+  expect hooks.map(hook => paint_at(tab, hook) == :noodle).find(false) == 3
+  wait(8s)
+  expect hooks.all(hook => paint_at(tab, hook) == :noodle)
+}

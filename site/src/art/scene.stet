@@ -1,23 +1,27 @@
 // One frame of the picture, as a plain value, so that a frame that's like the last can be skipped.
 import browser
 import ../rules/board { Board }
+import ../rules/pairing { Pairing }
 import ./brush { Pen }
 import ./fork
 import ./layout
 import ./pasta { Glaze }
 import ./plate
+import ./rack
 import ./rings { Knot }
 import ./sauce
+import ./tangle
 import ./tips { Tip }
 
 // What's being acted out on the table.
-pub type Show = nothing | counting(loops: Int) | untangling(Knot)
+pub type Show = nothing | counting(loops: Int) | untangling(Knot) | lifting(noodles: Pairing)
 
 pub fn Show.seconds(self) -> F64 {
   match self {
     :nothing => 0.0
     :counting(_) => fork.counting_seconds
     :untangling(_) => rings.untangling_seconds
+    :lifting(noodles) => rack.seconds(noodles)
   }
 }
 
@@ -54,13 +58,23 @@ fn fit(canvas: HTMLCanvasElement, pixels_across: Int) -> Pen {
 
 pub fn Easel.paint(self, scene: Scene) {
   @pen.clear_rect(0, 0, layout.width, layout.height)
-  @paint_dish(scene)
   match scene.show {
-    :nothing => fork.paint(@pen, fork.at_rest)
-    :counting(loops) => fork.paint_counting(@pen, loops, scene.age)
+    :nothing => {
+      @paint_dish(scene)
+      fork.paint(@pen, fork.at_rest)
+    }
+    :counting(loops) => {
+      @paint_dish(scene)
+      fork.paint_counting(@pen, loops, scene.age)
+    }
     :untangling(knot) => {
+      @paint_dish(scene)
       fork.paint(@pen, fork.at_rest)
       rings.paint(@pen, knot, scene.age)
+    }
+    :lifting(noodles) => {
+      rack.on_plate(@pen, scene.age, () => @paint_emptying_dish(scene, noodles))
+      rack.paint(@pen, noodles, scene.age)
     }
   }
 }
@@ -74,6 +88,26 @@ fn Easel.paint_dish(self, scene: Scene) {
   for end in 0..count {
     glaze: Glaze = if scene.held == end { :held } else { :plain }
     pasta.paint_tag(@pen, end, layout.tag_at(end, count), glaze: glaze)
+  }
+}
+
+// The joins melt away, and the tangle shows through the sauce until it has all been lifted out.
+fn Easel.paint_emptying_dish(self, scene: Scene, noodles: Pairing) {
+  count = noodles.size()
+  lying = rack.still_lying(noodles, scene.age)
+  @copy_layer(@plate)
+  @copy_layer(@sauce)
+  for noodle in lying {
+    pasta.paint_strand(@pen, tangle.route(noodle, count), :noodle)
+  }
+
+  @pen.global_alpha = 1.0 - 0.6 * rack.opening(scene.age)
+  @copy_layer(@sauce)
+  @pen.global_alpha = 1.0 - rack.opening(scene.age)
+  paint_tips(@pen, scene)
+  @pen.global_alpha = 1.0
+  for noodle in lying {
+    for end in [noodle.low, noodle.high] { pasta.paint_tag(@pen, end, layout.tag_at(end, count)) }
   }
 }
 
