@@ -165,6 +165,25 @@ body {
   white-space: nowrap;
 }
 
+.chip svg {
+  width: 0.8rem;
+  height: 0.8rem;
+  opacity: 0.4;
+  rotate: 35deg;
+  transition: rotate 0.15s;
+}
+
+.chip[aria-pressed="true"] {
+  border-color: var(--basil);
+  background: var(--basil);
+  color: white;
+}
+
+.chip[aria-pressed="true"] svg {
+  opacity: 1;
+  rotate: 0deg;
+}
+
 .rest {
   border: 1px dashed var(--faint-ink);
   background: none;
@@ -249,8 +268,12 @@ body {
   font-variant-numeric: tabular-nums;
 }
 
+.entry:hover,
 .entry[aria-current="true"] {
   background: #f8ebc8;
+}
+
+.entry[aria-current="true"] {
   box-shadow: inset 3px 0 var(--tomato);
 }
 

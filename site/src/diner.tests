@@ -40,7 +40,7 @@ pub fn picture(tab: BrowserTab) -> Text { tab.name_of(css("canvas")) }
 pub fn headline(tab: BrowserTab) -> Text { tab.texts(css(".remark h2")).join("") }
 pub fn advice(tab: BrowserTab) -> Text { tab.texts(css(".remark p")).join(" ") }
 
-pub type Paint = sauce | cream | noodle | other
+pub type Paint = sauce | cream | noodle | green | other
 
 // What's painted at a point of the picture.
 pub fn paint_at(tab: BrowserTab, point: Point) -> Paint {
@@ -48,6 +48,7 @@ pub fn paint_at(tab: BrowserTab, point: Point) -> Paint {
   color = tab.color_at(css("canvas"), point.x * scale, point.y * scale)
   if color.a < 255 { return :other }
   if color.r > 120 and color.r > 2 * color.g { return :sauce }
+  if color.g > 170 and color.g > color.r + 20 { return :green }
   if color.r > 230 and color.g > 170 and color.b < 170 { return :noodle }
   if color.r > 245 and color.g > 225 { :cream } else { :other }
 }

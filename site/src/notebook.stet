@@ -1,4 +1,5 @@
 // The list of tests so far, with the latest on top.
+import ./hand
 import ./play
 import ./rules/clue
 import ./rules/game { Test }
@@ -31,8 +32,12 @@ view Entry(position: Int, test: Test) {
 
   is_evidence = play.remark is :contradiction(_, cited) and cited == position
 
-  <div
-    class="entry"
+  <button
+    class="plain entry"
+    on.click={
+      hand.let_go()
+      play.revisit(position)
+    }
     class.evidence={is_evidence}
     aria-current={play.board.partners == test.joins.partners}
   >
@@ -48,5 +53,5 @@ view Entry(position: Int, test: Test) {
       <span class="count">{words.loops(test.loops)}</span>
       if found is some(it) { <small>{words.summarize(it)}</small> }
     </span>
-  </div>
+  </button>
 }

@@ -4,13 +4,16 @@ import ./hand
 import ./notebook { Notebook }
 import ./play
 import ./remark { Remark }
+import ./rules/pairing { Pair }
 import ./words
 
 pub view Pad() {
   <section class="pad light" aria-label="Your moves">
     <Remark/>
-    <Moves/>
-    <Joins/>
+    if not play.game.is_solved {
+      <Moves/>
+      <Joins/>
+    }
     <Notebook/>
   </section>
 }
@@ -41,27 +44,43 @@ view Moves() {
 
 view Joins() {
   live loose = play.board.loose_count()
+  live can_loosen = play.board.joins().any(pair => not play.board.pins[pair.low])
 
   <div class="joins">
     <header>
       <h2>"Your joins"</h2>
-      <button class="ghost small" disabled={@loose == play.board.size()} on.click={play.loosen()}>
+      <button class="ghost small" disabled={not play.can_undo} on.click={play.take_back()}>
+        <Icon name={icons.undo_2}/>"Undo"
+      </button>
+      <button class="ghost small" disabled={not @can_loosen} on.click={play.loosen()}>
         <Icon name={icons.scissors}/>"Loosen"
       </button>
     </header>
     <div class="chips">
-      for pair in play.board.joins() key pair.low {
-        <span class="chip">{words.pair(pair)}</span>
-      }
+      for pair in play.board.joins() key pair.low { <Chip pair={pair}/> }
       if @loose > 0 {
         <button
           class="rest"
           style.grid-column="span {min(@loose / 2, 4)}"
-          on.click={play.join_the_rest()}
+          on.click={
+            hand.let_go()
+            play.join_the_rest()
+          }
         >
           "Join the rest"
         </button>
       }
     </div>
   </div>
+}
+
+view Chip(pair: Pair) {
+  <button
+    class="chip"
+    aria-label="Pin {words.pair(pair)}"
+    aria-pressed={play.board.pins.get(pair.low) == true}
+    on.click={play.toggle_pin(pair.low)}
+  >
+    <Icon name={icons.pin}/>{words.pair(pair)}
+  </button>
 }

@@ -9,7 +9,8 @@ import ./words
 
 live description = match play.show {
   :untangling(knot) => words.describe_rings(rings.arrange(knot).map(ring => ring.ends))
-  :lifting(noodles) => "The noodles hang on a rack: {noodles.pairs().map(words.pair).join(", ")}"
+  :lifting(noodles) | :lifted(noodles) =>
+    "The noodles hang on a rack: {noodles.pairs().map(words.pair).join(", ")}"
   else => "A plate of noodles under a heap of sauce"
 }
 

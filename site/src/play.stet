@@ -1,10 +1,11 @@
 // The state of play, and every move that changes it.
 import router
+import extra/undo
 import ./art/rings { Knot }
 import ./art/scene { Show }
 import ./rules/board { Board }
 import ./rules/meal { DishNumber, Meal }
-import ./rules/pairing { Pairing }
+import ./rules/pairing { Pair, Pairing }
 
 // What the pad has to say about the latest move.
 pub type Remark =
@@ -12,9 +13,11 @@ pub type Remark =
   | answer(test: Int, is_repeat: Bool)
   | contradiction(guess: Pairing, test: Int)
   | wrong_but_possible
+  | pinned(join: Pair)
   | solved
 
 var sitting = Meal.serve(linked_dish() else Random.below(meal.dish_count))
+var history = undo.History<Board>.new()
 pub var remark = Remark.welcome
 pub var show = Show.nothing
 
@@ -23,6 +26,7 @@ pub var shows_begun = 0
 
 pub live game = @sitting.game
 pub live board = @sitting.board
+pub live can_undo = @history.can_undo() and not @game.is_solved
 pub live is_slate_out = @show is :untangling(_)
 
 // The joins that the fork could be asked about, or that could be named.
@@ -39,15 +43,45 @@ fn begin(next: Show) {
 fn change_board(change: fn(edit Board)) {
   if @game.is_solved { return }
   put_slate_away()
-  change(edit @sitting.board)
+  @history.change(edit @sitting.board, change)
 }
 
-pub fn join(a: Int, b: Int) { change_board(it => _ = it.join(a, b)) }
+pub fn join(a: Int, b: Int) {
+  if [a, b].first_where(end => @board.pins[end]) is some(end) {
+    @remark = :pinned(Pair.of(end, @board.partners[end]))
+  }
+
+  change_board(it => _ = it.join(a, b))
+}
+
+pub fn toggle_pin(end: Int) { change_board(it => it.toggle_pin(end)) }
 pub fn join_the_rest() { change_board(it => it.join_the_rest()) }
 pub fn loosen() { change_board(it => it.loosen()) }
 
+pub fn take_back() {
+  if not @can_undo { return }
+  put_slate_away()
+  @history.undo(edit @sitting.board)
+}
+
+// During play, this puts a test's joins back. Once the noodles are known, it shows the test's
+// loops.
+pub fn revisit(position: Int) {
+  joins = copy @game.tests[position].joins
+  change_board(it => it.restore(joins))
+  @remark = :answer(position, false)
+  if @game.revealed() is some(noodles) { begin(:untangling(Knot { noodles, joins })) }
+}
+
 pub fn put_slate_away() {
-  if @is_slate_out { begin(:nothing) }
+  if not @is_slate_out { return }
+  if @game.is_solved { show_solved() } else { begin(:nothing) }
+}
+
+fn show_solved() {
+  noodles = @game.revealed() else return
+  @remark = :solved
+  begin(:lifted(noodles))
 }
 
 pub fn ask() {

@@ -2,7 +2,7 @@
 import ./play
 import ./rules/clue
 import ./rules/loops { count_loops }
-import ./rules/pairing { Pairing }
+import ./rules/pairing { Pair, Pairing }
 import ./words
 
 pub view Remark() {
@@ -12,6 +12,7 @@ pub view Remark() {
       :answer(test, is_repeat) => <Answer position={test} is_repeat={is_repeat}/>
       :contradiction(guess, test) => <Contradiction guess={guess} position={test}/>
       :wrong_but_possible => <WrongButPossible/>
+      :pinned(join) => <Pinned join={join}/>
       :solved => <Solved/>
     }
   </div>
@@ -36,7 +37,9 @@ view Answer(position: Int, is_repeat: Bool) {
   <h2><strong>{words.loops(test.loops)}</strong> " in test {position + 1}"</h2>
   <p>
     if is_repeat { "You've asked this before, so it's free. " }
-    if test.loops == play.game.noodle_count() {
+    if play.game.is_solved {
+      "These are the loops that the fork counted, with the noodles in gold and your joins in white."
+    } else if test.loops == play.game.noodle_count() {
       "Every noodle is a loop by itself. Name them!"
     } else if clue.find(play.game.tests, position) is some(found) {
       {words.explain(found)}
@@ -68,6 +71,19 @@ view WrongButPossible() {
       "Those pairs fit every test so far, but they aren't the noodles. You need more tests."
     }
   </p>
+}
+
+view Pinned(join: Pair) {
+  live is_still_pinned =
+    play.board.pins.get(join.low) == true and play.board.partners[join.low] == join.high
+
+  if @is_still_pinned {
+    <h2>"{words.pair(join)} is pinned"</h2>
+    <p>"To move those ends, first press {words.pair(join)} in your joins to take the pin out."</p>
+  } else {
+    <h2>"{words.pair(join)} is unpinned"</h2>
+    <p>"Those ends can be moved again."</p>
+  }
 }
 
 view Solved() {

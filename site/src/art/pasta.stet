@@ -7,6 +7,7 @@ import ./point { Point }
 pub table Dough | thickness: F64 | edge: Str | body: Str | shine: Str {
   noodle        | 19.0           | "#b9771c" | "#f2bd4e" | "#fde7a4"
   join          | 14.0           | "#a8803c" | "#fdeec2" | "#ffffff"
+  pinned        | 14.0           | "#24561f" | "#7fc453" | "#d5f3b0"
 }
 
 pub fn paint_strand(pen: Pen, points: [Point], dough: Dough, scale: F64 = 1.0) {
@@ -27,6 +28,7 @@ pub fn paint_pinch(pen: Pen, at: Point, dough: Dough) {
 pub table Glaze | lit: Str  | dark: Str | ink: Str {
   plain         | "#3f74a8" | "#234a73" | "#fffaf0"
   held          | "#ffe08a" | "#f0a81e" | "#3a2206"
+  pinned        | "#43903f" | "#245f27" | "#fffaf0"
 }
 
 pub fn paint_tag(pen: Pen, end: Int, at: Point, glaze: Glaze = :plain, scale: F64 = 1.0) {

@@ -5,7 +5,7 @@ import ../rules/pairing { Pairing }
 import ./brush { Pen }
 import ./fork
 import ./layout
-import ./pasta { Glaze }
+import ./pasta { Dough, Glaze }
 import ./plate
 import ./rack
 import ./rings { Knot }
@@ -14,11 +14,16 @@ import ./tangle
 import ./tips { Tip }
 
 // What's being acted out on the table.
-pub type Show = nothing | counting(loops: Int) | untangling(Knot) | lifting(noodles: Pairing)
+pub type Show =
+  | nothing
+  | counting(loops: Int)
+  | untangling(Knot)
+  | lifting(noodles: Pairing)
+  | lifted(noodles: Pairing)
 
 pub fn Show.seconds(self) -> F64 {
   match self {
-    :nothing => 0.0
+    :nothing | :lifted(_) => 0.0
     :counting(_) => fork.counting_seconds
     :untangling(_) => rings.untangling_seconds
     :lifting(noodles) => rack.seconds(noodles)
@@ -72,11 +77,14 @@ pub fn Easel.paint(self, scene: Scene) {
       fork.paint(@pen, fork.at_rest)
       rings.paint(@pen, knot, scene.age)
     }
-    :lifting(noodles) => {
-      rack.on_plate(@pen, scene.age, () => @paint_emptying_dish(scene, noodles))
-      rack.paint(@pen, noodles, scene.age)
-    }
+    :lifting(noodles) => @paint_finish(scene, noodles)
+    :lifted(noodles) => @paint_finish(Scene { ..scene, age: rack.seconds(noodles) }, noodles)
   }
+}
+
+fn Easel.paint_finish(self, scene: Scene, noodles: Pairing) {
+  rack.on_plate(@pen, scene.age, () => @paint_emptying_dish(scene, noodles))
+  rack.paint(@pen, noodles, scene.age)
 }
 
 fn Easel.paint_dish(self, scene: Scene) {
@@ -86,8 +94,7 @@ fn Easel.paint_dish(self, scene: Scene) {
   @copy_layer(@sauce)
   paint_tips(@pen, scene)
   for end in 0..count {
-    glaze: Glaze = if scene.held == end { :held } else { :plain }
-    pasta.paint_tag(@pen, end, layout.tag_at(end, count), glaze: glaze)
+    pasta.paint_tag(@pen, end, layout.tag_at(end, count), glaze: scene.glaze(end))
   }
 }
 
@@ -111,18 +118,23 @@ fn Easel.paint_emptying_dish(self, scene: Scene, noodles: Pairing) {
   }
 }
 
+fn Scene.glaze(self, end: Int) -> Glaze {
+  if @held == end { :held } else if @board.pins[end] { :pinned } else { :plain }
+}
+
 // Two tips that have met are painted as one strand, so that no other can pass between them.
 fn paint_tips(pen: Pen, scene: Scene) {
   for end, tip in scene.tips {
     partner = scene.board.partners[end]
     other = scene.tips[partner]
+    dough: Dough = if scene.board.pins[end] { :pinned } else { :join }
     if partner == end {
       pasta.paint_strand(pen, tip.points, if scene.held == end { :join } else { :noodle })
     } else if (tip.last_point() - other.last_point()).length() > 12.0 {
-      pasta.paint_strand(pen, tip.points, :join)
+      pasta.paint_strand(pen, tip.points, dough)
     } else if end < partner {
-      pasta.paint_strand(pen, tip.points + other.points.reversed(), :join)
-      pasta.paint_pinch(pen, tip.last_point(), :join)
+      pasta.paint_strand(pen, tip.points + other.points.reversed(), dough)
+      pasta.paint_pinch(pen, tip.last_point(), dough)
     }
   }
 }

@@ -1,0 +1,61 @@
+import test_tabs { css, wait }
+import ./art/layout
+import ./diner { headline, join, joins, noodles_of_dish_7, open_dish_7, paint_at, picture }
+
+with test_tabs
+
+test "a pinned join turns green, and stays put until its pin is taken out" {
+  tab = open_dish_7()
+  join(tab, "3-8 1-2")
+  tab.click("Pin 3–8")
+  join(tab, "1-8")
+  expect joins(tab) == "1-2 3-8" and headline(tab) == "3–8 is pinned"
+  tab.click("Loosen")
+  expect joins(tab) == "3-8" and tab.is_disabled("Loosen")
+  wait(2s)
+  expect paint_at(tab, layout.on_join(2, 7, 16, 0.5)) == :green
+
+  tab.click("Pin 3–8")
+  expect headline(tab) == "3–8 is unpinned"
+  join(tab, "1-8")
+  expect joins(tab) == "1-8"
+}
+
+test "Undo takes back each change to the joins, but no test" {
+  tab = open_dish_7()
+  expect tab.is_disabled("Undo")
+  diner.ask(tab, "1-9")
+  join(tab, "1-2 1-2")
+  tab.click("Undo")
+  expect joins(tab).starts_with("1-9 2-3")
+  tab.click("Undo")
+  expect joins(tab) == "1-9"
+  tab.click("Undo")
+  expect joins(tab) == "" and tab.is_disabled("Undo") and tab.count(css(".entry")) == 1
+}
+
+test "pressing a test puts its joins back, and Undo restores a pin that it took out" {
+  tab = open_dish_7()
+  diner.ask(tab, "")
+  diner.ask(tab, "5-12")
+  tab.click("Pin 5–12")
+  tab.click("Pin 1–2")
+  tab.click(css("li:last-child .entry"))
+  expect joins(tab) == "1-2 3-4 5-6 7-8 9-10 11-12 13-14 15-16"
+    and headline(tab) == "1 loop in test 1"
+  expect tab.texts(css(".chip[aria-pressed=true]")) == ["1–2"]
+  expect picture(tab).starts_with("A plate")
+  tab.click("Undo")
+  expect tab.texts(css(".chip[aria-pressed=true]")) == ["1–2", "5–12"]
+}
+
+test "once the dish is solved, pressing a test shows its real loops" {
+  tab = open_dish_7()
+  diner.ask(tab, "1-2 5-12 6-11")
+  diner.name(tab, noodles_of_dish_7)
+  tab.click(css(".entry"))
+  expect picture(tab)
+    == "A slate with 2 loops: 1, 11, 6, 8, 7, 9, 10, 14, 13, 16, 15, 3, 4, 2; 5, 12"
+  tab.click("Back to the dish")
+  expect picture(tab).starts_with("The noodles hang") and headline(tab).starts_with("Bravo!")
+}
