@@ -224,6 +224,36 @@ body {
   font-weight: 600;
 }
 
+.chef {
+  display: flex;
+  align-items: center;
+  gap: 0.75rem;
+}
+
+.possibilities {
+  flex: 1;
+  font-variant-numeric: tabular-nums;
+}
+
+.possibilities.counting p {
+  opacity: 0.35;
+}
+
+.bar {
+  height: 0.45rem;
+  margin-top: 0.2rem;
+  overflow: hidden;
+  border-radius: 1rem;
+  background: var(--rule);
+}
+
+.bar div {
+  height: 100%;
+  border-radius: inherit;
+  background: var(--basil);
+  transition: width 0.6s;
+}
+
 .notebook {
   display: flex;
   flex: 1;

@@ -1,5 +1,6 @@
 // The waiter's pad beside the dish, which has the player's joins and the buttons.
 import icons { Icon }
+import ./chef
 import ./hand
 import ./notebook { Notebook }
 import ./play
@@ -13,6 +14,12 @@ pub view Pad() {
     if not play.game.is_solved {
       <Moves/>
       <Joins/>
+      <div class="chef">
+        <chef.Possibilities/>
+        <button class="ghost small" disabled={not play.can_hint} on.click={play.take_hint()}>
+          <Icon name={icons.chef_hat}/>"Hint"
+        </button>
+      </div>
     }
     <Notebook/>
   </section>

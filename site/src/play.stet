@@ -14,6 +14,7 @@ pub type Remark =
   | contradiction(guess: Pairing, test: Int)
   | wrong_but_possible
   | pinned(join: Pair)
+  | hint
   | solved
 
 var sitting = Meal.serve(linked_dish() else Random.below(meal.dish_count))
@@ -26,6 +27,8 @@ pub var shows_begun = 0
 
 pub live game = @sitting.game
 pub live board = @sitting.board
+pub live hint_count = @sitting.hinted_turns.size
+pub live can_hint = not @game.tests.is_empty() and not @game.is_solved
 pub live can_undo = @history.can_undo() and not @game.is_solved
 pub live is_slate_out = @show is :untangling(_)
 
@@ -90,6 +93,13 @@ pub fn ask() {
   test = @sitting.game.ask(joins)
   @remark = :answer(test, test < known)
   begin(:counting(@game.tests[test].loops))
+}
+
+pub fn take_hint() {
+  if not @can_hint { return }
+  put_slate_away()
+  @sitting.take_hint()
+  @remark = :hint
 }
 
 pub fn name() {

@@ -1,4 +1,5 @@
 // What the pad says about the latest move.
+import ./chef
 import ./play
 import ./rules/clue
 import ./rules/loops { count_loops }
@@ -13,6 +14,7 @@ pub view Remark() {
       :contradiction(guess, test) => <Contradiction guess={guess} position={test}/>
       :wrong_but_possible => <WrongButPossible/>
       :pinned(join) => <Pinned join={join}/>
+      :hint => <chef.Hint/>
       :solved => <Solved/>
     }
   </div>
@@ -88,4 +90,8 @@ view Pinned(join: Pair) {
 
 view Solved() {
   <h2><strong>"Bravo!"</strong> " Solved in {words.turns(play.game.turns())}"</h2>
+  <p>
+    "That took {words.effort(play.game, play.hint_count)}. "
+    if not play.game.tests.is_empty() { "Press any test below to see the loops that it made." }
+  </p>
 }

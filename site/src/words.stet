@@ -1,10 +1,18 @@
 // How things are put on the screen, where ends are numbered from 1.
 import ./rules/clue { Clue }
+import ./rules/game { Game }
+import ./rules/odds { Odds }
 import ./rules/pairing { Pair }
 
 pub fn pair(ends: Pair) -> Text { "{ends.low + 1}–{ends.high + 1}" }
 pub fn loops(count: Int) -> Text { count.with_noun("loop", "loops") }
 pub fn turns(count: Int) -> Text { count.with_noun("turn", "turns") }
+
+pub fn effort(game: Game, hints: Int) -> Text {
+  tests = game.tests.size.with_noun("test", "tests")
+  misses = game.wrong_names.size.with_noun("wrong naming", "wrong namings")
+  "{tests}, {misses} and {hints.with_noun("hint", "hints")}"
+}
 
 fn both(pairs: (Pair, Pair)) -> Text { "{pair(pairs.0)} and {pair(pairs.1)}" }
 
@@ -30,4 +38,17 @@ pub fn summarize(clue: Clue) -> Text {
 pub fn describe_rings(rings: [List<Int>]) -> Text {
   listed = rings.map(ends => ends.map(end => "{end + 1}").join(", "))
   "A slate with {loops(rings.size)}: {listed.join("; ")}"
+}
+
+pub fn hint(odds: Odds) -> Text {
+  found = odds.hint()
+  certain = found.certain.map(pair).join(", ")
+  likeliest = found.likeliest else return "Only one dish fits: {certain}."
+  share =
+    "{odds.dishes_with(likeliest).with_commas()} of the {odds.dishes.with_commas()} possible dishes"
+  if found.certain.is_empty() {
+    "No noodle is certain yet. The best bet is {pair(likeliest)}, which is in {share}."
+  } else {
+    "You can be sure of {certain}. The next best bet is {pair(likeliest)}, which is in {share}."
+  }
 }

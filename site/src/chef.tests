@@ -1,0 +1,42 @@
+import test_tabs { BrowserTab, css, wait }
+import ./diner { advice, noodles_of_dish_7, open_dish_7 }
+
+with test_tabs
+
+fn possible(tab: BrowserTab) -> Text {
+  wait(1s)
+  tab.texts(css(".possibilities p")).join("")
+}
+
+test "the count of possible dishes falls with each test, and with a wrong naming that fits" {
+  tab = open_dish_7()
+  expect possible(tab) == "2,027,025 dishes are possible"
+  diner.ask(tab, "")
+  expect possible(tab) == "645,120 dishes are possible"
+  diner.name(tab, "1-16 2-3 4-5 6-7 8-9 10-11 12-13 14-15")
+  expect possible(tab) == "645,119 dishes are possible"
+  diner.ask(tab, noodles_of_dish_7)
+  expect possible(tab) == "1 dish is possible"
+}
+
+test "a hint needs a test, says only what follows from the tests, and is counted once" {
+  tab = open_dish_7()
+  expect tab.is_disabled("Hint")
+
+  // This is one swap from the noodles, so it makes seven loops, as 56 dishes would. Each of its
+  // joins is a noodle in all but the 14 dishes that swap it.
+  diner.ask(tab, "{noodles_of_dish_7} 1-2")
+  tab.click("Hint")
+  tab.click("Hint")
+  wait(1s)
+  expect advice(tab)
+    == "No noodle is certain yet. The best bet is 1–2, which is in 42 of the 56 possible dishes."
+
+  // Seven loops again, after a swap of the same two joins, leaves just the third way to join them.
+  diner.ask(tab, "1-4")
+  tab.click("Hint")
+  wait(1s)
+  expect advice(tab) == "Only one dish fits: 1–11, 2–4, 3–15, 5–12, 6–8, 7–9, 10–14, 13–16."
+  diner.name(tab, "1-11")
+  expect advice(tab).starts_with("That took 2 tests, 0 wrong namings and 2 hints.")
+}
