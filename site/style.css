@@ -39,12 +39,35 @@ body {
 
 .masthead {
   grid-area: masthead;
+  background: none;
   color: var(--paper);
 }
 
 .masthead h1 {
   font-size: 2rem;
   line-height: 1.15;
+}
+
+.menu {
+  display: flex;
+  align-items: center;
+  gap: 0.15rem;
+  margin-top: 0.5rem;
+}
+
+.menu button {
+  color: var(--paper);
+  white-space: nowrap;
+}
+
+.menu .segmented {
+  margin-inline-end: auto;
+  background: rgb(0 0 0 / 0.3);
+}
+
+.menu .segmented [aria-pressed="true"] {
+  background: var(--pasta);
+  color: var(--ink);
 }
 
 .masthead em {
@@ -134,7 +157,7 @@ body {
 }
 
 .pad header h2 {
-  margin-inline-end: auto;
+  margin: 0 auto 0 0;
   color: var(--faint-ink);
   font: 700 0.75rem var(--font-sans);
   letter-spacing: 0.09em;
@@ -143,7 +166,8 @@ body {
 
 .chips {
   display: grid;
-  grid-template: repeat(2, 2.1rem) / repeat(4, 1fr);
+  grid-template-columns: repeat(4, 1fr);
+  grid-auto-rows: 2.1rem;
   gap: 0.35rem;
 }
 

@@ -1,5 +1,8 @@
 // The page: the dish on one side, and the waiter's pad on the other.
+import widgets/dialog
+import widgets/tooltips
 import ./hand { EndButtons }
+import ./menu { Masthead }
 import ./pad { Pad }
 import ./picture { Picture }
 import ./play
@@ -12,9 +15,7 @@ view Page() {
       play.put_slate_away()
     }
   >
-    <header class="masthead">
-      <h1>"Count the " <em>"Noodle"</em> " Loops"</h1>
-    </header>
+    <Masthead/>
     <section class="place" aria-label="The dish">
       <div class="dish">
         <Picture/>
@@ -22,6 +23,8 @@ view Page() {
       </div>
     </section>
     <Pad/>
+    <dialog.ConfirmDialog/>
+    <tooltips.Tooltips/>
   </main>
 }
 

@@ -1,5 +1,5 @@
 // What the page tests do and read, in a player's terms.
-import test_tabs { BrowserTab, css, open_tab }
+import test_tabs { BrowserTab, TestColor, css, open_tab }
 import ./art/layout
 import ./art/point { Point }
 
@@ -42,10 +42,14 @@ pub fn advice(tab: BrowserTab) -> Text { tab.texts(css(".remark p")).join(" ") }
 
 pub type Paint = sauce | cream | noodle | green | other
 
+pub fn color_at(tab: BrowserTab, point: Point) -> TestColor {
+  scale = tab.bounding_box(css("canvas")).width / layout.width
+  tab.color_at(css("canvas"), point.x * scale, point.y * scale)
+}
+
 // What's painted at a point of the picture.
 pub fn paint_at(tab: BrowserTab, point: Point) -> Paint {
-  scale = tab.bounding_box(css("canvas")).width / layout.width
-  color = tab.color_at(css("canvas"), point.x * scale, point.y * scale)
+  color = color_at(tab, point)
   if color.a < 255 { return :other }
   if color.r > 120 and color.r > 2 * color.g { return :sauce }
   if color.g > 170 and color.g > color.r + 20 { return :green }

@@ -1,5 +1,4 @@
 // The list of tests so far, with the latest on top.
-import ./hand
 import ./play
 import ./rules/clue
 import ./rules/game { Test }
@@ -34,10 +33,7 @@ view Entry(position: Int, test: Test) {
 
   <button
     class="plain entry"
-    on.click={
-      hand.let_go()
-      play.revisit(position)
-    }
+    on.click={play.revisit(position)}
     class.evidence={is_evidence}
     aria-current={play.board.partners == test.joins.partners}
   >

@@ -1,7 +1,7 @@
 // The waiter's pad beside the dish, which has the player's joins and the buttons.
 import icons { Icon }
 import ./chef
-import ./hand
+import ./menu
 import ./notebook { Notebook }
 import ./play
 import ./remark { Remark }
@@ -20,6 +20,10 @@ pub view Pad() {
           <Icon name={icons.chef_hat}/>"Hint"
         </button>
       </div>
+    } else {
+      <div class="moves">
+        <button class="primary" on.click={menu.order_another()}>"Another dish"</button>
+      </div>
     }
     <Notebook/>
   </section>
@@ -27,23 +31,10 @@ pub view Pad() {
 
 view Moves() {
   <div class="moves">
-    <button
-      class="primary"
-      disabled={play.ready_joins is none}
-      on.click={
-        hand.let_go()
-        play.ask()
-      }
-    >
+    <button class="primary" disabled={play.ready_joins is none} on.click={play.ask()}>
       <Icon name={icons.sparkles}/>"Ask the fork"
     </button>
-    <button
-      disabled={play.ready_joins is none}
-      on.click={
-        hand.let_go()
-        play.name()
-      }
-    >
+    <button disabled={play.ready_joins is none} on.click={play.name()}>
       <Icon name={icons.utensils}/>"Name the noodles"
     </button>
   </div>
@@ -69,10 +60,7 @@ view Joins() {
         <button
           class="rest"
           style.grid-column="span {min(@loose / 2, 4)}"
-          on.click={
-            hand.let_go()
-            play.join_the_rest()
-          }
+          on.click={play.join_the_rest()}
         >
           "Join the rest"
         </button>

@@ -38,6 +38,7 @@ fn animate(canvas: HTMLCanvasElement) {
 
     move_tips(edit moving_tips, seconds)
     scene = Scene {
+      visible_noodles: play.game.revealed(),
       board: play.board,
       tips: moving_tips,
       held: hand.grip?.end,

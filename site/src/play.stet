@@ -1,10 +1,12 @@
 // The state of play, and every move that changes it.
-import router
+import storage
 import extra/undo
 import ./art/rings { Knot }
 import ./art/scene { Show }
+import ./hand
 import ./rules/board { Board }
-import ./rules/meal { DishNumber, Meal }
+import ./rules/diary { Diary }
+import ./rules/meal { Dish, Meal, Portion }
 import ./rules/pairing { Pair, Pairing }
 
 // What the pad has to say about the latest move.
@@ -17,7 +19,9 @@ pub type Remark =
   | hint
   | solved
 
-var sitting = Meal.serve(linked_dish() else Random.below(meal.dish_count))
+live saved = storage.slot("noodle-loops", Diary(), on.outside_change: follow_other_tab())
+
+var sitting = meal_for(@saved.value.latest)
 var history = undo.History<Board>.new()
 pub var remark = Remark.welcome
 pub var show = Show.nothing
@@ -25,6 +29,8 @@ pub var show = Show.nothing
 // This tells the picture to begin again, even if the new show is just like the last.
 pub var shows_begun = 0
 
+pub live dish = @sitting.dish
+pub live best = @saved.value.best(@dish.portion)
 pub live game = @sitting.game
 pub live board = @sitting.board
 pub live hint_count = @sitting.hinted_turns.size
@@ -35,9 +41,47 @@ pub live is_slate_out = @show is :untangling(_)
 // The joins that the fork could be asked about, or that could be named.
 pub live ready_joins = if @game.is_solved { none } else { @board.pairing() }
 
-fn linked_dish() -> DishNumber? { DishNumber.of(try router.query("dish")?.to_int()) }
+// This takes up where the last visit left off.
+pub fn open() { sit(@sitting) }
+
+pub fn any_dish(portion: Portion) -> Dish {
+  Dish { portion, number: Random.below(meal.dish_count) }
+}
+
+pub fn saved_meal(portion: Portion) -> Meal? { @saved.value.meal(portion) }
+
+fn meal_for(portion: Portion) -> Meal { saved_meal(portion) else Meal.serve(any_dish(portion)) }
+
+pub fn serve(ordered: Dish) {
+  sit(Meal.serve(ordered))
+  save()
+}
+
+pub fn switch_to(portion: Portion) {
+  if portion == @dish.portion { return }
+  sit(meal_for(portion))
+  save()
+}
+
+fn follow_other_tab() {
+  theirs = saved_meal(@dish.portion) else return
+  if theirs != @sitting { sit(theirs) }
+}
+
+fn sit(next: Meal) {
+  @sitting = next
+  @history.clear()
+  @remark = if @game.tests.is_empty() { :welcome } else { :answer(@game.tests.size - 1, false) }
+  if @game.is_solved { show_solved() } else { begin(:nothing) }
+}
+
+fn save() {
+  current = copy @sitting
+  @saved.change(it => it.keep(current))
+}
 
 fn begin(next: Show) {
+  hand.let_go()
   @show = next
   @shows_begun += 1
 }
@@ -45,8 +89,10 @@ fn begin(next: Show) {
 // The slate hides the joins, so it's put away before they change.
 fn change_board(change: fn(edit Board)) {
   if @game.is_solved { return }
+  hand.let_go()
   put_slate_away()
   @history.change(edit @sitting.board, change)
+  save()
 }
 
 pub fn join(a: Int, b: Int) {
@@ -65,6 +111,7 @@ pub fn take_back() {
   if not @can_undo { return }
   put_slate_away()
   @history.undo(edit @sitting.board)
+  save()
 }
 
 // During play, this puts a test's joins back. Once the noodles are known, it shows the test's
@@ -91,20 +138,27 @@ pub fn ask() {
   joins = @ready_joins else return
   known = @game.tests.size
   test = @sitting.game.ask(joins)
+  save()
   @remark = :answer(test, test < known)
-  begin(:counting(@game.tests[test].loops))
+  match @game.revealed() {
+    none => begin(:counting(@game.tests[test].loops))
+    some(noodles) => begin(:untangling(Knot { noodles, joins }))
+  }
 }
 
 pub fn take_hint() {
   if not @can_hint { return }
   put_slate_away()
   @sitting.take_hint()
+  save()
   @remark = :hint
 }
 
 pub fn name() {
   guess = @ready_joins else return
-  match @sitting.game.name(guess) {
+  verdict = @sitting.game.name(guess)
+  save()
+  match verdict {
     :right => {
       @remark = :solved
       begin(:lifting(guess))

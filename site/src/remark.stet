@@ -23,7 +23,10 @@ pub view Remark() {
 view Welcome() {
   <h2>"Which ends share a noodle?"</h2>
   <p>
-    if play.board.loose_count() > 0 {
+    if play.game.is_see_through {
+      "This sauce is thin enough to see through. Join the ends in any pairs you like, and ask the "
+      "fork. It will pull the loops apart, to show you what it counts."
+    } else if play.board.loose_count() > 0 {
       "{play.game.noodle_count()} noodles hide under the sauce. Drag one numbered end to another, or press both, to pinch them together. "
       "When none is loose, the fork can count your loops."
     } else {
@@ -92,6 +95,7 @@ view Solved() {
   <h2><strong>"Bravo!"</strong> " Solved in {words.turns(play.game.turns())}"</h2>
   <p>
     "That took {words.effort(play.game, play.hint_count)}. "
+    if play.best is some(best) { "Your best without hints is {words.turns(best)}. " }
     if not play.game.tests.is_empty() { "Press any test below to see the loops that it made." }
   </p>
 }

@@ -1,7 +1,7 @@
 // One frame of the picture, as a plain value, so that a frame that's like the last can be skipped.
 import browser
 import ../rules/board { Board }
-import ../rules/pairing { Pairing }
+import ../rules/pairing { Pair, Pairing }
 import ./brush { Pen }
 import ./fork
 import ./layout
@@ -31,7 +31,14 @@ pub fn Show.seconds(self) -> F64 {
 }
 
 // `age` is how many seconds of the show have been played.
-pub data Scene { board: Board, tips: List<Tip>, held: Int?, show: Show, age: F64 }
+pub data Scene {
+  visible_noodles: Pairing?,
+  board: Board,
+  tips: List<Tip>,
+  held: Int?,
+  show: Show,
+  age: F64,
+}
 
 // The plate and the sauce take hundreds of strokes, so each is painted once, on a canvas of its
 // own.
@@ -90,8 +97,13 @@ fn Easel.paint_finish(self, scene: Scene, noodles: Pairing) {
 fn Easel.paint_dish(self, scene: Scene) {
   count = scene.board.size()
   @copy_layer(@plate)
-  for end in 0..count { pasta.paint_strand(@pen, layout.stub(end, count), :noodle) }
-  @copy_layer(@sauce)
+  if scene.visible_noodles is some(noodles) {
+    @paint_tangle(noodles.pairs(), count, 1.0)
+  } else {
+    for end in 0..count { pasta.paint_strand(@pen, layout.stub(end, count), :noodle) }
+    @copy_layer(@sauce)
+  }
+
   paint_tips(@pen, scene)
   for end in 0..count {
     pasta.paint_tag(@pen, end, layout.tag_at(end, count), glaze: scene.glaze(end))
@@ -103,19 +115,25 @@ fn Easel.paint_emptying_dish(self, scene: Scene, noodles: Pairing) {
   count = noodles.size()
   lying = rack.still_lying(noodles, scene.age)
   @copy_layer(@plate)
-  @copy_layer(@sauce)
-  for noodle in lying {
-    pasta.paint_strand(@pen, tangle.route(noodle, count), :noodle)
-  }
-
-  @pen.global_alpha = 1.0 - 0.6 * rack.opening(scene.age)
-  @copy_layer(@sauce)
+  @paint_tangle(lying, count, rack.opening(scene.age))
   @pen.global_alpha = 1.0 - rack.opening(scene.age)
   paint_tips(@pen, scene)
   @pen.global_alpha = 1.0
   for noodle in lying {
     for end in [noodle.low, noodle.high] { pasta.paint_tag(@pen, end, layout.tag_at(end, count)) }
   }
+}
+
+// `clarity` goes from 0, where the sauce hides the noodles, to 1, where it only tints them.
+fn Easel.paint_tangle(self, noodles: [Pair], end_count: Int, clarity: F64) {
+  @copy_layer(@sauce)
+  for noodle in noodles {
+    pasta.paint_strand(@pen, tangle.route(noodle, end_count), :noodle)
+  }
+
+  @pen.global_alpha = 1.0 - 0.78 * clarity
+  @copy_layer(@sauce)
+  @pen.global_alpha = 1.0
 }
 
 fn Scene.glaze(self, end: Int) -> Glaze {

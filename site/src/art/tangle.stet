@@ -1,6 +1,7 @@
 // The way that a noodle winds about under the sauce. It's made up from the noodle's two ends when
 // it comes to be drawn, and is only for show.
-import random
+import math { tau }
+import random { Rng }
 import ../rules/pairing { Pair }
 import ./layout { center }
 import ./point { Point }
@@ -9,15 +10,29 @@ import ./point { Point }
 pub fn route(noodle: Pair, end_count: Int) -> List<Point> {
   var rng = random.new(noodle.low * end_count + noodle.high)
   (first, last) = (layout.stub(noodle.low, end_count), layout.stub(noodle.high, end_count))
-  var corners = heading_in(first), angle = layout.end_angle(noodle.low, end_count)
-  for _ in 0..3 {
-    angle -= 1.4 + 0.9 * rng.float()
-    corners.push(center + Point.polar(110.0 + 130.0 * rng.float(), angle))
-  }
 
-  corners.append(heading_in(last).reversed())
+  // Most random routes have a kink somewhere, so this takes the gentlest of many.
+  sketches =
+    List.filled_by(40, _ => heading_in(first) + bends(edit rng) + heading_in(last).reversed())
+  var corners = sketches.min_by(it => -tightest_radius(it)) else panic("there are some sketches")
   for _ in 0..3 { corners = rounded(corners) }
   first + corners + last.reversed()
+}
+
+fn bends(edit rng: Rng) -> List<Point> {
+  List.filled_by(3, _ => center + Point.polar(90.0 + 170.0 * rng.float(), tau * rng.float()))
+}
+
+// Roughly the radius of the sharpest turn, once the corners have been rounded.
+fn tightest_radius(corners: [Point]) -> F64 {
+  var tightest = F64.infinity()
+  for i in 2..corners.size {
+    (into, out) = (corners[i - 1] - corners[i - 2], corners[i] - corners[i - 1])
+    turn = (into.x * out.y - into.y * out.x).atan2(into.x * out.x + into.y * out.y)
+    tightest = min(tightest, min(into.length(), out.length()) / (turn.abs() / 2.0).tan())
+  }
+
+  tightest
 }
 
 // A stub's inner end, and a point further on in the same direction.

@@ -1,4 +1,5 @@
 // All that belongs to one sitting: which dish was served, the game, and the player's joins.
+import json { Json }
 import random
 import ./board { Board }
 import ./game { Game }
@@ -8,13 +9,37 @@ pub const dish_count = 1_000_000
 
 pub type DishNumber = Int where 0 <= it < dish_count
 
-pub data Meal { number: DishNumber, game: Game, board: Board, hinted_turns: List<Int> = [] }
+pub table Portion | label: Str | noodle_count: Int | is_see_through: Bool {
+  practice        | "Practice" | 3                 | true
+  lunch           | "10 ends"  | 5                 | false
+  dinner          | "16 ends"  | 8                 | false
+}
 
-// The same number always serves the same noodles.
-pub fn Meal.serve(number: DishNumber) -> Meal {
-  var rng = random.new(number)
-  game = Game(Pairing.shuffled(8, edit rng))
-  Meal { number, board: Board(game.end_count()), game }
+pub Portion is Json
+
+pub data Dish { portion: Portion, number: DishNumber }
+pub Dish is Json
+
+pub data Meal { dish: Dish, game: Game, board: Board, hinted_turns: List<Int> = [] }
+pub Meal is Json
+
+// The same dish always has the same noodles.
+pub fn Meal.serve(dish: Dish) -> Meal {
+  claim result.game.end_count() == 2 * dish.portion.noodle_count
+  claim (result.game.revealed() is none) == (dish.portion != :practice)
+
+  var rng = random.new(dish.number)
+  noodles = Pairing.shuffled(dish.portion.noodle_count, edit rng)
+  Meal {
+    dish,
+    board: Board(noodles.size()),
+    game: Game(noodles, is_see_through: dish.portion.is_see_through),
+  }
+}
+
+// Whether there's any work that a new dish would throw away.
+pub fn Meal.is_under_way(self) -> Bool {
+  @game.turns() > 0 and not @game.is_solved and not @game.is_see_through
 }
 
 // A hint only changes after a turn, so a second look at the same one isn't counted.

@@ -1,0 +1,65 @@
+// The title, the choice of portion, and ordering a new dish.
+import icons { Icon }
+import router
+import widgets/dialog
+import ./play
+import ./rules/meal { Dish, DishNumber, Portion }
+
+task open {
+  play.open()
+  dish = linked_dish() else return
+
+  // The link has done its job, and a reload mustn't bring its dish back in place of a later one.
+  router.replace("/")
+  if play.saved_meal(dish.portion)?.dish == dish {
+    play.switch_to(dish.portion)
+  } else {
+    order(dish)
+  }
+}
+
+fn linked_dish() -> Dish? {
+  portion = try Portion.from_name(router.query("portion") else "dinner")
+  Dish { portion, number: try DishNumber.of(try router.query("dish")?.to_int()) }
+}
+
+action order(dish: Dish) {
+  skip if running
+
+  if play.saved_meal(dish.portion)?.is_under_way() == true {
+    is_sure = await dialog.confirm(
+      "Send your dish back for another?",
+      detail: "You haven't solved it yet, and your tests of it will be lost.",
+      accept: "Send it back",
+      decline: "Keep it",
+    )
+    if not is_sure { return }
+  }
+
+  play.serve(dish)
+}
+
+pub fn order_another() { order(play.any_dish(play.dish.portion)) }
+
+pub view Masthead() {
+  <header class="masthead dark">
+    <h1>"Count the " <em>"Noodle"</em> " Loops"</h1>
+    <div class="menu">
+      <div class="segmented" role="group" aria-label="Portion">
+        for portion in Portion.all {
+          <button aria-pressed={portion == play.dish.portion} on.click={play.switch_to(portion)}>
+            {portion.label}
+          </button>
+        }
+      </div>
+      <button
+        class="ghost icon"
+        aria-label="New dish"
+        data-tip="New dish"
+        on.click={order_another()}
+      >
+        <Icon name={icons.refresh_cw}/>
+      </button>
+    </div>
+  </header>
+}

@@ -1,0 +1,113 @@
+import test_tabs { css, open_tab, wait }
+import ./art/point { along_points }
+import ./art/tangle
+import ./diner { advice, headline, joins, noodles_of_dish_7, open_dish_7, paint_at, picture }
+import ./rules/samples { paired }
+
+with test_tabs
+
+test "a reload keeps the dish, its tests, the joins and the pins" {
+  tab = open_dish_7()
+  diner.ask(tab, "")
+  diner.join(tab, "5-12")
+  tab.click("Pin 5–12")
+  tab.reload()
+  expect headline(tab) == "1 loop in test 1"
+    and tab.texts(css(".chip[aria-pressed=true]")) == ["5–12"]
+  diner.name(tab, noodles_of_dish_7)
+  tab.reload()
+  expect headline(tab) == "Bravo! Solved in 1 turn" and picture(tab).starts_with("The noodles hang")
+}
+
+test "each portion keeps its own meal, and an end in the hand isn't carried over" {
+  tab = open_dish_7()
+  diner.ask(tab, "")
+  tab.click("End 16")
+  tab.click("10 ends")
+  expect tab.count(css(".noodle-end")) == 10 and tab.count(css(".entry")) == 0
+  expect tab.texts(css(".possibilities p")) == ["945 dishes are possible"]
+    and tab.is_disabled("Undo")
+  diner.join(tab, "1-10")
+  expect joins(tab) == "1-10"
+  tab.click("16 ends")
+  expect headline(tab) == "1 loop in test 1" and tab.count(css(".chip")) == 8
+}
+
+test "a new dish asks before it throws tests away" {
+  tab = open_dish_7()
+  diner.ask(tab, "")
+  tab.click("New dish")
+  tab.click("Keep it")
+  expect tab.count(css(".entry")) == 1
+  tab.click("New dish")
+  tab.click("Send it back")
+  diner.name(tab, noodles_of_dish_7)
+  tab.reload()
+  expect tab.texts(css(".turns")) == ["1 turn, with 1 wrong naming"]
+}
+
+test "a link takes up its own dish again, asks before it replaces another, and may be nonsense" {
+  tab = open_dish_7()
+  diner.ask(tab, "")
+  tab.visit("/?dish=7")
+  expect tab.count(css(".entry")) == 1 and not tab.is_visible("Keep it")
+  tab.visit("/?dish=8")
+  tab.click("Keep it")
+  tab.visit("/?dish=-3&portion=feast")
+  expect tab.count(css(".entry")) == 1 and not tab.is_visible("Keep it")
+}
+
+test "two tabs take turns at the same dish, and neither loses the other's test" {
+  first = open_dish_7()
+  second = open_tab("/")
+  diner.ask(first, "")
+  second.click("End 1")
+  diner.ask(first, "5-12")
+  diner.ask(second, "2-4")
+  expect first.texts(css(".entry .count")) == ["3 loops", "2 loops", "1 loop"]
+}
+
+test "the best result is remembered from one dish to the next" {
+  tab = open_dish_7()
+  diner.ask(tab, "")
+  diner.name(tab, noodles_of_dish_7)
+  tab.click("Another dish")
+  tab.visit("/?dish=7")
+  diner.ask(tab, "")
+  diner.ask(tab, "5-12")
+  diner.name(tab, noodles_of_dish_7)
+  expect headline(tab) == "Bravo! Solved in 2 turns"
+  expect advice(tab).contains("Your best without hints is 1 turn.")
+}
+
+test "saved text that can't be read gives way to a fresh dish" {
+  tab = open_dish_7()
+  diner.ask(tab, "")
+  saved = tab.stored(:local, "noodle-loops") else panic("nothing was saved")
+  tab.store(:local, "noodle-loops", saved.replace(`"loops":1`, `"loops":5`), is_heard: false)
+  tab.reload()
+  expect headline(tab) == "Which ends share a noodle?" and tab.count(css(".noodle-end")) == 16
+}
+
+test "a practice dish shows its noodles, and the fork pulls its loops apart" {
+  tab = open_tab("/?dish=7&portion=practice")
+  wait(200ms)
+  for noodle in paired("1-6 2-5 3-4").pairs() {
+    expect paint_at(tab, along_points(tangle.route(noodle, 6), 0.5)) != :sauce
+  }
+
+  diner.ask(tab, "")
+  expect headline(tab) == "2 loops in test 1"
+    and picture(tab) == "A slate with 2 loops: 1, 6, 5, 2; 3, 4"
+}
+
+test "dishes whose noodles are hidden look alike" {
+  tab = open_dish_7()
+  spots =
+    paired(noodles_of_dish_7).pairs().map(noodle => along_points(tangle.route(noodle, 16), 0.5))
+  wait(1s)
+  over_dish_7 = spots.map(spot => diner.color_at(tab, spot))
+  tab.visit("/?dish=8")
+  wait(1s)
+  expect spots.map(spot => diner.color_at(tab, spot)) == over_dish_7
+}
