@@ -16,6 +16,10 @@
   --radius: 10px;
 }
 
+html {
+  background: var(--cloth);
+}
+
 /* The tablecloth is a dark gingham, lit from above the plate. */
 body {
   --stripe: rgb(255 255 255 / 0.035) 0 44px, transparent 44px 88px;
@@ -236,6 +240,10 @@ body {
   line-height: 1.45;
 }
 
+.pair {
+  white-space: nowrap;
+}
+
 .moves {
   display: flex;
   gap: 0.5rem;
@@ -246,6 +254,12 @@ body {
   min-height: 2.8rem;
   font-size: 1rem;
   font-weight: 600;
+}
+
+.moves button:not(.primary) {
+  border: 1px solid #d9b565;
+  background: #f8dc9a;
+  color: var(--ink);
 }
 
 .chef {
@@ -369,4 +383,71 @@ body {
   color: var(--faint-ink);
   font-size: 0.75rem;
   white-space: nowrap;
+}
+
+/* On a narrow screen everything is in one column, and the page scrolls in place of the notebook. */
+@media (max-width: 52rem) {
+  .bistro {
+    grid-template: "masthead" "place" "pad" 1fr / minmax(0, 1fr);
+    gap: 0.4rem;
+    max-width: 38rem;
+    height: auto;
+    min-height: 100dvh;
+    padding: 0.6rem 0.5rem;
+  }
+
+  .masthead {
+    padding-inline: 0.25rem;
+  }
+
+  .masthead h1 {
+    font-size: 1.6rem;
+  }
+
+  .place {
+    container-type: inline-size;
+  }
+
+  .dish {
+    width: min(100cqw, 105dvh);
+  }
+
+  .noodle-end:focus-visible {
+    outline-offset: -0.4rem;
+  }
+
+  .slate-cover span {
+    padding: 0.15rem 0.8rem;
+    translate: 0 0.3rem;
+  }
+
+  .pad {
+    gap: 0.6rem;
+    padding: 0.8rem 0.9rem;
+    overflow: visible;
+  }
+
+  .remark {
+    min-height: 6.2rem;
+  }
+
+  .remark h2 {
+    margin-bottom: 0.1rem;
+    font-size: 1.2rem;
+    line-height: 1.8rem;
+  }
+
+  .remark h2 strong {
+    font-size: 1.6rem;
+  }
+
+  .remark p {
+    font-size: 0.875rem;
+    line-height: 1.35;
+  }
+
+  .moves button {
+    padding-inline: 0.4rem;
+    font-size: 0.95rem;
+  }
 }

@@ -1,4 +1,5 @@
 import test_tabs { css, open_tab, wait }
+import ./diner
 
 with test_tabs
 
@@ -8,4 +9,15 @@ test "the page opens on a plate with a heap of red sauce" {
   box = tab.bounding_box(css("canvas"))
   sauce = tab.color_at(css("canvas"), box.width * 0.3, box.height * 0.5)
   expect sauce.a == 255 and sauce.r > 2 * sauce.g
+}
+
+test "on a phone, the dish and its buttons fit on one screen" {
+  tab = diner.open_dish_7()
+  tab.resize(360, 700)
+  diner.ask(tab, "")
+  diner.ask(tab, "5-11")
+  expect not tab.overflows_horizontally(css("html"))
+  button = tab.bounding_box("Name the noodles")
+  expect button.y + button.height <= 700.0 and tab.bounding_box(css("canvas")).y > 0.0
+  expect tab.bounding_box("End 1").width >= 40.0
 }

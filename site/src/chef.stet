@@ -1,5 +1,6 @@
 // The chef, who looks over the player's shoulder, counts what's still possible and gives hints.
 import ./play
+import ./prose { Prose }
 import ./rules/odds { Evidence, Odds, Survey }
 import ./words
 
@@ -53,6 +54,6 @@ pub view Possibilities() {
 pub view Hint() {
   <h2>"The chef studies your tests"</h2>
   <p>
-    if @current_odds is some(found) { {words.hint(found)} } else { "One moment…" }
+    if @current_odds is some(found) { <Prose text={words.hint(found)}/> } else { "One moment…" }
   </p>
 }

@@ -59,7 +59,7 @@ view Joins() {
       if @loose > 0 {
         <button
           class="rest"
-          style.grid-column="span {min(@loose / 2, 4)}"
+          style.grid-column="span {4 - play.board.joins().size % 4}"
           on.click={play.join_the_rest()}
         >
           "Join the rest"

@@ -1,6 +1,7 @@
 // What the pad says about the latest move.
 import ./chef
 import ./play
+import ./prose { Prose }
 import ./rules/clue
 import ./rules/loops { count_loops }
 import ./rules/pairing { Pair, Pairing }
@@ -47,7 +48,7 @@ view Answer(position: Int, is_repeat: Bool) {
     } else if test.loops == play.game.noodle_count() {
       "Every noodle is a loop by itself. Name them!"
     } else if clue.find(play.game.tests, position) is some(found) {
-      {words.explain(found)}
+      <Prose text={words.explain(found)}/>
     } else {
       "Drag an end to a new partner, which changes two joins, and ask again. You're after {play.game.noodle_count()}."
     }

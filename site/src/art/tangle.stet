@@ -12,15 +12,21 @@ pub fn route(noodle: Pair, end_count: Int) -> List<Point> {
   (first, last) = (layout.stub(noodle.low, end_count), layout.stub(noodle.high, end_count))
 
   // Most random routes have a kink somewhere, so this takes the gentlest of many.
-  sketches =
-    List.filled_by(40, _ => heading_in(first) + bends(edit rng) + heading_in(last).reversed())
+  sketches = List.filled_by(
+    40,
+    _ => heading_in(first) + bends(end_count, edit rng) + heading_in(last).reversed(),
+  )
   var corners = sketches.min_by(it => -tightest_radius(it)) else panic("there are some sketches")
   for _ in 0..3 { corners = rounded(corners) }
   first + corners + last.reversed()
 }
 
-fn bends(edit rng: Rng) -> List<Point> {
-  List.filled_by(3, _ => center + Point.polar(90.0 + 170.0 * rng.float(), tau * rng.float()))
+// A small dish has plainer noodles, since they're meant to be followed by eye.
+fn bends(end_count: Int, edit rng: Rng) -> List<Point> {
+  List.filled_by(
+    if end_count > 6 { 3 } else { 2 },
+    _ => center + Point.polar(90.0 + 170.0 * rng.float(), tau * rng.float()),
+  )
 }
 
 // Roughly the radius of the sharpest turn, once the corners have been rounded.
