@@ -2,19 +2,14 @@
 import widgets/dialog
 import widgets/tooltips
 import ./hand { EndButtons }
+import ./help { Help }
 import ./menu { Masthead }
 import ./pad { Pad }
 import ./picture { Picture }
 import ./play
 
 view Page() {
-  <main
-    class="bistro"
-    on.keydown.escape={
-      hand.let_go()
-      play.put_slate_away()
-    }
-  >
+  <main class="bistro" on.keydown={help.hear_key(event)}>
     <Masthead/>
     <section class="place" aria-label="The dish">
       <div class="dish">
@@ -23,6 +18,7 @@ view Page() {
       </div>
     </section>
     <Pad/>
+    <Help/>
     <dialog.ConfirmDialog/>
     <tooltips.Tooltips/>
   </main>

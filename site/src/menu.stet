@@ -2,6 +2,7 @@
 import icons { Icon }
 import router
 import widgets/dialog
+import ./help
 import ./play
 import ./rules/meal { Dish, DishNumber, Portion }
 
@@ -59,6 +60,14 @@ pub view Masthead() {
         on.click={order_another()}
       >
         <Icon name={icons.refresh_cw}/>
+      </button>
+      <button
+        class="ghost icon"
+        aria-label="How to play"
+        data-tip="How to play"
+        on.click={help.open()}
+      >
+        <Icon name={icons.circle_question_mark}/>
       </button>
     </div>
   </header>

@@ -34,7 +34,11 @@ view Moves() {
     <button class="primary" disabled={play.ready_joins is none} on.click={play.ask()}>
       <Icon name={icons.sparkles}/>"Ask the fork"
     </button>
-    <button disabled={play.ready_joins is none} on.click={play.name()}>
+    <button
+      data-tip="Say that your joins are the real noodles"
+      disabled={play.ready_joins is none}
+      on.click={play.name()}
+    >
       <Icon name={icons.utensils}/>"Name the noodles"
     </button>
   </div>
@@ -72,6 +76,7 @@ view Joins() {
 view Chip(pair: Pair) {
   <button
     class="chip"
+    data-tip="Pin a join that you're sure of"
     aria-label="Pin {words.pair(pair)}"
     aria-pressed={play.board.pins.get(pair.low) == true}
     on.click={play.toggle_pin(pair.low)}

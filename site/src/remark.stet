@@ -1,5 +1,6 @@
 // What the pad says about the latest move.
 import ./chef
+import ./help
 import ./play
 import ./prose { Prose }
 import ./rules/clue
@@ -29,10 +30,11 @@ view Welcome() {
       "fork. It will pull the loops apart, to show you what it counts."
     } else if play.board.loose_count() > 0 {
       "{play.game.noodle_count()} noodles hide under the sauce. Drag one numbered end to another, or press both, to pinch them together. "
-      "When none is loose, the fork can count your loops."
+      "When none is loose, the fork can count your loops. "
+      <button class="link" on.click={help.open()}>"How does it work?"</button>
     } else {
       "Every end is joined, so ask the fork how many closed loops that makes. "
-      "The right joins make {play.game.noodle_count()}, one for each noodle."
+      "The right joins make {play.game.noodle_count()}, one for each noodle. When you think that you have them, name them."
     }
   </p>
 }
