@@ -1,5 +1,6 @@
 // The page: the dish on one side, and the waiter's pad on the other.
 import widgets/dialog
+import widgets/toasts
 import widgets/tooltips
 import ./hand { EndButtons }
 import ./help { Help }
@@ -20,6 +21,7 @@ view Page() {
     <Pad/>
     <Help/>
     <dialog.ConfirmDialog/>
+    <toasts.ToastList/>
     <tooltips.Tooltips/>
   </main>
 }

@@ -1,10 +1,13 @@
 // The title, the choice of portion, and ordering a new dish.
+import browser
 import icons { Icon }
 import router
 import widgets/dialog
+import widgets/toasts
 import ./help
 import ./play
 import ./rules/meal { Dish, DishNumber, Portion }
+import ./words
 
 task open {
   play.open()
@@ -42,6 +45,18 @@ action order(dish: Dish) {
 
 pub fn order_another() { order(play.any_dish(play.dish.portion)) }
 
+// The link says which dish to serve, and has none of this player's tests.
+pub action share() {
+  skip if running
+
+  link = "{window.location.origin}/?dish={play.dish.number}&portion={play.dish.portion.name}"
+  if await Clipboard.write("{words.challenge(play.game, play.hint_count)} {link}") {
+    toasts.show("Copied a link to this dish.", kind: :success)
+  } else {
+    toasts.show("This browser wouldn't copy the link, so here it is: {link}", duration: 0s)
+  }
+}
+
 pub view Masthead() {
   <header class="masthead dark">
     <h1>"Count the " <em>"Noodle"</em> " Loops"</h1>
@@ -53,22 +68,19 @@ pub view Masthead() {
           </button>
         }
       </div>
-      <button
-        class="ghost icon"
-        aria-label="New dish"
-        data-tip="New dish"
-        on.click={order_another()}
-      >
+      <IconButton label="New dish" on.click={order_another()}>
         <Icon name={icons.refresh_cw}/>
-      </button>
-      <button
-        class="ghost icon"
-        aria-label="How to play"
-        data-tip="How to play"
-        on.click={help.open()}
-      >
+      </IconButton>
+      <IconButton label="Share this dish" on.click={share()}>
+        <Icon name={icons.share_2}/>
+      </IconButton>
+      <IconButton label="How to play" on.click={help.open()}>
         <Icon name={icons.circle_question_mark}/>
-      </button>
+      </IconButton>
     </div>
   </header>
+}
+
+view IconButton(label: Str, children: view(), ...button) {
+  <button class="ghost icon" aria-label={label} data-tip={label} ...>children()</button>
 }

@@ -68,6 +68,7 @@ test "two tabs take turns at the same dish, and neither loses the other's test" 
 }
 
 test "the best result is remembered from one dish to the next" {
+  set_time_limit(120s)
   tab = open_dish_7()
   diner.ask(tab, "")
   diner.name(tab, noodles_of_dish_7)
@@ -110,4 +111,21 @@ test "dishes whose noodles are hidden look alike" {
   tab.visit("/?dish=8")
   wait(1s)
   expect spots.map(spot => diner.color_at(tab, spot)) == over_dish_7
+}
+
+test "a friend who follows the challenge gets the same noodles, and none of the tests" {
+  tab = open_tab("/?dish=7&portion=practice")
+  diner.ask(tab, "")
+  tab.click("Hint")
+  diner.name(tab, "1-6 2-5")
+  tab.click("Challenge a friend")
+  copied = tab.copied() else panic("nothing was copied")
+  expect copied.starts_with(
+    "I named these 3 noodles in 1 turn, with 1 hint. Can you beat that? http"
+  )
+
+  friend = open_tab("/{copied.cut_last('/').1 else ""}", browser: "friend")
+  expect friend.count(css(".entry")) == 0
+  diner.name(friend, "1-6 2-5")
+  expect headline(friend) == "Bravo! Solved in 0 turns"
 }

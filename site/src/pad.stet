@@ -23,6 +23,7 @@ pub view Pad() {
     } else {
       <div class="moves">
         <button class="primary" on.click={menu.order_another()}>"Another dish"</button>
+        <button on.click={menu.share()}>"Challenge a friend"</button>
       </div>
     }
     <Notebook/>

@@ -5,7 +5,8 @@ import ./board { Board }
 import ./game { Game }
 import ./pairing { Pairing }
 
-pub const dish_count = 1_000_000
+// There are far more numbers than pairings, so that any pairing may be served.
+pub const dish_count = 1_000_000_000
 
 pub type DishNumber = Int where 0 <= it < dish_count
 
