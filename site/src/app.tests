@@ -1,4 +1,5 @@
 import test_tabs { css, open_tab, wait }
+import ./art/point { Point }
 import ./diner
 
 with test_tabs
@@ -20,4 +21,19 @@ test "on a phone, the dish and its buttons fit on one screen" {
   button = tab.bounding_box("Name the noodles")
   expect button.y + button.height <= 700.0 and tab.bounding_box(css("canvas")).y > 0.0
   expect tab.bounding_box("End 1").width >= 40.0
+}
+
+test "no run of random clicks, keys and reloads breaks the page" {
+  set_time_limit(120s)
+  tab = open_tab("/?dish=7&portion={each("practice", "lunch")}")
+  tab.set_frame_rate(5)
+  tab.run_random_steps(150)
+}
+
+test "with reduced motion, the noodles are on the rack at once" {
+  tab = diner.open_dish_7()
+  tab.set_reduced_motion(true)
+  diner.name(tab, diner.noodles_of_dish_7)
+  wait(400ms)
+  expect diner.paint_at(tab, Point { x: 920.0, y: 46.0 }) == :noodle
 }

@@ -10,13 +10,21 @@ data Press { end: Int, pointer_id: Int, dragged_to: Point? = none }
 var picked: Int? = none
 var press: Press? = none
 
-// A mouse sends a click at the end of a drag, which mustn't pick the end up again.
+// A mouse sends a click at the end of a drag, even an abandoned one, and that mustn't pick the end
+// up again.
 var has_just_dragged = false
 
 pub live grip: Grip? = if @press is some(press) and press.dragged_to is some(pointer) {
   Grip { end: press.end, pointer }
 } else {
   @picked.map(end => Grip { end })
+}
+
+// The end in the hand, and the one that it would be joined to if it were dropped now.
+pub live lit_ends: List<Int> = match @grip {
+  none => []
+  some(Grip { end, pointer: none }) => [end]
+  some(Grip { end, pointer: some(at) }) => [end, layout.end_near(at, play.board.size()) else end]
 }
 
 pub fn let_go() {
@@ -26,7 +34,7 @@ pub fn let_go() {
 
 fn choose(end: Int, event: PointerEvent) {
   is_from_keyboard = event.click_count == 0
-  if @has_just_dragged and not is_from_keyboard { return }
+  if replace(edit @has_just_dragged, false) and not is_from_keyboard { return }
   match @picked.take() {
     none => @picked = end
     some(first) => if first != end { play.join(first, end) }
@@ -45,13 +53,13 @@ fn drag(event: PointerEvent) {
   if is_home and current.dragged_to is none { return }
   @press = Press { ..current, dragged_to: pointer }
   @picked = none
+  @has_just_dragged = true
 }
 
 fn release(event: PointerEvent) {
   current = own_press(event) else return
   @press = none
   if current.dragged_to is none { return }
-  @has_just_dragged = true
   target = layout.end_near(pointer_at(current.end, event), play.board.size()) else return
   if target != current.end { play.join(current.end, target) }
 }

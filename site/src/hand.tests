@@ -69,3 +69,18 @@ test "a join is drawn over the sauce, until it's loosened" {
   wait(1s)
   expect paint_at(tab, pinch) == :sauce
 }
+
+test "a drag lights the end that it's over, and Escape abandons it" {
+  tab = diner.open_dish_7()
+  beside_the_number = layout.tag_at(7, 16) + Point { x: -24.0 }
+  tab.hover("End 1")
+  tab.pointer_down()
+  tab.hover("End 8")
+  wait(400ms)
+  expect paint_at(tab, beside_the_number) == :noodle
+  tab.press("escape")
+  tab.pointer_up()
+  wait(400ms)
+  expect paint_at(tab, beside_the_number) == :other
+  expect joins(tab) == "" and tab.count(css("[aria-pressed=true].noodle-end")) == 0
+}

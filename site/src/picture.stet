@@ -38,10 +38,10 @@ fn animate(canvas: HTMLCanvasElement) {
 
     move_tips(edit moving_tips, seconds)
     scene = Scene {
-      visible_noodles: play.game.revealed(),
+      visible_noodles: if play.game.is_see_through { play.game.revealed() } else { none },
       board: play.board,
       tips: moving_tips,
-      held: hand.grip?.end,
+      lit_ends: hand.lit_ends,
       show: play.show,
       age,
     }

@@ -169,7 +169,7 @@ pub fn name() {
     }
     :wrong_but_possible => {
       @remark = :wrong_but_possible
-      begin(:nothing)
+      begin(:refusing)
     }
   }
 }

@@ -6,6 +6,7 @@ import ./layout { center }
 import ./point { Point, blend, ease }
 
 pub const counting_seconds = 2.0
+pub const refusing_seconds = 1.5
 
 const fork_scale = 0.85
 
@@ -62,6 +63,16 @@ fn paint_sparkle(pen: Pen, at: Point, radius: F64) {
   pen.fill_style = "#fff6cf"
   brush.trace(pen, star)
   pen.fill()
+}
+
+// The fork says no by wagging like a finger, about the end of its handle.
+pub fn wagging(age: F64) -> Pose {
+  angle = 0.24 * (age * 14.0).sin()
+  tip = center + Point { y: 300.0 } + Point.polar(470.0, angle - pi / 2.0)
+  at_rest.toward(
+    Pose { tip, angle, height: 1.0 },
+    ease(age, 0.0, 0.3) - ease(age, 1.15, refusing_seconds),
+  )
 }
 
 // The fork circles above the heap without touching it, and a ring appears for each loop.

@@ -17,6 +17,7 @@ import ./tips { Tip }
 pub type Show =
   | nothing
   | counting(loops: Int)
+  | refusing
   | untangling(Knot)
   | lifting(noodles: Pairing)
   | lifted(noodles: Pairing)
@@ -25,6 +26,7 @@ pub fn Show.seconds(self) -> F64 {
   match self {
     :nothing | :lifted(_) => 0.0
     :counting(_) => fork.counting_seconds
+    :refusing => fork.refusing_seconds
     :untangling(_) => rings.untangling_seconds
     :lifting(noodles) => rack.seconds(noodles)
   }
@@ -35,7 +37,7 @@ pub data Scene {
   visible_noodles: Pairing?,
   board: Board,
   tips: List<Tip>,
-  held: Int?,
+  lit_ends: List<Int>,
   show: Show,
   age: F64,
 }
@@ -79,6 +81,10 @@ pub fn Easel.paint(self, scene: Scene) {
       @paint_dish(scene)
       fork.paint_counting(@pen, loops, scene.age)
     }
+    :refusing => {
+      @paint_dish(scene)
+      fork.paint(@pen, fork.wagging(scene.age))
+    }
     :untangling(knot) => {
       @paint_dish(scene)
       fork.paint(@pen, fork.at_rest)
@@ -115,7 +121,11 @@ fn Easel.paint_emptying_dish(self, scene: Scene, noodles: Pairing) {
   count = noodles.size()
   lying = rack.still_lying(noodles, scene.age)
   @copy_layer(@plate)
-  @paint_tangle(lying, count, rack.opening(scene.age))
+  @paint_tangle(
+    lying,
+    count,
+    if scene.visible_noodles is none { rack.opening(scene.age) } else { 1.0 },
+  )
   @pen.global_alpha = 1.0 - rack.opening(scene.age)
   paint_tips(@pen, scene)
   @pen.global_alpha = 1.0
@@ -137,7 +147,7 @@ fn Easel.paint_tangle(self, noodles: [Pair], end_count: Int, clarity: F64) {
 }
 
 fn Scene.glaze(self, end: Int) -> Glaze {
-  if @held == end { :held } else if @board.pins[end] { :pinned } else { :plain }
+  if @lit_ends.has(end) { :held } else if @board.pins[end] { :pinned } else { :plain }
 }
 
 // Two tips that have met are painted as one strand, so that no other can pass between them.
@@ -147,7 +157,11 @@ fn paint_tips(pen: Pen, scene: Scene) {
     other = scene.tips[partner]
     dough: Dough = if scene.board.pins[end] { :pinned } else { :join }
     if partner == end {
-      pasta.paint_strand(pen, tip.points, if scene.held == end { :join } else { :noodle })
+      pasta.paint_strand(
+        pen,
+        tip.points,
+        if scene.lit_ends.first() == end { :join } else { :noodle },
+      )
     } else if (tip.last_point() - other.last_point()).length() > 12.0 {
       pasta.paint_strand(pen, tip.points, dough)
     } else if end < partner {
