@@ -85,6 +85,9 @@ pub fn Board.loosen(edit self) {
 pub fn Board.toggle_pin(edit self, end: Int) {
   require 0 <= end < @size()
   claim @partners == old @partners
+  claim every other, partner in @partners {
+    (@pins[other] != old @pins[other]) == (partner != other and (other == end or partner == end))
+  }
 
   if @is_loose(end) { return }
   is_pinned = not @pins[end]

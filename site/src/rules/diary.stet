@@ -27,6 +27,7 @@ pub fn Diary.best(self, portion: Portion) -> Int? { @fewest_turns.get(portion.na
 
 // Only a dish that was solved without hints, and without seeing the noodles, can set a record.
 pub fn Diary.keep(edit self, sitting: Meal) {
+  claim @meals.get(sitting.dish.portion.name) == sitting
   claim every portion: Portion {
     if old @best(portion) is some(before) { @best(portion) is some(now) and now <= before }
   }

@@ -1,7 +1,7 @@
 // One dish from start to finish: its hidden noodles, the fork's answers, and the verdict on a
 // naming.
 import json { Json }
-import ./loops { count_loops }
+import ./loops { count_loops, trace_loops }
 import ./pairing { Pairing }
 
 // Some joins that the fork was asked about, and its answer.
@@ -19,7 +19,9 @@ pub type Game {
   pub readonly is_solved: Bool = false,
 }
   // Every answer that the fork has given is true of the noodles in the dish.
-  claim every test in @tests { test.allows(@noodles) }
+  claim every test in @tests {
+    test.joins.size() == @noodles.size() and test.loops == trace_loops(@noodles, test.joins).size
+  }
   // Nothing disturbs the dish.
   claim every method {
     @noodles == old @noodles and @is_see_through == old @is_see_through
@@ -53,7 +55,7 @@ pub fn Game.revealed(self) -> Pairing? {
 // Returns the test's position in `tests`. Asking the same thing again costs nothing.
 pub fn Game.ask(edit self, joins: Pairing) -> Int {
   require joins.size() == @end_count()
-  claim @tests.get(result) == Test { joins, loops: count_loops(@noodles, joins) }
+  claim @tests.get(result) == Test { joins, loops: trace_loops(@noodles, joins).size }
   claim if old @tests.any(test => test.joins == joins) {
     @tests == old @tests
   } else {
@@ -80,9 +82,10 @@ pub fn Game.name(edit self, guess: Pairing) -> Verdict {
   }
 
   // A wrong naming is answered with a test that it contradicts, whenever there is one.
-  claim (result is :contradicts(_)) == any test in @tests { not test.allows(guess) }
+  claim (result is :contradicts(_))
+    == any test in @tests { trace_loops(guess, test.joins).size != test.loops }
   claim if result is :contradicts(at) {
-    0 <= at < @tests.size and count_loops(guess, @tests[at].joins) != @tests[at].loops
+    0 <= at < @tests.size and trace_loops(guess, @tests[at].joins).size != @tests[at].loops
   }
 
   // Nobody who has seen the fork count a loop for each noodle is then told that they're wrong.
