@@ -37,18 +37,21 @@ fn animate(canvas: HTMLCanvasElement) {
     if age > play.show.seconds() or prefers_stillness() { age = play.show.seconds() }
 
     move_tips(edit moving_tips, seconds)
-    scene = Scene {
-      visible_noodles: if play.game.is_see_through { play.game.revealed() } else { none },
-      board: play.board,
-      tips: moving_tips,
-      lit_ends: hand.lit_ends,
-      show: play.show,
-      age,
-    }
-
+    scene = current_scene(moving_tips, age)
     if canvas.width != pixels_needed() { (easel, painted) = (Easel(canvas, pixels_needed()), none) }
     if painted != scene { easel.paint(scene) }
     painted = scene
+  }
+}
+
+fn current_scene(moving_tips: [Tip], age: F64) -> Scene {
+  Scene {
+    visible_noodles: if play.game.is_see_through { play.game.revealed() } else { none },
+    board: play.board,
+    tips: moving_tips,
+    lit_ends: hand.lit_ends,
+    show: play.show,
+    age,
   }
 }
 

@@ -65,7 +65,7 @@ view Contradiction(guess: Pairing, position: Int) {
     "If your pairs were the noodles, the joins in test {position + 1} would have made "
     "{words.loops(count_loops(guess, test.joins))}. The fork counted {test.loops}."
     if play.is_slate_out {
-      " The slate has your pairs in gold, and those joins in white."
+      " In the picture, your pairs are gold and those joins are white."
     }
   </p>
 }

@@ -1,0 +1,93 @@
+.notebook {
+  display: flex;
+  flex: 1;
+  flex-direction: column;
+  min-height: 9rem;
+}
+
+.notebook .turns {
+  color: var(--faint-ink);
+  font-size: 0.85rem;
+}
+
+.notebook .blank {
+  padding: 1.5rem 1rem;
+  border-top: 1px solid var(--rule);
+  color: var(--faint-ink);
+  font-style: italic;
+  text-align: center;
+}
+
+.notebook ol {
+  margin: 0 -0.5rem;
+  padding: 0;
+  overflow-y: auto;
+  list-style: none;
+  scrollbar-width: thin;
+}
+
+.notebook li {
+  margin: 0;
+  border-top: 1px solid var(--rule);
+}
+
+.entry {
+  display: grid;
+  grid-template-columns: 1.5rem 1fr 6.2rem;
+  align-items: center;
+  gap: 0.4rem;
+  width: 100%;
+  padding: 0.4rem 0.5rem;
+  border-radius: 0;
+  font-variant-numeric: tabular-nums;
+}
+
+.entry:hover,
+.entry[aria-current="true"] {
+  background: #f8ebc8;
+}
+
+.entry[aria-current="true"] {
+  box-shadow: inset 3px 0 var(--tomato);
+}
+
+.entry.evidence {
+  outline: 2px solid var(--tomato);
+  outline-offset: -2px;
+}
+
+.entry .ordinal {
+  color: var(--faint-ink);
+  font-weight: 700;
+  text-align: center;
+}
+
+.entry .pairs {
+  display: grid;
+  grid-template-columns: repeat(4, 1fr);
+  gap: 2px;
+  font-size: 0.8rem;
+  text-align: center;
+}
+
+.entry .changed {
+  border-radius: 1rem;
+  background: #f5cf7a;
+  font-weight: 600;
+}
+
+.entry .outcome {
+  display: grid;
+  text-align: end;
+}
+
+.entry .count {
+  white-space: nowrap;
+  font-weight: 700;
+}
+
+.entry small {
+  color: var(--faint-ink);
+  font-size: 0.75rem;
+  white-space: nowrap;
+}

@@ -1,0 +1,93 @@
+/* A wide screen has room for each test on one line, so that more of them show. */
+@media (min-width: 80rem) and (min-aspect-ratio: 1.75) {
+  .bistro {
+    grid-template-columns: minmax(0, 1fr) 36rem;
+  }
+
+  .remark {
+    min-height: 5.2rem;
+  }
+
+  .entry {
+    grid-template-columns: 1.5rem 1fr 9.2rem;
+    padding-block: 0.3rem;
+  }
+
+  .entry .pairs {
+    grid-template-columns: repeat(8, 1fr);
+  }
+
+  .entry .outcome {
+    display: flex;
+    flex-direction: row-reverse;
+    align-items: baseline;
+    justify-content: space-between;
+  }
+}
+
+/* On a narrow screen everything is in one column, and the page scrolls in place of the notebook. */
+@media (max-width: 52rem) {
+  .bistro {
+    grid-template: "masthead" "place" "pad" 1fr / minmax(0, 1fr);
+    gap: 0.4rem;
+    max-width: 38rem;
+    height: auto;
+    min-height: 100dvh;
+    padding: 0.6rem 0.5rem;
+  }
+
+  .masthead {
+    padding-inline: 0.25rem;
+  }
+
+  .masthead h1 {
+    font-size: 1.6rem;
+  }
+
+  .place {
+    container-type: inline-size;
+  }
+
+  .dish {
+    width: min(100cqw, 105dvh);
+  }
+
+  .noodle-end:focus-visible {
+    outline-offset: -0.4rem;
+  }
+
+  .slate-cover span {
+    padding: 0.15rem 0.8rem;
+    translate: 0 0.3rem;
+  }
+
+  .pad {
+    gap: 0.6rem;
+    padding: 0.8rem 0.9rem;
+    overflow: visible;
+  }
+
+  .remark {
+    min-height: 6.2rem;
+  }
+
+  .remark h2 {
+    margin-bottom: 0.1rem;
+    font-size: 1.2rem;
+    line-height: 1.8rem;
+  }
+
+  .remark h2 strong {
+    font-size: 1.6rem;
+  }
+
+  .remark p {
+    font-size: 0.875rem;
+    line-height: 1.35;
+  }
+
+  .moves button {
+    padding-inline: 0.4rem;
+    font-size: 0.95rem;
+  }
+}
