@@ -65,3 +65,16 @@ test "a change of two joins is explained as a twist, a split or a merge" {
   expect tab.texts(css(".entry small")) == ["merge of test 3", "split of test 2", "twist of test 1"]
   expect tab.texts(css(".changed")) == ["1–5", "2–12", "5–12", "6–11", "5–11", "6–12"]
 }
+
+test "the fork draws a ring for each loop that it counted" {
+  tab = open_dish_7()
+  diner.ask(tab, "5-12 2-4 6-11 1-3")
+  wait(1400ms)
+
+  // Three rings are a third of a turn apart, starting from the top. This looks at their inner
+  // edges.
+  spots =
+    List.filled_by(6, i => layout.center + Point.polar(99.0, (60.0 * F64(i) - 90.0).to_radians()))
+  expect spots.map(spot => paint_at(tab, spot) == :noodle)
+    == [true, false, true, false, true, false]
+}
