@@ -56,6 +56,7 @@ pub fn trace_loops(noodles: Pairing, joins: Pairing) -> List<Loop> {
   var loops = List<Loop>()
   var is_traced = List.filled(noodles.size(), false)
   for start in 0..noodles.size() {
+    // Only whole loops have been traced, so a walk from a new start never runs into one of them.
     invariant has_whole_loops(is_traced, noodles, joins) and are_apart(loops)
     invariant marks_just(is_traced, loops)
     invariant every end in 0..start { is_traced[end] }
@@ -87,7 +88,7 @@ fn trace_loop(noodles: Pairing, joins: Pairing, start: Int, edit is_traced: List
     invariant 0 <= near < is_traced.size and not is_traced[near]
     invariant ends.size % 2 == 0 and is_path(ends, noodles, joins)
     invariant near == if ends.is_empty() { start } else { joins.partners[ends[ends.size - 1]] }
-    invariant ends.is_empty() or (ends[0] == start and not is_traced[joins.partners[start]])
+    invariant ends.is_empty() or ends[0] == start
     invariant is_open_only_at(start, near, is_traced, noodles, joins)
     decreases is_traced.size - marked(is_traced)
 
