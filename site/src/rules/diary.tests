@@ -1,3 +1,4 @@
+import json
 import ./board { Board }
 import ./meal { Dish }
 import ./samples { shuffled }
@@ -30,4 +31,18 @@ test "a meal whose board doesn't fit its dish isn't served again" {
   var diary = Diary()
   diary.keep(Meal { ..Meal.serve(Dish { portion: :dinner, number: 1 }), board: Board(6) })
   expect diary.meal(:dinner) is none
+}
+
+// The page wrote this before Game had any claims about its wrong namings.
+const first_release_save =
+  `{"latest":"practice","meals":{"practice":{"dish":{"portion":"practice","number":7},`
+    + `"game":{"noodles":{"partners":[5,4,3,2,1,0]},"is_see_through":true,`
+    + `"tests":[{"joins":{"partners":[1,0,3,2,5,4]},"loops":2}],`
+    + `"wrong_names":[{"partners":[1,0,3,2,5,4]}],"is_solved":false},`
+    + `"board":{"partners":[1,0,3,2,5,4],"pins":[false,false,false,false,false,false]},`
+    + `"hinted_turns":[1]}},"fewest_turns":{}}`
+
+test "a meal that the first release saved can still be taken up" {
+  diary = json.try_decode<Diary>(first_release_save) else panic("it can't be read")
+  expect diary.meal(:practice) is some(kept) and kept.game.turns() == 2 and kept.hinted_turns == [1]
 }

@@ -22,9 +22,22 @@ pub type Game {
   claim every test in @tests {
     test.joins.size() == @noodles.size() and test.loops == trace_loops(@noodles, test.joins).size
   }
+  // Each wrong naming pairs this dish's ends, really is wrong, and is listed once. The count of
+  // possible dishes takes one off for each.
+  claim every guess in @wrong_names { guess.size() == @noodles.size() and guess != @noodles }
+  // allow(slow-guard): each of these took the player a turn, so there are few.
+  claim every later in 0..@wrong_names.size {
+    every earlier in 0..later { @wrong_names[earlier] != @wrong_names[later] }
+  }
   // Nothing disturbs the dish.
   claim every method {
     @noodles == old @noodles and @is_see_through == old @is_see_through
+  }
+  // No turn is ever taken back, and a dish that's been solved stays solved.
+  claim every method {
+    @tests.starts_with(old @tests)
+      and @wrong_names.starts_with(old @wrong_names)
+      and (@is_solved or not old @is_solved)
   }
 
 pub Game is Json
@@ -35,6 +48,9 @@ pub fn Test.allows(self, noodles: Pairing) -> Bool {
 }
 
 pub fn Game.new(noodles: Pairing, is_see_through: Bool = false) -> Game {
+  claim result.noodles == noodles and result.is_see_through == is_see_through
+  claim result.turns() == 0 and not result.is_solved
+
   Game { noodles, is_see_through }
 }
 
@@ -86,6 +102,15 @@ pub fn Game.name(edit self, guess: Pairing) -> Verdict {
     == any test in @tests { trace_loops(guess, test.joins).size != test.loops }
   claim if result is :contradicts(at) {
     0 <= at < @tests.size and trace_loops(guess, @tests[at].joins).size != @tests[at].loops
+  }
+
+  // That's the test of those very pairs if there is one, and otherwise the latest.
+  claim if result is :contradicts(at) {
+    if @tests.any(test => test.joins == guess) {
+      @tests[at].joins == guess
+    } else {
+      every test in @tests[at + 1..] { trace_loops(guess, test.joins).size == test.loops }
+    }
   }
 
   // Nobody who has seen the fork count a loop for each noodle is then told that they're wrong.

@@ -47,9 +47,10 @@ test "a naming that has been tested is shown its own test, and is charged for on
   expect game.turns() == 3
 }
 
-test "a game reads back as it was saved" (seed: Int, asked: List<u8>) {
+test "a game reads back as it was saved" (seed: Int, asked: List<u8>, named: List<u8>) {
   var game = Game(shuffled(8, seed))
   for join_seed in asked { _ = game.ask(shuffled(8, join_seed)) }
+  for guess_seed in named { _ = game.name(shuffled(8, guess_seed)) }
   expect json.try_decode<Game>(json.encode(game)) == game
 }
 
@@ -57,4 +58,18 @@ test "a saved game in which the fork lied is refused" {
   var game = small_game()
   _ = game.ask(paired("1-2 3-4 5-6"))
   expect json.try_decode<Game>(json.encode(game).replace(`"loops":1`, `"loops":2`)) is none
+}
+
+fn saved_with_wrong_names(guesses: [Str]) -> Game? {
+  listed = guesses.map(guess => json.encode(paired(guess))).join(",")
+  json.try_decode<Game>(
+    json.encode(small_game()).replace(`"wrong_names":[]`, "\"wrong_names\":[{listed}]")
+  )
+}
+
+test "a saved game is refused if a wrong naming is right, repeated, or of another size" {
+  expect saved_with_wrong_names(["1-2 3-4 5-6", "1-3 2-4 5-6"])?.turns() == 2
+  expect saved_with_wrong_names(["1-4 2-6 3-5"]) is none
+  expect saved_with_wrong_names(["1-2 3-4 5-6", "1-2 3-4 5-6"]) is none
+  expect saved_with_wrong_names(["1-2 3-4"]) is none
 }
