@@ -27,6 +27,14 @@ test "the best is the fewest turns for each portion, leaving out hints, practice
   expect Portion.all.map(portion => diary.best(portion)) == [none, 2, 3]
 }
 
+test "wrong namings count toward a best result" {
+  var diary = Diary(), sitting = Meal.serve(Dish { portion: :dinner, number: 7 })
+  _ = sitting.game.ask(shuffled(8, 100))
+  for seed in [100, 101, 7] { _ = sitting.game.name(shuffled(8, seed)) }
+  diary.keep(sitting)
+  expect diary.best(:dinner) == 3
+}
+
 test "a meal whose board doesn't fit its dish isn't served again" {
   var diary = Diary()
   diary.keep(Meal { ..Meal.serve(Dish { portion: :dinner, number: 1 }), board: Board(6) })

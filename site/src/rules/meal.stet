@@ -24,9 +24,15 @@ pub Dish is Json
 pub data Meal { dish: Dish, game: Game, board: Board, hinted_turns: List<Int> = [] }
 pub Meal is Json
 
+pub spec fn fits_together(sitting: Meal) -> Bool {
+  sitting.game.end_count() == 2 * sitting.dish.portion.noodle_count
+    and sitting.board.size() == sitting.game.end_count()
+}
+
 // The same dish always has the same noodles.
 pub fn Meal.serve(dish: Dish) -> Meal {
-  claim result.game.end_count() == 2 * dish.portion.noodle_count
+  claim result.dish == dish and fits_together(result)
+  claim result.game.turns() == 0 and not result.game.is_solved and result.hinted_turns.is_empty()
   claim (result.game.revealed() is none) == (dish.portion != :practice)
 
   var rng = random.new(dish.number)
@@ -45,5 +51,8 @@ pub fn Meal.is_under_way(self) -> Bool {
 
 // A hint only changes after a turn, so a second look at the same one isn't counted.
 pub fn Meal.take_hint(edit self) {
+  claim @hinted_turns.has(@game.turns()) and @hinted_turns.starts_with(old @hinted_turns)
+  claim self == Meal { ..old self, hinted_turns: @hinted_turns }
+
   if not @hinted_turns.has(@game.turns()) { @hinted_turns.push(@game.turns()) }
 }
