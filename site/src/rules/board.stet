@@ -13,6 +13,12 @@ pub type Board { pub readonly partners: List<Int>, pub readonly pins: List<Bool>
   claim every end, partner in @partners {
     if @pins[end] { partner != end and @pins[partner] }
   }
+  // A pinned join only moves when the player goes back to a test, which takes its pin out.
+  claim every method except [restore] {
+    @partners.size == old @partners.size and every end, partner in old @partners {
+      if old @pins[end] { @partners[end] == partner }
+    }
+  }
 
 pub Board is Json
 
@@ -65,8 +71,19 @@ pub fn Board.join(edit self, a: Int, b: Int) -> Bool {
 
 // Joins each loose end to the next one round the plate.
 pub fn Board.join_the_rest(edit self) {
+  claim @pins == old @pins
+  claim every end, partner in old @partners {
+    if partner != end { @partners[end] == partner }
+  }
+
   var waiting: Int? = none
   for end in 0..@size() {
+    invariant @pins == old @pins
+    invariant if waiting is some(other) { 0 <= other < end and @is_loose(other) }
+    invariant every it, partner in old @partners {
+      if partner != it { @partners[it] == partner }
+    }
+
     if not @is_loose(end) { continue }
     if waiting.take() is some(other) { _ = @join(other, end) } else { waiting = end }
   }
