@@ -1,19 +1,11 @@
-import ./board { Board }
 import ./game { Game }
 import ./loops { count_loops, trace_loops }
-import ./samples { all_pairings, paired, shuffled }
+import ./samples { all_pairings, paired, rejoined, shuffled }
 
 fn tests_of(noodles: Pairing, asked: [Pairing]) -> List<Test> {
   var game = Game(noodles)
   for joins in asked { _ = game.ask(joins) }
   game.tests
-}
-
-fn rejoined(joins: Pairing, pair: Pair) -> Pairing {
-  var board = Board(joins.size())
-  board.restore(joins)
-  _ = board.join(pair.low, pair.high)
-  board.pairing() else panic("a swap leaves nothing loose")
 }
 
 fn share_a_loop(pairs: (Pair, Pair), noodles: Pairing, joins: Pairing) -> Bool {
@@ -27,6 +19,8 @@ fn check_clue(noodles: Pairing, before: Pairing, new_join: Pair) {
   clue = find(tests_of(noodles, [before, after]), 1) else panic("a swap is always a clue")
   expect before.has(clue.undone.0) and before.has(clue.undone.1)
   expect after.has(clue.made.0) and after.has(clue.made.1)
+  expect not after.has(clue.undone.0) and not after.has(clue.undone.1)
+  expect not before.has(clue.made.0) and not before.has(clue.made.1)
   expect share_a_loop(clue.undone, noodles, before) == (clue.effect != :merged)
   expect share_a_loop(clue.made, noodles, after) == (clue.effect != :split)
   if clue.effect is :twisted((first, second)) {
@@ -55,4 +49,27 @@ test "a clue skips the tests that are more than two joins away" {
   tests = tests_of(paired("1-4 2-6 3-5"), asked)
   expect find(tests, 0) is none and find(tests, 1) is none
   expect find(tests, 2)?.earlier == 0
+}
+
+type End = Int where 0 <= it < 6
+
+// With six ends, a test is often one swap from several earlier ones.
+test "a clue is about the latest earlier test that differs at just four ends" (
+  seed: Int,
+  swaps: List<(End, End)>,
+) {
+  var asked: List<Pairing> = [paired("1-2 3-4 5-6")]
+  for (a, b) in swaps {
+    if a != b { asked.push(rejoined(asked[asked.size - 1], Pair.of(a, b))) }
+  }
+
+  tests = tests_of(shuffled(3, seed), asked)
+  for position, now in tests {
+    nearest = tests[..position].find_last_where(it => ends_that_differ(it.joins, now.joins) == 4)
+    expect find(tests, position)?.earlier == nearest
+  }
+}
+
+fn ends_that_differ(a: Pairing, b: Pairing) -> Int {
+  List.filled_by(a.size(), end => a.partner(end) != b.partner(end)).count(it => it)
 }

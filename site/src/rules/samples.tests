@@ -1,6 +1,7 @@
 // Pairings for the other tests to use.
 import random
-import ./pairing { Pairing }
+import ./board { Board }
+import ./pairing { Pair, Pairing }
 
 // Reads pairs as they're numbered on the screen, as in "1-2 3-4".
 pub fn paired(text: Str) -> Pairing {
@@ -18,6 +19,14 @@ pub fn paired(text: Str) -> Pairing {
 pub fn shuffled(noodle_count: Int, seed: Int) -> Pairing {
   var rng = random.new(seed)
   Pairing.shuffled(noodle_count, edit rng)
+}
+
+// Makes one join, and joins the two ends that it leaves.
+pub fn rejoined(joins: Pairing, pair: Pair) -> Pairing {
+  var board = Board(joins.size())
+  board.restore(joins)
+  _ = board.join(pair.low, pair.high)
+  board.pairing() else panic("a swap leaves nothing loose")
 }
 
 pub fn all_pairings(noodle_count: Int) -> List<Pairing> {
