@@ -1,0 +1,102 @@
+// These read back the numbers that are painted on the canvas, which takes hundreds of pixels each.
+import test_tabs { BrowserTab, css, open_tab, wait }
+import ./art/layout
+import ./art/point { Point }
+import ./diner { headline, noodles_of_dish_7, open_dish_7 }
+import ./figures { number_at }
+
+with test_tabs
+
+const tag_font = 38.0
+
+// The middle of the button that a press on this end goes to, in the picture's units.
+fn button_at(tab: BrowserTab, number: Int) -> Point {
+  (canvas, button) = (tab.bounding_box(css("canvas")), tab.bounding_box("End {number}"))
+  Point {
+    x: button.x + button.width / 2.0 - canvas.x,
+    y: button.y + button.height / 2.0 - canvas.y,
+  } * (layout.width / canvas.width)
+}
+
+test "each tag on the plate has the number of the end that a press on it picks up" {
+  set_time_limit(120s)
+  (portion, end_count) = each(("dinner", 16), ("practice", 6))
+  tab = open_tab("/?dish=7&portion={portion}")
+  wait(200ms)
+  numbers = List.filled_by(end_count, end => end + 1)
+  expect numbers.map(it => number_at(tab, button_at(tab, it), tag_font))
+    == numbers.map(it => "{it}")
+}
+
+// The fork has circled out of the way by then, and its count hasn't begun to fade.
+fn painted_count(tab: BrowserTab) -> Text {
+  wait(1400ms)
+  number_at(tab, layout.center + Point { y: -14.0 }, 104.0)
+}
+
+test "the fork paints each count from 1 to 8, and an earlier test's own when it's asked again" {
+  set_time_limit(120s)
+  tab = open_dish_7()
+
+  // Each of these closes one more noodle into a loop by itself.
+  for i, noodle in ["", "1-11", "2-4", "3-15", "5-12", "6-8", "7-9", "10-14"] {
+    diner.ask(tab, noodle)
+    expect painted_count(tab) == "{i + 1}" and headline(tab).starts_with("{i + 1} loop")
+  }
+
+  tab.click(css("li:nth-last-child(3) .entry"))
+  tab.click("Ask the fork")
+  expect painted_count(tab) == "3" and headline(tab) == "3 loops in test 3"
+}
+
+// The noodles hang long and short by turns, with an end on each side of the hook.
+fn on_hook(tab: BrowserTab, hook: Int) -> Text {
+  middle = Point { x: 80.0 + 120.0 * F64(hook), y: if hook % 2 == 0 { 307.0 } else { 241.0 } }
+  [-29.0, 29.0].map(x => number_at(tab, middle + Point { x }, 0.8 * tag_font)).join("-")
+}
+
+test "each noodle on the rack is tagged with its own two ends" {
+  set_time_limit(120s)
+  tab = open_dish_7()
+  diner.name(tab, noodles_of_dish_7)
+  wait(14s)
+  expect List.filled_by(8, hook => on_hook(tab, hook)).join(" ") == noodles_of_dish_7
+}
+
+test "the ends keep their numbers on the plate while it draws back" {
+  set_time_limit(120s)
+  tab = open_tab("/?dish=7&portion=practice")
+  tab.resize(1920, 1200)
+  tab.set_frame_rate(5)
+  diner.name(tab, "1-6 2-5")
+
+  // The plate has got to the back of the table, and the fork has taken 1–6.
+  wait(2600ms)
+  tags = [2, 3, 4, 5].map(number => {
+    at = Point { x: 500.0, y: 684.0 } + (layout.tag_at(number - 1, 6) - layout.center) * 0.62
+    number_at(tab, at, 0.62 * tag_font)
+  })
+
+  expect tags == ["2", "3", "4", "5"]
+}
+
+// The numbers on a ring, clockwise from its left.
+fn round_ring(tab: BrowserTab, middle: Point, radius: F64, end_count: Int) -> Text {
+  List
+    .filled_by(end_count, i => {
+      angle = (180.0 + 360.0 * F64(i) / F64(end_count)).to_radians()
+      number_at(tab, middle + Point.polar(radius, angle), 0.86 * tag_font)
+    })
+    .join(" ")
+}
+
+test "the slate's rings are tagged with the ends of their loops, in order" {
+  set_time_limit(120s)
+  tab = open_dish_7()
+  diner.ask(tab, "5-12 2-4 6-11")
+  diner.name(tab, "1-16 2-3 4-5 6-7 8-9 10-11 12-13 14-15")
+  wait(3s)
+  expect round_ring(tab, layout.center + Point { x: -210.0 }, 192.0, 10)
+    == "1 16 15 14 13 12 5 4 2 3"
+  expect round_ring(tab, layout.center + Point { x: 270.0 }, 132.0, 6) == "6 7 8 9 10 11"
+}
