@@ -30,6 +30,7 @@ fn linked_dish() -> Dish? {
 action order(dish: Dish) {
   skip if running
 
+  play.catch_up()
   if play.saved_meal(dish.portion)?.is_under_way() == true {
     is_sure = await dialog.confirm(
       "Send your dish back for another?",

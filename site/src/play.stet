@@ -56,12 +56,14 @@ pub fn saved_meal(portion: Portion) -> Meal? { @saved.value.meal(portion) }
 fn meal_for(portion: Portion) -> Meal { saved_meal(portion) else Meal.serve(any_dish(portion)) }
 
 pub fn serve(ordered: Dish) {
+  catch_up()
   sit(Meal.serve(ordered))
   save()
 }
 
 pub fn switch_to(portion: Portion) {
   if portion == @dish.portion { return }
+  catch_up()
   sit(meal_for(portion))
   save()
 }
@@ -69,6 +71,17 @@ pub fn switch_to(portion: Portion) {
 fn follow_other_tab() {
   theirs = saved_meal(@dish.portion) else return
   if theirs != @sitting { sit(theirs) }
+}
+
+// A tab that was frozen hasn't heard what the others saved, and mustn't save over that.
+pub fn catch_up() { @saved.read_again() }
+
+// Catches up, and returns whether that changed the meal. If so, the player chose their move from an
+// old picture, and it's dropped.
+fn was_behind() -> Bool {
+  seen = copy @sitting
+  catch_up()
+  @sitting != seen
 }
 
 fn sit(next: Meal) {
@@ -91,7 +104,7 @@ fn begin(next: Show) {
 
 // The slate hides the joins, so it's put away before they change.
 fn change_board(change: fn(edit Board)) {
-  if @game.is_solved { return }
+  if was_behind() or @game.is_solved { return }
   hand.let_go()
   put_slate_away()
   @history.change(edit @sitting.board, change)
@@ -111,7 +124,7 @@ pub fn join_the_rest() { change_board(it => it.join_the_rest()) }
 pub fn loosen() { change_board(it => it.loosen()) }
 
 pub fn take_back() {
-  if not @can_undo { return }
+  if was_behind() or not @can_undo { return }
   put_slate_away()
   @history.undo(edit @sitting.board)
   save()
@@ -120,6 +133,7 @@ pub fn take_back() {
 // During play, this puts a test's joins back. Once the noodles are known, it shows the test's
 // loops.
 pub fn revisit(position: Int) {
+  if was_behind() { return }
   joins = copy @game.tests[position].joins
   change_board(it => it.restore(joins))
   @remark = :answer(position, false)
@@ -138,6 +152,7 @@ fn show_solved() {
 }
 
 pub fn ask() {
+  if was_behind() { return }
   joins = @ready_joins else return
   known = @game.tests.size
   test = @sitting.game.ask(joins)
@@ -150,7 +165,7 @@ pub fn ask() {
 }
 
 pub fn take_hint() {
-  if not @can_hint { return }
+  if was_behind() or not @can_hint { return }
   put_slate_away()
   @sitting.take_hint()
   save()
@@ -158,6 +173,7 @@ pub fn take_hint() {
 }
 
 pub fn name() {
+  if was_behind() { return }
   guess = @ready_joins else return
   verdict = @sitting.game.name(guess)
   save()

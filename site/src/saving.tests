@@ -1,5 +1,5 @@
 // What a reload keeps, and what tabs that share a meal do to each other.
-import test_tabs { BrowserTab, css, open_tab }
+import test_tabs { BrowserTab, css, open_blank_tab }
 import ./diner { advice, headline, joins, noodles_of_dish_7, open_dish_7 }
 
 with test_tabs
@@ -11,13 +11,17 @@ fn kept(tab: BrowserTab) -> List<Text> {
   )
 }
 
-// Takes some steps, and checks that their last one changed something that a reload then keeps.
-fn check_saved(tab: BrowserTab, steps: fn()) {
+fn check_reload_keeps_all(tab: BrowserTab) {
   before = kept(tab)
-  steps()
-  after = kept(tab)
   tab.reload()
-  expect after != before and kept(tab) == after
+  expect kept(tab) == before
+}
+
+fn check_saved(tab: BrowserTab, move: fn()) {
+  before = kept(tab)
+  move()
+  expect kept(tab) != before
+  check_reload_keeps_all(tab)
 }
 
 test "each kind of move is saved as it's made" {
@@ -49,4 +53,82 @@ test "a reload straight after a hint doesn't let the dish set a best result" {
   tab.click("Name the noodles")
   expect advice(tab)
     == "That took 1 test, 0 wrong namings and 1 hint. Press any test below to see the loops that it made."
+}
+
+// Another tab takes these steps while this one is frozen, so this one never hears of them. Whatever
+// it does next, it does at the same time as the other, for all it knows.
+fn miss(tab: BrowserTab, steps: fn(BrowserTab)) {
+  other = open_blank_tab(browser: "other")
+  other.store(:local, "noodle-loops", tab.stored(:local, "noodle-loops"))
+  other.visit("/")
+  other.set_frame_rate(5)
+  steps(other)
+  tab.store(:local, "noodle-loops", other.stored(:local, "noodle-loops"), is_heard: false)
+  other.close()
+}
+
+test "no move in a tab that missed another's test loses that test" {
+  set_time_limit(120s)
+  tab = open_dish_7()
+  diner.ask(tab, "")
+  diner.join(tab, "2-4")
+  miss(tab, other => diner.ask(other, "5-12"))
+  tab.click(each("Ask the fork", "Name the noodles", "Hint", "Undo", "Loosen", css(".entry")))
+  expect tab.texts(css(".entry .count")) == ["3 loops", "1 loop"]
+  check_reload_keeps_all(tab)
+}
+
+test "a hint that was taken in another tab still bars a best result" {
+  tab = open_dish_7()
+  diner.ask(tab, noodles_of_dish_7)
+  miss(tab, other => other.click("Hint"))
+
+  // The first press only brings the tab up to date.
+  tab.click("Name the noodles")
+  expect headline(tab) == "8 loops in test 1"
+  tab.click("Name the noodles")
+  expect advice(tab).contains("1 hint.") and not advice(tab).contains("Your best")
+}
+
+test "a tab that missed the change to another dish doesn't bring the old one back" {
+  tab = open_dish_7()
+  diner.join(tab, noodles_of_dish_7)
+  miss(tab, other => other.click("New dish"))
+  tab.click("Ask the fork")
+  expect headline(tab) == "Which ends share a noodle?" and joins(tab) == ""
+  check_reload_keeps_all(tab)
+}
+
+test "a tab that missed another's test asks before a new dish, and finds it under its portion" {
+  tab = open_dish_7()
+  miss(tab, other => diner.ask(other, ""))
+  tab.click("New dish")
+  tab.click("Keep it")
+  miss(tab, other => {
+    other.click("10 ends")
+    diner.ask(other, "")
+  })
+
+  tab.click("10 ends")
+  expect tab.count(css(".entry")) == 1
+  check_reload_keeps_all(tab)
+}
+
+test "a dish that's sent back is replaced, though another tab moved while the question was open" {
+  tab = open_dish_7()
+  diner.ask(tab, "")
+  tab.click("New dish")
+  miss(tab, other => diner.ask(other, "5-12"))
+  tab.click("Send it back")
+  expect tab.count(css(".entry")) == 0
+  check_reload_keeps_all(tab)
+}
+
+test "the game goes on when the browser can save nothing more, and says so" {
+  tab = open_dish_7()
+  tab.set_storage_full(true)
+  diner.ask(tab, "")
+  diner.ask(tab, "5-12")
+  expect tab.texts(css(".entry .count")) == ["2 loops", "1 loop"]
+  expect tab.is_visible("Your changes couldn't be saved on this device.")
 }
