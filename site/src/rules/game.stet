@@ -135,3 +135,31 @@ fn find_contradiction(tests: [Test], guess: Pairing) -> Int? {
 
   tests.find_last_where(test => not test.allows(guess))
 }
+
+// Two games whose noodles are still hidden, and whose players have been told the same things.
+spec fn look_alike(a: Game, b: Game) -> Bool {
+  a.revealed() is none
+    and b.revealed() is none
+    and a.end_count() == b.end_count()
+    and a.tests == b.tests
+    and a.wrong_names == b.wrong_names
+}
+
+// The fork gives away its count, and nothing more. Nothing calls this or the next, which are only
+// here to be proved.
+pub fn answers_alike(edit a: Game, edit b: Game, joins: Pairing) -> Bool {
+  require joins.size() == a.end_count() and joins.size() == b.end_count()
+  spec is_same_count = trace_loops(old a.noodles, joins).size == trace_loops(old b.noodles, joins).size
+  claim if look_alike(old a, old b) and is_same_count { result and look_alike(a, b) }
+
+  a.ask(joins) == b.ask(joins)
+}
+
+// The answer to a wrong naming doesn't depend on what the noodles really are.
+pub fn refuses_alike(edit a: Game, edit b: Game, guess: Pairing) -> Bool {
+  require guess.size() == a.end_count() and guess.size() == b.end_count()
+  spec is_wrong_of_both = guess != old a.noodles and guess != old b.noodles
+  claim if look_alike(old a, old b) and is_wrong_of_both { result and look_alike(a, b) }
+
+  a.name(guess) == b.name(guess)
+}
