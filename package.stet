@@ -4,11 +4,12 @@ stet 56 sha384:658c0ceddce032c2ec93ad0d6c2df790ca35b82e3f3ce2910de0543e517042ed5
 limits site
   may connect to self
 
-  // Any other code could learn the noodles by serving the dish again, or by questioning a copy.
+  // Other code could learn the noodles by serving the dish again, by questioning a copy of the game,
+  // or by reading it as it's saved.
   only site/src/rules/meal may use site/src/rules/pairing.Pairing.shuffled, site/src/rules/game.Game.new
   only site/src/play may use site/src/rules/meal.Meal.serve
   only site/src/play may use site/src/rules/game.Game.ask, site/src/rules/game.Game.name
-  only site/src/play may use json.encode, storage.slot
+  only site/src/play may use json.encode, Storage
 
   // The rules never see where a noodle lies, so no crossing can affect an answer.
   only site/src/art/, site/src/hand, site/src/picture, site/src/play may use site/src/art/
