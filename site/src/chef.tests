@@ -1,4 +1,4 @@
-import test_tabs { BrowserTab, css, wait }
+import test_tabs { BrowserTab, css, open_tab, wait }
 import ./diner { advice, noodles_of_dish_7, open_dish_7 }
 
 with test_tabs
@@ -39,4 +39,18 @@ test "a hint needs a test, says only what follows from the tests, and is counted
   expect advice(tab) == "Only one dish fits: 1–11, 2–4, 3–15, 5–12, 6–8, 7–9, 10–14, 13–16."
   diner.name(tab, "1-11")
   expect advice(tab).starts_with("That took 2 tests, 0 wrong namings and 2 hints.")
+}
+
+test "a hint tells what's certain apart from what's only likely" {
+  tab = open_tab("/?dish=7&portion=lunch")
+  tab.set_frame_rate(5)
+
+  // The noodles are 1-4 2-9 3-8 5-6 7-10, and the first test swaps 1-4 with 2-9. The second swaps
+  // 1-4 with 3-8. Four loops twice also allows 1-2 3-9 4-8, or 1-3 2-8 4-9, in their place.
+  diner.ask(tab, "1-2 4-9 3-8 5-6 7-10")
+  diner.ask(tab, "1-4 1-3")
+  tab.click("Hint")
+  wait(1s)
+  expect advice(tab)
+    == "You can be sure of 5–6, 7–10. The next best bet is 1–2, which is in 1 of the 3 possible dishes."
 }

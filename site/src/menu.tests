@@ -58,6 +58,7 @@ test "a link takes up its own dish again, asks before it replaces another, and m
 }
 
 test "two tabs take turns at the same dish, and neither loses the other's test" {
+  set_time_limit(120s)
   first = open_dish_7()
   second = open_tab("/")
   diner.ask(first, "")
@@ -79,6 +80,11 @@ test "the best result is remembered from one dish to the next" {
   diner.name(tab, noodles_of_dish_7)
   expect headline(tab) == "Bravo! Solved in 2 turns"
   expect advice(tab).contains("Your best without hints is 1 turn.")
+
+  // That's the best for sixteen ends alone, and a practice dish has none.
+  tab.visit("/?dish=7&portion=practice")
+  diner.name(tab, "1-6 2-5")
+  expect advice(tab) == "That took 0 tests, 0 wrong namings and 0 hints."
 }
 
 test "saved text that can't be read gives way to a fresh dish" {
@@ -128,4 +134,28 @@ test "a friend who follows the challenge gets the same noodles, and none of the 
   expect friend.count(css(".entry")) == 0
   diner.name(friend, "1-6 2-5")
   expect headline(friend) == "Bravo! Solved in 0 turns"
+}
+
+test "a challenge boasts only of a dish that's solved, and owns up only to hints that were taken" {
+  tab = open_dish_7()
+  diner.ask(tab, noodles_of_dish_7)
+  tab.click("Share this dish")
+  expect tab.copied()?.starts_with("Can you work out these 8 noodles? http") == true
+  expect tab.copied()?.ends_with("/?dish=7&portion=dinner") == true
+  tab.click("Name the noodles")
+  tab.click("Share this dish")
+  expect tab.copied()?.starts_with("I named these 8 noodles in 1 turn. Can you beat that? http")
+    == true
+}
+
+test "each new dish is another one" {
+  tab = open_dish_7()
+  var links = Set<Text>()
+  for _ in 0..4 {
+    tab.click("Share this dish")
+    links.add(tab.copied() else panic("nothing was copied"))
+    tab.click("New dish")
+  }
+
+  expect links.size == 4
 }

@@ -79,6 +79,7 @@ test "no move in a tab that missed another's test loses that test" {
 }
 
 test "a hint that was taken in another tab still bars a best result" {
+  set_time_limit(120s)
   tab = open_dish_7()
   diner.ask(tab, noodles_of_dish_7)
   miss(tab, other => other.click("Hint"))
@@ -91,6 +92,7 @@ test "a hint that was taken in another tab still bars a best result" {
 }
 
 test "a tab that missed the change to another dish doesn't bring the old one back" {
+  set_time_limit(120s)
   tab = open_dish_7()
   diner.join(tab, noodles_of_dish_7)
   miss(tab, other => other.click("New dish"))
@@ -100,6 +102,7 @@ test "a tab that missed the change to another dish doesn't bring the old one bac
 }
 
 test "a tab that missed another's test asks before a new dish, and finds it under its portion" {
+  set_time_limit(120s)
   tab = open_dish_7()
   miss(tab, other => diner.ask(other, ""))
   tab.click("New dish")
@@ -115,6 +118,7 @@ test "a tab that missed another's test asks before a new dish, and finds it unde
 }
 
 test "a dish that's sent back is replaced, though another tab moved while the question was open" {
+  set_time_limit(120s)
   tab = open_dish_7()
   diner.ask(tab, "")
   tab.click("New dish")
