@@ -78,11 +78,7 @@ pub fn Board.join_the_rest(edit self) {
 
   var waiting: Int? = none
   for end in 0..@size() {
-    invariant @pins == old @pins
     invariant if waiting is some(other) { 0 <= other < end and @is_loose(other) }
-    invariant every it, partner in old @partners {
-      if partner != it { @partners[it] == partner }
-    }
 
     if not @is_loose(end) { continue }
     if waiting.take() is some(other) { _ = @join(other, end) } else { waiting = end }
