@@ -22,27 +22,46 @@ The brief left these open:
 - The fork only answers when every end is joined.
 - A test or a wrong naming takes a turn. A repeat of either is free, and so is the right naming.
 - A naming that contradicts several tests is shown the test of those very pairs if there is one, and otherwise the latest. One that contradicts none is only told that it's wrong.
-- The count of possible dishes, and the hints, are worked out from your tests and wrong namings alone. A dish that took a hint doesn't count toward your best result.
-- The browser keeps one meal of each size, and its tabs share them. The noodles are in that storage, and follow from a shared link's number, so nothing stops a determined cheat.
+- The count of possible dishes, and the hints, are worked out from your tests and wrong namings alone. A dish that took a hint doesn't count toward your best result, though if you send it back or solve it, and then order it again by its link, it starts afresh.
+- The browser keeps one meal of each size, and its tabs share them. If a tab has fallen behind another, its next move only brings it up to date.
+- The noodles are in the browser's storage, and follow from a shared link's number, so nothing stops a determined cheat.
 
 ## The rules that it keeps
 
+### Proved
+
 These are proved of the code in site/src/rules, for every input:
 
-- **Every end belongs to exactly one noodle,** and is in one join at most.
+- **Every end belongs to exactly one noodle,** and is in one join at most. A shuffle always pairs every end, and a list of the noodles has each end once.
 - **The loop count is exact.** Each loop that's counted is a closed path of noodles and joins, every end is on one of them, and no end is on two. There are as many loops as noodles just when every join is right.
-- **Asking and naming never disturb the noodles,** and every answer in the notebook is true of them.
-- **A naming is accepted just when it's right. A wrong one is answered with a test that it really contradicts, whenever there is one.**
-- Making a join never moves a pinned one, or any join that doesn't touch those two ends.
+- **Asking and naming never disturb the noodles,** and every answer in the notebook is true of them. A repeat is free, and no turn is ever taken back.
+- **A naming is accepted just when it's right. A wrong one is answered with a test that it really contradicts, whenever there is one,** and that test is chosen as described above.
+- Each wrong naming on record really is wrong, pairs that dish's ends, and is listed once.
+- **The answers give nothing extra away.** Take two hidden dishes that have given the same answers so far. A test that makes the same count in both, or a naming that's wrong for both, gets the same answer and leaves the same record. A game only hands over its noodles once it's solved, or if it's see-through, which only a practice dish is.
+- **Only a meal that was solved without a hint, and wasn't see-through, sets a best result.** That's its tests plus its wrong namings, and it counts for its own portion alone. A better result is never passed over, and a best never rises.
+- Making a join never moves a pinned one, or any join that doesn't touch those two ends. Nor does joining the rest move any join, or loosening move a pinned one.
 
-**Crossings never affect the answer,** because the rules never see them. The count is a function of two pairings, and a noodle's route is only made up when it's drawn.
+The proofs stop at that folder. They don't say that the page passes the rules your joins, notes each hint, or shows what the rules answer.
 
-These are only tested:
+### Checked by the compiler
+
+The limits in package.stet keep these true:
+
+- **Crossings never affect the answer,** because the rules can't call the picture's code. The count is a function of two pairings, and a noodle's route is only made up when it's drawn.
+- Outside the rules, only play.stet may serve a dish, question a game or use the storage. So the hints and the picture can't peek in those ways. Any code can still read a dish's number, from which its noodles follow.
+
+### Checked as it runs
+
+A saved game is checked as it's read. If its noodles don't pair every end, an answer is false, or a wrong naming is right, repeated or of another size, all that was saved is set aside, and a fresh dish is served.
+
+### Only tested
 
 - The explanations of splits, merges and twists, on every swap of eight ends and on random ones of sixteen.
-- The count of possible dishes and the hints, against trying every dish of eight ends, and against a formula for sixteen.
-- That the shuffle is even, and that saved games, best results and links work.
-- All that the page does with the rules: passing them your joins, showing their answers, and keeping the noodles out of sight. The page tests read back the words and sample the canvas's pixels. The figures that are painted on the canvas have only been checked by eye.
+- The count of possible dishes and the hints, against trying every dish of six, eight or ten ends. For sixteen they're compared with trying the dishes near a good test, and the count with a formula. No test sees the moment while a count is under way, when the last one is shown dimmed.
+- That the shuffle is even, and that links work.
+- That every move is saved, which is checked after each event of every page test, and that a tab which missed another's save doesn't undo it. Browsers have no lock on their storage, so two saves within a few milliseconds can still lose one.
+- That hidden dishes look alike on the page. Two that share no noodle, but give the same answers, are compared after tests, hints, wrong namings and a reload, by all their words and at over 250 spots of the picture.
+- All else that the page does with the rules. The tests read back its words, and read the numbers on the plate, the rack, the slate and the fork's count from the canvas's pixels. That reader knows the digits of Liberation Sans, and may misread them on a machine that paints in Avenir Next or Trebuchet MS. The small words on the canvas have only been checked by eye.
 
 ## The code
 
