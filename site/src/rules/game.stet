@@ -149,7 +149,8 @@ spec fn look_alike(a: Game, b: Game) -> Bool {
 // here to be proved.
 pub fn answers_alike(edit a: Game, edit b: Game, joins: Pairing) -> Bool {
   require joins.size() == a.end_count() and joins.size() == b.end_count()
-  spec is_same_count = trace_loops(old a.noodles, joins).size == trace_loops(old b.noodles, joins).size
+  spec is_same_count =
+    trace_loops(old a.noodles, joins).size == trace_loops(old b.noodles, joins).size
   claim if look_alike(old a, old b) and is_same_count { result and look_alike(a, b) }
 
   a.ask(joins) == b.ask(joins)
