@@ -57,6 +57,16 @@ test "a link takes up its own dish again, asks before it replaces another, and m
   expect tab.count(css(".entry")) == 1 and not tab.is_visible("Keep it")
 }
 
+test "a link to another portion shows the meal that it asks to throw away" {
+  set_time_limit(120s)
+  tab = open_dish_7()
+  diner.ask(tab, "")
+  tab.click("10 ends")
+  tab.visit("/?dish=8&portion=dinner")
+  expect tab.is_visible("Send it back")
+  expect tab.count(css(".noodle-end")) == 16 and tab.count(css(".entry")) == 1
+}
+
 test "two tabs take turns at the same dish, and neither loses the other's test" {
   set_time_limit(120s)
   first = open_dish_7()
