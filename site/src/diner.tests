@@ -1,5 +1,5 @@
 // What the page tests do and read, in a player's terms.
-import test_tabs { BrowserTab, TestColor, css, open_tab }
+import test_tabs { BrowserTab, TestColor, css, open_blank_tab, open_tab }
 import ./art/layout
 import ./art/point { Point }
 
@@ -34,6 +34,18 @@ pub fn name(tab: BrowserTab, pairs: Str) {
   join(tab, pairs)
   if tab.is_visible("Join the rest") { tab.click("Join the rest") }
   tab.click("Name the noodles")
+}
+
+// Another tab takes these steps while this one is frozen, so this one never hears of them. Whatever
+// it does next, it does at the same time as the other, for all it knows.
+pub fn miss(tab: BrowserTab, steps: fn(BrowserTab)) {
+  other = open_blank_tab(browser: "other")
+  other.store(:local, "noodle-loops", tab.stored(:local, "noodle-loops"))
+  other.visit("/")
+  other.set_frame_rate(5)
+  steps(other)
+  tab.store(:local, "noodle-loops", other.stored(:local, "noodle-loops"), is_heard: false)
+  other.close()
 }
 
 pub fn picture(tab: BrowserTab) -> Text { tab.name_of(css("canvas")) }

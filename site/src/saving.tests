@@ -1,6 +1,6 @@
 // What a reload keeps, and what tabs that share a meal do to each other.
-import test_tabs { BrowserTab, css, open_blank_tab }
-import ./diner { advice, headline, joins, noodles_of_dish_7, open_dish_7 }
+import test_tabs { BrowserTab, css }
+import ./diner { advice, headline, joins, miss, noodles_of_dish_7, open_dish_7 }
 
 with test_tabs
 
@@ -53,18 +53,6 @@ test "a reload straight after a hint doesn't let the dish set a best result" {
   tab.click("Name the noodles")
   expect advice(tab)
     == "That took 1 test, 0 wrong namings and 1 hint. Press any test below to see the loops that it made."
-}
-
-// Another tab takes these steps while this one is frozen, so this one never hears of them. Whatever
-// it does next, it does at the same time as the other, for all it knows.
-fn miss(tab: BrowserTab, steps: fn(BrowserTab)) {
-  other = open_blank_tab(browser: "other")
-  other.store(:local, "noodle-loops", tab.stored(:local, "noodle-loops"))
-  other.visit("/")
-  other.set_frame_rate(5)
-  steps(other)
-  tab.store(:local, "noodle-loops", other.stored(:local, "noodle-loops"), is_heard: false)
-  other.close()
 }
 
 test "no move in a tab that missed another's test loses that test" {
