@@ -24,6 +24,7 @@ The brief left these open:
 - A naming that contradicts several tests is shown the test of those very pairs if there is one, and otherwise the latest. One that contradicts none is only told that it's wrong.
 - The count of possible dishes, and the hints, are worked out from your tests and wrong namings alone. A dish that took a hint doesn't count toward your best result, though if you send it back or solve it, and then order it again by its link, it starts afresh.
 - The browser keeps one meal of each size, and its tabs share them. If a tab has fallen behind another, its next move only brings it up to date.
+- A new dish only replaces the one on the table, and asks first if that would lose tests. So a link to another portion turns to that portion before it asks.
 - The noodles are in the browser's storage, and follow from a shared link's number, so nothing stops a determined cheat.
 
 ## The rules that it keeps

@@ -15,11 +15,7 @@ task open {
 
   // The link has done its job, and a reload mustn't bring its dish back in place of a later one.
   router.replace("/")
-  if play.saved_meal(dish.portion)?.dish == dish {
-    play.switch_to(dish.portion)
-  } else {
-    order(dish)
-  }
+  order(dish)
 }
 
 fn linked_dish() -> Dish? {
@@ -27,11 +23,16 @@ fn linked_dish() -> Dish? {
   Dish { portion, number: try DishNumber.of(try router.query("dish")?.to_int()) }
 }
 
+// A dish that's already being played is taken up where it was left.
 action order(dish: Dish) {
   skip if running
 
-  play.catch_up()
-  if play.saved_meal(dish.portion)?.is_under_way() == true {
+  play.switch_to(dish.portion)
+
+  // Another tab may change the dish while the question is open, and a yes isn't about that one.
+  var given_up: Dish? = none
+  while play.is_under_way and play.dish != dish and play.dish != given_up {
+    given_up = play.dish
     is_sure = await dialog.confirm(
       "Send your dish back for another?",
       detail: "You haven't solved it yet, and your tests of it will be lost.",
@@ -39,9 +40,10 @@ action order(dish: Dish) {
       decline: "Keep it",
     )
     if not is_sure { return }
+    play.catch_up()
   }
 
-  play.serve(dish)
+  if play.dish != dish { play.serve(dish.number) }
 }
 
 pub fn order_another() { order(play.any_dish(play.dish.portion)) }

@@ -6,7 +6,7 @@ import ./art/scene { Show }
 import ./hand
 import ./rules/board { Board }
 import ./rules/diary { Diary }
-import ./rules/meal { Dish, Meal, Portion }
+import ./rules/meal { Dish, DishNumber, Meal, Portion }
 import ./rules/pairing { Pair, Pairing }
 
 // What the pad has to say about the latest move.
@@ -33,6 +33,7 @@ pub live dish = @sitting.dish
 pub live best = @saved.value.best(@dish.portion)
 pub live game = @sitting.game
 pub live board = @sitting.board
+pub live is_under_way = @sitting.is_under_way()
 pub live hint_count = @sitting.hinted_turns.size
 pub live can_hint = not @game.tests.is_empty() and not @game.is_solved
 pub live can_undo = @history.can_undo() and not @game.is_solved
@@ -51,19 +52,19 @@ pub fn any_dish(portion: Portion) -> Dish {
   Dish { portion, number: Random.below(meal.dish_count) }
 }
 
-pub fn saved_meal(portion: Portion) -> Meal? { @saved.value.meal(portion) }
+fn saved_meal(portion: Portion) -> Meal? { @saved.value.meal(portion) }
 
 fn meal_for(portion: Portion) -> Meal { saved_meal(portion) else Meal.serve(any_dish(portion)) }
 
-pub fn serve(ordered: Dish) {
-  catch_up()
-  sit(Meal.serve(ordered))
+// It takes no portion, so that it can only replace the meal that the player is looking at.
+pub fn serve(number: DishNumber) {
+  sit(Meal.serve(Dish { portion: @dish.portion, number }))
   save()
 }
 
 pub fn switch_to(portion: Portion) {
-  if portion == @dish.portion { return }
   catch_up()
+  if portion == @dish.portion { return }
   sit(meal_for(portion))
   save()
 }
