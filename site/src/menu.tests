@@ -97,6 +97,18 @@ test "the best result is remembered from one dish to the next" {
   expect advice(tab) == "That took 0 tests, 0 wrong namings and 0 hints."
 }
 
+test "a dish that was solved with a hint, and is ordered again, sets no best result" {
+  set_time_limit(120s)
+  tab = open_dish_7()
+  diner.ask(tab, noodles_of_dish_7)
+  tab.click("Hint")
+  tab.click("Name the noodles")
+  tab.click("Another dish")
+  tab.visit("/?dish=7")
+  diner.name(tab, noodles_of_dish_7)
+  expect advice(tab).starts_with("That took 0 tests") and not advice(tab).contains("Your best")
+}
+
 test "saved text that can't be read gives way to a fresh dish" {
   tab = open_dish_7()
   diner.ask(tab, "")
