@@ -7,7 +7,8 @@ limits site
   // Other code could learn the noodles by serving the dish again, by questioning a copy of the game,
   // or by reading it as it's saved.
   only site/src/rules/meal may use site/src/rules/pairing.Pairing.shuffled, site/src/rules/game.Game.new
-  only site/src/play may use site/src/rules/meal.Meal.serve
+  only site/src/rules/diary may use site/src/rules/meal.Meal.serve
+  only site/src/play may use site/src/rules/diary.Diary.serve
   only site/src/play may use site/src/rules/game.Game.ask, site/src/rules/game.Game.name
   only site/src/play may use json.encode, Storage
 

@@ -54,11 +54,11 @@ pub fn any_dish(portion: Portion) -> Dish {
 
 fn saved_meal(portion: Portion) -> Meal? { @saved.value.meal(portion) }
 
-fn meal_for(portion: Portion) -> Meal { saved_meal(portion) else Meal.serve(any_dish(portion)) }
+fn meal_for(portion: Portion) -> Meal { saved_meal(portion) else @saved.value.serve(any_dish(portion)) }
 
 // It takes no portion, so that it can only replace the meal that the player is looking at.
 pub fn serve(number: DishNumber) {
-  sit(Meal.serve(Dish { portion: @dish.portion, number }))
+  sit(@saved.value.serve(Dish { portion: @dish.portion, number }))
   save()
 }
 

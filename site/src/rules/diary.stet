@@ -1,6 +1,6 @@
 // What the browser remembers: the latest meal of each portion, and the best results.
 import json { Json }
-import ./meal { Meal, Portion, fits_together }
+import ./meal { Dish, Meal, Portion, fits_together }
 
 // The maps' keys are the portions' names.
 pub type Diary {
@@ -38,6 +38,8 @@ pub fn Diary.meal(self, portion: Portion) -> Meal? {
     and kept.board.size() == end_count
   if fits { kept } else { none }
 }
+
+pub fn Diary.serve(self, dish: Dish) -> Meal { Meal.serve(dish) }
 
 pub fn Diary.best(self, portion: Portion) -> Int? { @fewest_turns.get(portion.name) }
 

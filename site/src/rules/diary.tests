@@ -1,6 +1,5 @@
 import json
 import ./board { Board }
-import ./meal { Dish }
 import ./samples { shuffled }
 
 // Dish 7 is shuffled from the seed 7, so the test can name its noodles.
@@ -33,6 +32,43 @@ test "wrong namings count toward a best result" {
   for seed in [100, 101, 7] { _ = sitting.game.name(shuffled(8, seed)) }
   diary.keep(sitting)
   expect diary.best(:dinner) == 3
+}
+
+type FewDishes = Int where 0 <= it < 3
+type Ending = walks_out | takes_a_hint | solves_it | solves_it_with_a_hint
+data Visit { number: FewDishes, test_count: FewDishes, misses_once: Bool, ending: Ending }
+
+// Saves after each move, as the page does.
+fn eat(edit diary: Diary, visit: Visit) {
+  var sitting = diary.serve(Dish { portion: :lunch, number: visit.number })
+  diary.keep(sitting)
+  for seed in 0..visit.test_count {
+    _ = sitting.game.ask(shuffled(5, 100 + seed))
+    diary.keep(sitting)
+  }
+
+  if visit.misses_once { _ = sitting.game.name(shuffled(5, 100)) }
+  if visit.ending is :takes_a_hint | :solves_it_with_a_hint { sitting.take_hint() }
+  diary.keep(sitting)
+  if visit.ending is :solves_it | :solves_it_with_a_hint {
+    _ = sitting.game.name(shuffled(5, visit.number))
+    diary.keep(sitting)
+  }
+}
+
+test "a best result is the fewest turns for a dish that the player knew nothing about" (
+  visits: List<Visit>,
+) {
+  var diary = Diary(), known = Set<Int>(), earned = List<Int>()
+  for visit in visits {
+    eat(edit diary, visit)
+    turns = visit.test_count + if visit.misses_once { 1 } else { 0 }
+    if visit.ending == :solves_it and not known.has(visit.number) { earned.push(turns) }
+    if turns > 0 or visit.ending != :walks_out { known.add(visit.number) }
+
+    diary = json.try_decode<Diary>(json.encode(diary)) else panic("it can't be read back")
+    expect diary.best(:lunch) == earned.min()
+  }
 }
 
 test "a meal whose board doesn't fit its dish isn't served again" {
