@@ -22,7 +22,8 @@ The brief left these open:
 - The fork only answers when every end is joined.
 - A test or a wrong naming takes a turn. A repeat of either is free, and so is the right naming.
 - A naming that contradicts several tests is shown the test of those very pairs if there is one, and otherwise the latest. One that contradicts none is only told that it's wrong.
-- The count of possible dishes, and the hints, are worked out from your tests and wrong namings alone. A dish that took a hint doesn't count toward your best result, though if you send it back or solve it, and then order it again by its link, it starts afresh.
+- The count of possible dishes, and the hints, are worked out from your tests and wrong namings alone.
+- A dish that took a hint doesn't count toward your best result. Nor does a second helping, which is a dish that you've played before and order again by its link. A challenge owns up to both.
 - The browser keeps one meal of each size, and its tabs share them. If a tab has fallen behind another, its next move only brings it up to date.
 - A new dish only replaces the one on the table, and asks first if that would lose tests. So a link to another portion turns to that portion before it asks.
 - The noodles are in the browser's storage, and follow from a shared link's number, so nothing stops a determined cheat.
@@ -39,7 +40,7 @@ These are proved of the code in site/src/rules, for every input:
 - **A naming is accepted just when it's right. A wrong one is answered with a test that it really contradicts, whenever there is one,** and that test is chosen as described above.
 - Each wrong naming on record really is wrong, pairs that dish's ends, and is listed once.
 - **The answers give nothing extra away.** Take two hidden dishes that have given the same answers so far. A test that makes the same count in both, or a naming that's wrong for both, gets the same answer and leaves the same record. A game only hands over its noodles once it's solved, or if it's see-through, which only a practice dish is.
-- **Only a meal that was solved without a hint, and wasn't see-through, sets a best result.** That's its tests plus its wrong namings, and it counts for its own portion alone. A better result is never passed over, and a best never rises.
+- **Only a first helping that was solved without a hint, and wasn't see-through, sets a best result.** That's its tests plus its wrong namings, and it counts for its own portion alone. A better result is never passed over, and a best never rises. A dish is a second helping just when an earlier meal of it was saved with a turn, a hint or a solution.
 - Making a join never moves a pinned one, or any join that doesn't touch those two ends. Nor does joining the rest move any join, or loosening move a pinned one.
 
 The proofs stop at that folder. They don't say that the page passes the rules your joins, notes each hint, or shows what the rules answer.

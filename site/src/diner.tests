@@ -6,6 +6,9 @@ import ./art/point { Point }
 // The tests play dish 7, and their answers are worked out by hand from its noodles.
 pub const noodles_of_dish_7 = "1-11 2-4 3-15 5-12 6-8 7-9 10-14 13-16"
 
+// This has none of dish 7's noodles, and gives the same answers in secret.tests.
+pub const noodles_of_dish_116 = "1-6 2-10 3-7 4-16 5-14 8-11 9-15 12-13"
+
 pub fn open_dish_7() -> BrowserTab {
   tab = open_tab("/?dish=7")
 

@@ -53,7 +53,8 @@ pub action share() {
   skip if running
 
   link = "{window.location.origin}/?dish={play.dish.number}&portion={play.dish.portion.name}"
-  if await Clipboard.write("{words.challenge(play.game, play.hint_count)} {link}") {
+  challenge = words.challenge(play.game, play.hint_count, play.is_second_helping)
+  if await Clipboard.write("{challenge} {link}") {
     toasts.show("Copied a link to this dish.", kind: :success)
   } else {
     toasts.show("This browser wouldn't copy the link, so here it is: {link}", duration: 0s)

@@ -84,10 +84,10 @@ test "the best result is remembered from one dish to the next" {
   diner.ask(tab, "")
   diner.name(tab, noodles_of_dish_7)
   tab.click("Another dish")
-  tab.visit("/?dish=7")
+  tab.visit("/?dish=116")
   diner.ask(tab, "")
   diner.ask(tab, "5-12")
-  diner.name(tab, noodles_of_dish_7)
+  diner.name(tab, diner.noodles_of_dish_116)
   expect headline(tab) == "Bravo! Solved in 2 turns"
   expect advice(tab).contains("Your best without hints is 1 turn.")
 
@@ -106,7 +106,11 @@ test "a dish that was solved with a hint, and is ordered again, sets no best res
   tab.click("Another dish")
   tab.visit("/?dish=7")
   diner.name(tab, noodles_of_dish_7)
-  expect advice(tab).starts_with("That took 0 tests") and not advice(tab).contains("Your best")
+  expect advice(tab)
+    == "That took 0 tests, 0 wrong namings and 0 hints. You've had this dish before, so it can't set a best result."
+  tab.click("Challenge a friend")
+  expect tab.copied()?.starts_with("I named these 8 noodles in 0 turns, on a second helping.")
+    == true
 }
 
 test "saved text that can't be read gives way to a fresh dish" {

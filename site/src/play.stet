@@ -34,6 +34,7 @@ pub live best = @saved.value.best(@dish.portion)
 pub live game = @sitting.game
 pub live board = @sitting.board
 pub live is_under_way = @sitting.is_under_way()
+pub live is_second_helping = @sitting.is_second_helping
 pub live hint_count = @sitting.hinted_turns.size
 pub live can_hint = not @game.tests.is_empty() and not @game.is_solved
 pub live can_undo = @history.can_undo() and not @game.is_solved
@@ -54,7 +55,9 @@ pub fn any_dish(portion: Portion) -> Dish {
 
 fn saved_meal(portion: Portion) -> Meal? { @saved.value.meal(portion) }
 
-fn meal_for(portion: Portion) -> Meal { saved_meal(portion) else @saved.value.serve(any_dish(portion)) }
+fn meal_for(portion: Portion) -> Meal {
+  saved_meal(portion) else @saved.value.serve(any_dish(portion))
+}
 
 // It takes no portion, so that it can only replace the meal that the player is looking at.
 pub fn serve(number: DishNumber) {

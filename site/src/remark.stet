@@ -98,6 +98,9 @@ view Solved() {
   <h2><strong>"Bravo!"</strong> " Solved in {words.turns(play.game.turns())}"</h2>
   <p>
     "That took {words.effort(play.game, play.hint_count)}. "
+    if play.is_second_helping {
+      "You've had this dish before, so it can't set a best result. "
+    }
     if play.best is some(best) { "Your best without hints is {words.turns(best)}. " }
     if not play.game.tests.is_empty() { "Press any test below to see the loops that it made." }
   </p>

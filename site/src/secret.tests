@@ -3,13 +3,10 @@ import test_tabs { BrowserTab, TestColor, css, open_tab, wait }
 import ./art/layout
 import ./art/point { Point, along_points }
 import ./art/tangle
-import ./diner { advice, headline, noodles_of_dish_7 }
+import ./diner { advice, headline, noodles_of_dish_116, noodles_of_dish_7 }
 import ./rules/samples { paired }
 
 with test_tabs
-
-// This has none of dish 7's noodles, and gives the same answers to the tests below.
-const noodles_of_dish_116 = "1-6 2-10 3-7 4-16 5-14 8-11 9-15 12-13"
 
 // Both are open at once, in browsers of their own, so that their shows keep in step.
 data Twins { tabs: List<BrowserTab>, spots: List<Point> }

@@ -14,13 +14,14 @@ pub fn effort(game: Game, hints: Int) -> Text {
   "{tests}, {misses} and {hints.with_noun("hint", "hints")}"
 }
 
-pub fn challenge(game: Game, hints: Int) -> Text {
+pub fn challenge(game: Game, hints: Int, is_second_helping: Bool) -> Text {
   if not game.is_solved {
     return "Can you work out these {game.noodle_count()} noodles?"
   }
 
   help = if hints == 0 { "" } else { ", with {hints.with_noun("hint", "hints")}" }
-  "I named these {game.noodle_count()} noodles in {turns(game.turns())}{help}. Can you beat that?"
+  again = if is_second_helping { ", on a second helping" } else { "" }
+  "I named these {game.noodle_count()} noodles in {turns(game.turns())}{help}{again}. Can you beat that?"
 }
 
 fn both(pairs: (Pair, Pair)) -> Text { "{pair(pairs.0)} and {pair(pairs.1)}" }

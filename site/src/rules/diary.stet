@@ -1,4 +1,5 @@
-// What the browser remembers: the latest meal of each portion, and the best results.
+// What the browser remembers: the latest meal of each portion, the best results, and which dishes
+// have been tasted.
 import json { Json }
 import ./meal { Dish, Meal, Portion, fits_together }
 
@@ -7,11 +8,18 @@ pub type Diary {
   pub readonly latest: Portion = :dinner,
   meals: Map<Text, Meal> = Map(),
   fewest_turns: Map<Text, Int> = Map(),
+  tasted: List<Dish> = [],
 }
   // A best result is never lost, and never rises.
   claim every method {
     every name, before in old @fewest_turns {
       @fewest_turns.get(name) is some(now) and now <= before
+    }
+  }
+  // A dish that's been tasted is never forgotten.
+  claim every method {
+    every dish: Dish {
+      if old @has_tasted(dish) { @has_tasted(dish) }
     }
   }
 
@@ -39,14 +47,26 @@ pub fn Diary.meal(self, portion: Portion) -> Meal? {
   if fits { kept } else { none }
 }
 
-pub fn Diary.serve(self, dish: Dish) -> Meal { Meal.serve(dish) }
+// A dish is only added to `tasted` when its meal is saved over.
+fn Diary.has_tasted(self, dish: Dish) -> Bool {
+  @tasted.has(dish)
+    or (@meals.get(dish.portion.name) is some(kept) and kept.dish == dish and kept.is_tasted())
+}
+
+pub fn Diary.serve(self, dish: Dish) -> Meal {
+  claim result.dish == dish and result.is_second_helping == @has_tasted(dish)
+
+  Meal.serve(dish, is_second_helping: @has_tasted(dish))
+}
 
 pub fn Diary.best(self, portion: Portion) -> Int? { @fewest_turns.get(portion.name) }
 
-// Only a dish that was solved without hints, and without seeing the noodles, can set a record.
+// Only a first helping that was solved without hints or seeing the noodles can set a record.
 pub fn Diary.keep(edit self, sitting: Meal) {
-  spec may_count =
-    sitting.game.is_solved and not sitting.game.is_see_through and sitting.hinted_turns.size == 0
+  spec may_count = sitting.game.is_solved
+    and not sitting.game.is_see_through
+    and sitting.hinted_turns.size == 0
+    and not sitting.is_second_helping
   spec turns = sitting.game.tests.size + sitting.game.wrong_names.size
   claim @meals.get(sitting.dish.portion.name) == sitting and @latest == sitting.dish.portion
   claim every other: Portion {
@@ -66,10 +86,24 @@ pub fn Diary.keep(edit self, sitting: Meal) {
   // Such a meal is never passed over.
   claim if may_count { @best(sitting.dish.portion) is some(now) and now <= turns }
 
+  // Any turn, hint or solution counts as a taste of this dish, and of no other.
+  spec has_learned = turns > 0 or sitting.hinted_turns.size > 0 or sitting.game.is_solved
+  claim every dish: Dish {
+    @has_tasted(dish) == (old @has_tasted(dish) or (dish == sitting.dish and has_learned))
+  }
+
   (portion, game) = (sitting.dish.portion, sitting.game)
+  if @meals.get(portion.name) is some(before)
+      and before.dish.portion == portion
+      and before.is_tasted()
+      and not @tasted.has(before.dish) {
+    @tasted.push(before.dish)
+  }
+
   @latest = portion
   @meals[portion.name] = sitting
-  if game.is_solved and not game.is_see_through and sitting.hinted_turns.is_empty() {
+  had_help = game.is_see_through or sitting.is_second_helping or not sitting.hinted_turns.is_empty()
+  if game.is_solved and not had_help {
     @fewest_turns[portion.name] = min(game.turns(), @best(portion) else game.turns())
   }
 }

@@ -89,4 +89,5 @@ const first_release_save =
 test "a meal that the first release saved can still be taken up" {
   diary = json.try_decode<Diary>(first_release_save) else panic("it can't be read")
   expect diary.meal(:practice) is some(kept) and kept.game.turns() == 2 and kept.hinted_turns == [1]
+  expect diary.serve(Dish { portion: :practice, number: 7 }).is_second_helping
 }

@@ -21,7 +21,15 @@ pub Portion is Json
 pub data Dish { portion: Portion, number: DishNumber }
 pub Dish is Json
 
-pub data Meal { dish: Dish, game: Game, board: Board, hinted_turns: List<Int> = [] }
+// In a second helping, the player may remember what they learned of the dish before.
+pub data Meal {
+  dish: Dish,
+  game: Game,
+  board: Board,
+  hinted_turns: List<Int> = [],
+  is_second_helping: Bool = false,
+}
+
 pub Meal is Json
 
 pub spec fn fits_together(sitting: Meal) -> Bool {
@@ -30,8 +38,9 @@ pub spec fn fits_together(sitting: Meal) -> Bool {
 }
 
 // The same dish always has the same noodles.
-pub fn Meal.serve(dish: Dish) -> Meal {
+pub fn Meal.serve(dish: Dish, is_second_helping: Bool = false) -> Meal {
   claim result.dish == dish and fits_together(result)
+  claim result.is_second_helping == is_second_helping
   claim result.game.turns() == 0 and not result.game.is_solved and result.hinted_turns.is_empty()
   claim (result.game.revealed() is none) == (dish.portion != :practice)
 
@@ -39,9 +48,15 @@ pub fn Meal.serve(dish: Dish) -> Meal {
   noodles = Pairing.shuffled(dish.portion.noodle_count, edit rng)
   Meal {
     dish,
+    is_second_helping,
     board: Board(noodles.size()),
     game: Game(noodles, is_see_through: dish.portion.is_see_through),
   }
+}
+
+// Whether the player has learned anything about the noodles.
+pub fn Meal.is_tasted(self) -> Bool {
+  @game.turns() > 0 or @game.is_solved or not @hinted_turns.is_empty()
 }
 
 // Whether there's any work that a new dish would throw away.
