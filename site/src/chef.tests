@@ -19,6 +19,20 @@ test "the count of possible dishes falls with each test, and with a wrong naming
   expect possible(tab) == "1 dish is possible"
 }
 
+test "a dish of ten ends is never given the count for one of sixteen" {
+  set_time_limit(120s)
+  tab = open_dish_7()
+  tab.click("10 ends")
+  diner.ask(tab, "")
+  tab.click("16 ends")
+  diner.ask(tab, "")
+  expect possible(tab) == "645,120 dishes are possible"
+  always(
+    () => tab.count(css(".noodle-end")) == 16 or not tab.has_text(css(".chef"), "645,120"),
+    () => tab.click("10 ends"),
+  )
+}
+
 test "a hint needs a test, says only what follows from the tests, and is counted once" {
   tab = open_dish_7()
   expect tab.is_disabled("Hint")
