@@ -33,6 +33,42 @@ test "a dish of ten ends is never given the count for one of sixteen" {
   )
 }
 
+// With no test there are 945 dishes of ten ends, of which 384 make one loop with any given joins.
+table right_count(end_count: Int, turns: Int) -> Str {
+  10 | 0 => "945 dishes are possible"
+  10 | 1 => "384 dishes are possible"
+  16 | 0 => "2,027,025 dishes are possible"
+  16 | 1 => "645,120 dishes are possible"
+  16 | 2 => "1 dish is possible"
+  _  | _ => "no count"
+}
+
+fn is_count_true(tab: BrowserTab) -> Bool {
+  right = right_count(tab.count(css(".noodle-end")), tab.count(css(".entry")))
+  tab.texts(css(".possibilities p"))
+    .all(said => said == right or not said.bytes.any(it => it.is_digit()))
+}
+
+test "at every moment, any count that's shown is the one for the tests in the notebook" {
+  set_time_limit(120s)
+  tab = open_dish_7()
+  always(
+    () => is_count_true(tab),
+    () => {
+      diner.ask(tab, "")
+      tab.click("10 ends")
+      diner.ask(tab, "")
+      tab.click("16 ends")
+      diner.ask(tab, noodles_of_dish_7)
+      tab.reload()
+      tab.click("New dish")
+      tab.click("Send it back")
+    },
+  )
+
+  expect possible(tab) == "2,027,025 dishes are possible"
+}
+
 test "a hint needs a test, says only what follows from the tests, and is counted once" {
   tab = open_dish_7()
   expect tab.is_disabled("Hint")
