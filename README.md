@@ -59,7 +59,7 @@ A saved game is checked as it's read. If its noodles don't pair every end, an an
 ### Only tested
 
 - The explanations of splits, merges and twists, on every swap of eight ends and on random ones of sixteen.
-- The count of possible dishes and the hints, against trying every dish of six, eight or ten ends. For sixteen they're compared with trying the dishes near a good test, and the count with a formula. No test sees the moment while a count is under way, when the last one is shown dimmed.
+- The count of possible dishes and the hints, against trying every dish of six, eight or ten ends. For sixteen they're compared with trying the dishes near a good test, and the count with a formula. The count on the page is checked against the notebook after every frame of a short game.
 - That the shuffle is even, and that links work.
 - That every move is saved, which is checked after each event of every page test, and that a tab which missed another's save doesn't undo it. Browsers have no lock on their storage, so two saves within a few milliseconds can still lose one.
 - That hidden dishes look alike on the page. Two that share no noodle, but give the same answers, are compared after tests, hints, wrong namings and a reload, by all their words and at over 250 spots of the picture.

@@ -32,23 +32,38 @@ task count_dishes {
   @latest = (@evidence, survey.odds)
 }
 
-// The bar fills by powers of ten, since each test divides the count.
 pub view Possibilities() {
-  live all = odds.all_dishes(play.game.end_count())
-  live shown = if play.game.turns() == 0 { @all } else { @latest?.1.dishes else @all }
+  live is_untouched = play.game.turns() == 0
+  live count: Int? = if @is_untouched {
+    odds.all_dishes(play.game.end_count())
+  } else {
+    @current_odds?.dishes
+  }
 
-  <div class="possibilities" class.counting={@current_odds is none and play.game.turns() > 0}>
+  // While a count is under way the bar stays where it was, so that it can slide on from there.
+  live percent = if not @is_untouched and @latest is some((counted, found)) {
+    bar_percent(found.dishes, counted.end_count)
+  } else {
+    0.0
+  }
+
+  <div class="possibilities">
     <p>
-      <strong>{@shown.with_commas()}</strong> if @shown == 1 {
-        " dish is possible"
-      } else {
-        " dishes are possible"
+      match @count {
+        none => "Counting the dishes…"
+        some(1) => { <strong>"1"</strong> " dish is possible" }
+        some(dishes) => {
+          <strong>{dishes.with_commas()}</strong> " dishes are possible"
+        }
       }
     </p>
-    <div class="bar">
-      <div style.width="{100.0 - 100.0 * F64(@shown).ln() / F64(@all).ln()}%"></div>
-    </div>
+    <div class="bar"><div style.width="{@percent}%"></div></div>
   </div>
+}
+
+// The bar fills by powers of ten, since each test divides the count.
+fn bar_percent(dishes: Int, end_count: Int) -> F64 {
+  100.0 - 100.0 * F64(dishes).ln() / F64(odds.all_dishes(end_count)).ln()
 }
 
 pub view Hint() {

@@ -17,6 +17,7 @@ test "the count of possible dishes falls with each test, and with a wrong naming
   expect possible(tab) == "645,119 dishes are possible"
   diner.ask(tab, noodles_of_dish_7)
   expect possible(tab) == "1 dish is possible"
+  expect tab.attribute(css(".bar div"), "style")?.contains("100%") == true
 }
 
 test "a dish of ten ends is never given the count for one of sixteen" {

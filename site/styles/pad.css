@@ -132,10 +132,6 @@
   font-variant-numeric: tabular-nums;
 }
 
-.possibilities.counting p {
-  opacity: 0.35;
-}
-
 .bar {
   height: 0.45rem;
   margin-top: 0.2rem;
