@@ -1,5 +1,5 @@
 // What a reload keeps, and what tabs that share a meal do to each other.
-import test_tabs { BrowserTab, css }
+import test_tabs { BrowserTab, css, open_tab }
 import ./diner { advice, headline, joins, miss, noodles_of_dish_7, open_dish_7 }
 
 with test_tabs
@@ -35,6 +35,15 @@ test "each kind of move is saved as it's made" {
   check_saved(tab, () => tab.click("Loosen"))
   check_saved(tab, () => tab.click(css(".entry")))
   check_saved(tab, () => tab.click("10 ends"))
+}
+
+test "the first dish is still there after it's been shared and the page reloaded" {
+  tab = open_tab("/")
+  tab.click("Share this dish")
+  sent = tab.copied() else panic("nothing was copied")
+  tab.reload()
+  tab.click("Share this dish")
+  expect tab.copied() == sent
 }
 
 test "an Undo is saved" {
