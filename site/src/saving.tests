@@ -1,5 +1,5 @@
 // What a reload keeps, and what tabs that share a meal do to each other.
-import test_tabs { BrowserTab, css, open_tab }
+import test_tabs { BrowserTab, css, open_blank_tab, open_tab }
 import ./diner { advice, headline, joins, miss, noodles_of_dish_7, open_dish_7 }
 
 with test_tabs
@@ -37,13 +37,35 @@ test "each kind of move is saved as it's made" {
   check_saved(tab, () => tab.click("10 ends"))
 }
 
+fn challenge(tab: BrowserTab) -> Text {
+  tab.click("Share this dish")
+  tab.copied() else panic("nothing was copied")
+}
+
 test "the first dish is still there after it's been shared and the page reloaded" {
   tab = open_tab("/")
-  tab.click("Share this dish")
-  sent = tab.copied() else panic("nothing was copied")
+  sent = challenge(tab)
   tab.reload()
-  tab.click("Share this dish")
-  expect tab.copied() == sent
+  expect challenge(tab) == sent
+}
+
+type Arrival = first_visit | unreadable_save | link | new_dish | other_portion
+
+test "however a dish came to the table, it's kept before any move is made" {
+  set_time_limit(120s)
+  arrival = each(Arrival.all)
+  tab = open_blank_tab()
+  if arrival == :unreadable_save { tab.store(:local, "noodle-loops", "soup") }
+  tab.visit(if arrival == :link { "/?dish=7" } else { "/" })
+  tab.set_frame_rate(5)
+  if arrival == :new_dish { tab.click("New dish") }
+  if arrival == :other_portion { tab.click("10 ends") }
+
+  (sent, portion) = (challenge(tab), tab.texts(css(".segmented [aria-pressed=true]")).join(""))
+  tab.click("Practice")
+  tab.reload()
+  tab.click(portion)
+  expect challenge(tab) == sent
 }
 
 test "an Undo is saved" {
