@@ -43,11 +43,14 @@ pub live is_slate_out = @show is :untangling(_)
 // The joins that the fork could be asked about, or that could be named.
 pub live ready_joins = if @game.is_solved { none } else { @board.pairing() }
 
-// No event leaves a move unsaved. A dish that came with the page isn't saved until its first move.
+// No event leaves a move unsaved. There's no saved meal if the player has just cleared the storage.
 tested claim if saved_meal(@dish.portion) is some(kept) { kept == @sitting }
 
 // This takes up where the last visit left off.
-pub fn open() { sit(@sitting) }
+pub fn open() {
+  sit(@sitting)
+  if saved_meal(@dish.portion) is none { save() }
+}
 
 pub fn any_dish(portion: Portion) -> Dish {
   Dish { portion, number: Random.below(meal.dish_count) }
