@@ -122,6 +122,24 @@ test "saved text that can't be read gives way to a fresh dish" {
   expect headline(tab) == "Which ends share a noodle?" and tab.count(css(".noodle-end")) == 16
 }
 
+const lost_save = "Your saved games couldn't be read, so this is a fresh start."
+const broken_link = "That link doesn't name a dish, so this one isn't the one that was shared."
+
+test "the player is told, once, when what they had saved is set aside" {
+  tab = open_dish_7()
+  expect not tab.is_visible(lost_save)
+  tab.store(:local, "noodle-loops", `{"latest":"din`, is_heard: false)
+  tab.reload()
+  expect tab.is_visible(lost_save)
+  expect tab.stored(:local, "noodle-loops.unread") == `{"latest":"din`
+  tab.reload()
+  expect not tab.is_visible(lost_save)
+}
+
+test "a link that was pasted with a full stop isn't taken for the challenge" {
+  expect open_tab("/?dish=7&portion=dinner.").is_visible(broken_link)
+}
+
 test "a practice dish shows its noodles, and the fork pulls its loops apart" {
   tab = open_tab("/?dish=7&portion=practice")
   wait(200ms)
