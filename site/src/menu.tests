@@ -140,6 +140,25 @@ test "a link that was pasted with a full stop isn't taken for the challenge" {
   expect open_tab("/?dish=7&portion=dinner.").is_visible(broken_link)
 }
 
+test "a link either serves the dish that it names, or says that it can't" {
+  set_time_limit(180s)
+  query = each(
+    "dish=7&portion=lunch",
+    "portion=lunch&dish=7&from=chat",
+    "dish=7&portion=lu",
+    "dish=&portion=lunch",
+    "dish=7x&portion=lunch",
+    "dish=1000000007&portion=lunch",
+    "portion=lunch",
+  )
+  tab = open_tab("/?{query}")
+  is_warned = tab.is_visible(broken_link)
+  tab.click("Share this dish")
+  expect is_warned != (tab.copied()?.ends_with("/?dish=7&portion=lunch") == true)
+  tab.reload()
+  expect not tab.is_visible(broken_link)
+}
+
 test "a practice dish shows its noodles, and the fork pulls its loops apart" {
   tab = open_tab("/?dish=7&portion=practice")
   wait(200ms)
