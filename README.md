@@ -54,14 +54,15 @@ The limits in package.stet keep these true:
 
 ### Checked as it runs
 
-A saved game is checked as it's read. If its noodles don't pair every end, an answer is false, or a wrong naming is right, repeated or of another size, all that was saved is set aside, and a fresh dish is served.
+A saved game is checked as it's read. If its noodles don't pair every end, an answer is false, or a wrong naming is right, repeated or of another size, all that was saved is set aside, best results included. The page says so, and serves a fresh dish.
 
 ### Only tested
 
 - The explanations of splits, merges and twists, on every swap of eight ends and on random ones of sixteen.
 - The count of possible dishes and the hints, against trying every dish of six, eight or ten ends. For sixteen they're compared with trying the dishes near a good test, and the count with a formula. The count on the page is checked against the notebook after every frame of a short game.
-- That the shuffle is even, and that links work.
-- That every move is saved, which is checked after each event of every page test, and that a tab which missed another's save doesn't undo it. Browsers have no lock on their storage, so two saves within a few milliseconds can still lose one.
+- That the shuffle is even, that links work, and that the page says when one names no dish.
+- That a new dish asks before it loses tests, and asks about the ones in view.
+- That a dish is saved as it's served, that every move is saved, which is checked after each event of every page test, and that a tab which missed another's save doesn't undo it. Browsers have no lock on their storage, so two saves within a few milliseconds can still lose one.
 - That hidden dishes look alike on the page. Two that share no noodle, but give the same answers, are compared after tests, hints, wrong namings and a reload, by all their words and at over 250 spots of the picture.
 - All else that the page does with the rules. The tests read back its words, and read the numbers on the plate, the rack, the slate and the fork's count from the canvas's pixels. That reader knows the digits of Liberation Sans, and may misread them on a machine that paints in Avenir Next or Trebuchet MS. The small words on the canvas have only been checked by eye.
 

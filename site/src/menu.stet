@@ -10,13 +10,24 @@ import ./rules/meal { Dish, DishNumber, Portion }
 import ./words
 
 task open {
+  if play.is_save_unreadable {
+    warn("Your saved games couldn't be read, so this is a fresh start.")
+  }
+
   play.open()
-  dish = linked_dish() else return
+  if router.query("dish") is none and router.query("portion") is none { return }
+  linked = linked_dish()
 
   // The link has done its job, and a reload mustn't bring its dish back in place of a later one.
   router.replace("/")
-  order(dish)
+  match linked {
+    some(dish) => order(dish)
+    none => warn("That link doesn't name a dish, so this one isn't the one that was shared.")
+  }
 }
+
+// All hidden dishes look alike, so the player can't see for themselves that theirs is another.
+fn warn(text: Str) { toasts.show(text, kind: :warning, duration: 0s) }
 
 fn linked_dish() -> Dish? {
   portion = try Portion.from_name(router.query("portion") else "dinner")

@@ -29,6 +29,7 @@ pub var show = Show.nothing
 // This tells the picture to begin again, even if the new show is just like the last.
 pub var shows_begun = 0
 
+pub live is_save_unreadable = @saved.is_unreadable
 pub live dish = @sitting.dish
 pub live best = @saved.value.best(@dish.portion)
 pub live game = @sitting.game
