@@ -50,7 +50,7 @@ The proofs stop at that folder. They don't say that the page passes the rules yo
 The limits in package.stet keep these true:
 
 - **Crossings never affect the answer,** because the rules can't call the picture's code. The count is a function of two pairings, and a noodle's route is only made up when it's drawn.
-- Outside the rules, only play.stet may serve a dish, question a game or use the storage. So the hints and the picture can't peek in those ways. Any code can still read a dish's number, from which its noodles follow.
+- Outside the rules, only play.stet may serve a dish, question a game or use the storage. So the hints and the picture can't peek in those ways. That stops a slip, but not code that means to cheat, which could work the noodles out from a dish's number, or read them by one of the rarer JSON functions.
 
 ### Checked as it runs
 

@@ -5,12 +5,13 @@ limits site
   may connect to self
 
   // Other code could learn the noodles by serving the dish again, by questioning a copy of the game,
-  // or by reading it as it's saved.
+  // by reading it as it's saved, or by comparing it with one that's decoded from a guess.
   only site/src/rules/meal may use site/src/rules/pairing.Pairing.shuffled, site/src/rules/game.Game.new
   only site/src/rules/diary may use site/src/rules/meal.Meal.serve
   only site/src/play may use site/src/rules/diary.Diary.serve
   only site/src/play may use site/src/rules/game.Game.ask, site/src/rules/game.Game.name
-  only site/src/play may use json.encode, Storage
+  nobody may use site/src/rules/game.answers_alike, site/src/rules/game.refuses_alike
+  only site/src/play may use json.encode, json.decode, json.try_decode, Storage
 
   // The rules never see where a noodle lies, so no crossing can affect an answer.
   only site/src/art/, site/src/hand, site/src/picture, site/src/play may use site/src/art/
