@@ -23,6 +23,27 @@ test "on a phone, the dish and its buttons fit on one screen" {
   expect tab.bounding_box("End 1").width >= 40.0
 }
 
+// The look draws its focus ring this far outside a control.
+const ring_width = 4.0
+
+test "the notebook leaves room for the ring round whichever test has the focus" {
+  set_time_limit(120s)
+  tab = diner.open_dish_7()
+  diner.ask(tab, "")
+  diner.ask(tab, "5-11")
+  for width in [360, 1280, 1920] {
+    tab.resize(width, 800)
+    list = tab.bounding_box(css(".notebook ol"))
+    entries = tab.bounding_boxes(css(".entry"))
+    expect entries.size == 2
+    for entry in entries {
+      expect entry.x - ring_width >= list.x and entry.y - ring_width >= list.y
+      expect entry.x + entry.width + ring_width <= list.x + list.width
+      expect entry.y + entry.height + ring_width <= list.y + list.height
+    }
+  }
+}
+
 test "no run of random clicks, keys and reloads breaks the page" {
   set_time_limit(120s)
   tab = open_tab("/?dish=7&portion={each("practice", "lunch")}")
