@@ -18,9 +18,11 @@
   text-align: center;
 }
 
+/* The list clips what's outside it, so the padding is room for the focus ring. */
 .notebook ol {
-  margin: 0 -0.5rem;
-  padding: 0;
+  margin: -4px calc(-0.5rem - 4px);
+  padding: 4px;
+  scroll-padding: 4px;
   overflow-y: auto;
   list-style: none;
   scrollbar-width: thin;
@@ -52,8 +54,12 @@
 }
 
 .entry.evidence {
-  outline: 2px solid var(--tomato);
-  outline-offset: -2px;
+  box-shadow: inset 0 0 0 2px var(--tomato);
+}
+
+.entry:focus-visible {
+  position: relative;
+  outline-color: var(--ink);
 }
 
 .entry .ordinal {
