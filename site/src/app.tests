@@ -23,6 +23,19 @@ test "on a phone, the dish and its buttons fit on one screen" {
   expect tab.bounding_box("End 1").width >= 40.0
 }
 
+test "at any width from the smallest phone's, nothing sticks out and no pair is split" {
+  set_time_limit(120s)
+  tab = diner.open_dish_7()
+  diner.ask(tab, "")
+  diner.ask(tab, "13-15")
+  for width in [320, 336, 352, 353, 390, 832, 833, 1280] {
+    tab.resize(width, 700)
+    expect not tab.overflows_horizontally(css("html"))
+    expect not tab.overflows_horizontally(css(".moves"))
+    expect tab.bounding_boxes(css(".pairs span")).count(it => it.height < 24.0) == 16
+  }
+}
+
 // The look draws its focus ring this far outside a control.
 const ring_width = 4.0
 
