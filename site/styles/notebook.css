@@ -74,6 +74,7 @@
   gap: 2px;
   font-size: 0.8rem;
   text-align: center;
+  white-space: nowrap;
 }
 
 .entry .changed {

@@ -91,3 +91,19 @@
     font-size: 0.95rem;
   }
 }
+
+/* The smallest phones give up the icons in the main buttons, and some spacing. */
+@media (max-width: 22rem) {
+  .menu .segmented button {
+    padding-inline: 0.4rem;
+  }
+
+  .moves svg {
+    display: none;
+  }
+
+  .entry {
+    grid-template-columns: 1rem 1fr 5.6rem;
+    gap: 0.2rem;
+  }
+}
