@@ -55,6 +55,7 @@ fn Diary.has_tasted(self, dish: Dish) -> Bool {
 
 pub fn Diary.serve(self, dish: Dish) -> Meal {
   claim result.dish == dish and result.is_second_helping == @has_tasted(dish)
+  claim not result.is_tasted() and (result.game.revealed() is none) == (dish.portion != :practice)
 
   Meal.serve(dish, is_second_helping: @has_tasted(dish))
 }
