@@ -17,15 +17,30 @@ It's a web page that draws on a 2D canvas, written in Stet. Stet's pages are exp
 
 Press a join in the list to pin it, and a test to go back to its joins. Once the dish is solved, pressing a test shows its real loops. There's also a dish of ten ends, and a see-through one of six for practice. Press `?` for help and the keys.
 
-The brief left these open:
+### The napkin
+
+The napkin charts every pair of ends as open, ruled out or sure. It isn't a hint. It fills itself from your tests, by these rules and no others:
+
+1. A test with one loop rules out each of its joins. One with a loop for every noodle makes each sure.
+2. Any two tests that differ by just two joins leave a third way to join those four ends. If their counts are equal, it makes one loop more, and otherwise the lower count. The two ways with the lower count have their joins of those ends ruled out.
+3. When an end has just one pair that isn't ruled out, that pair is sure. A sure pair rules out the others at both its ends. This repeats until nothing changes.
+
+Press a settled pair for its reason. Press an open one to pencil a no, then a yes, then nothing. Pencil is saved with the meal, affects nothing else, and isn't touched by Undo. A mark goes once the napkin settles its pair, and the pad says if it was wrong.
+
+When your joins are a third way that isn't in the notebook, the pad foretells their count, and asking is a **free test**, which takes no turn. **Par** is 8 turns for ten ends and 22 for sixteen.
+
+### What the brief left open
 
 - The fork only answers when every end is joined.
-- A test or a wrong naming takes a turn. A repeat of either is free, and so is the right naming.
+- A test or a wrong naming takes a turn. A repeat of either is free, and so are a foretold test and the right naming. A test that was saved before there were free ones keeps its turn.
+- Wrong namings are listed below the tests. The napkin learns nothing from them, or from the right one.
 - A naming that contradicts several tests is shown the test of those very pairs if there is one, and otherwise the latest. One that contradicts none is only told that it's wrong.
 - The count of possible dishes, and the hints, are worked out from your tests and wrong namings alone.
 - A dish that took a hint doesn't count toward your best result. Nor does a second helping, which is a dish that you've played before and order again by its link. A challenge owns up to both.
 - The browser keeps one meal of each size, and its tabs share them. If a tab has fallen behind another, its next move only brings it up to date.
 - A new dish only replaces the one on the table, and asks first if that would lose tests. So a link to another portion turns to that portion before it asks.
+- A link that's cut short can name another dish, and the page can't tell.
+- A best result can't be reset.
 - The noodles are in the browser's storage, and follow from a shared link's number, so nothing stops a determined cheat. Nor does one browser know which dishes you've had in another.
 
 ## The rules that it keeps
