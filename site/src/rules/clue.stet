@@ -1,6 +1,7 @@
 // What a test gives away, when it differs from an earlier one by just two joins.
 import ./game { Test }
-import ./pairing { Pair, Pairing }
+import ./pairing { Pair }
+import ./swap { Swap }
 
 // Changing two joins makes one loop more, one fewer, or just turns a stretch of a loop around.
 // After such a twist, the one way left to join the four ends will split that loop.
@@ -14,28 +15,15 @@ pub fn find(tests: [Test], position: Int) -> Clue? {
   now = tests[position]
   for earlier in reverse 0..position {
     before = tests[earlier]
-    [a, b] = only_in(before.joins, now.joins) else continue
-    [c, d] = only_in(now.joins, before.joins) else continue
+    change = Swap.between(before.joins, now.joins) else continue
     effect: Effect = match now.loops - before.loops {
       1 => :split
       -1 => :merged
-      else => :twisted(third_way(a, b, now.joins))
+      else => :twisted(change.third_way())
     }
 
-    return Clue { earlier, undone: (a, b), made: (c, d), effect }
+    return Clue { earlier, undone: change.undone(), made: change.made(), effect }
   }
 
   none
-}
-
-fn only_in(joins: Pairing, other: Pairing) -> List<Pair> {
-  joins.pairs().filter(pair => not other.has(pair))
-}
-
-fn third_way(a: Pair, b: Pair, tried: Pairing) -> (Pair, Pair) {
-  if tried.has(Pair.of(a.low, b.low)) {
-    (Pair.of(a.low, b.high), Pair.of(a.high, b.low))
-  } else {
-    (Pair.of(a.low, b.low), Pair.of(a.high, b.high))
-  }
 }

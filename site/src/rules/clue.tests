@@ -1,12 +1,6 @@
-import ./game { Game }
 import ./loops { count_loops, trace_loops }
-import ./samples { all_pairings, paired, rejoined, shuffled }
-
-fn tests_of(noodles: Pairing, asked: [Pairing]) -> List<Test> {
-  var game = Game(noodles)
-  for joins in asked { _ = game.ask(joins) }
-  game.tests
-}
+import ./pairing { Pairing }
+import ./samples { all_pairings, ends_that_differ, paired, rejoined, shuffled, tests_of }
 
 fn share_a_loop(pairs: (Pair, Pair), noodles: Pairing, joins: Pairing) -> Bool {
   trace_loops(noodles, joins).any(it => it.ends.has(pairs.0.low) and it.ends.has(pairs.1.low))
@@ -68,8 +62,4 @@ test "a clue is about the latest earlier test that differs at just four ends" (
     nearest = tests[..position].find_last_where(it => ends_that_differ(it.joins, now.joins) == 4)
     expect find(tests, position)?.earlier == nearest
   }
-}
-
-fn ends_that_differ(a: Pairing, b: Pairing) -> Int {
-  List.filled_by(a.size(), end => a.partner(end) != b.partner(end)).count(it => it)
 }

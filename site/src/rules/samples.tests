@@ -1,6 +1,7 @@
 // Pairings for the other tests to use.
 import random
 import ./board { Board }
+import ./game { Game, Test }
 import ./pairing { Pair, Pairing }
 
 // Reads pairs as they're numbered on the screen, as in "1-2 3-4".
@@ -45,4 +46,36 @@ fn completions(partners: [Int]) -> List<Pairing> {
   }
 
   found
+}
+
+pub fn tests_of(noodles: Pairing, asked: [Pairing]) -> List<Test> {
+  var game = Game(noodles)
+  for joins in asked { _ = game.ask(joins) }
+  game.tests
+}
+
+pub fn ends_that_differ(a: Pairing, b: Pairing) -> Int {
+  List.filled_by(a.size(), end => a.partner(end) != b.partner(end)).count(it => it)
+}
+
+pub type Step = swap(u8, u8) | try_both_ways(u8, u8) | go_back(u8) | start_over(seed: u8)
+
+// The joins that a player asks about, who takes these steps.
+pub fn wander(start: Pairing, steps: [Step]) -> List<Pairing> {
+  var asked: List<Pairing> = [start]
+  for step in steps {
+    now = copy asked[asked.size - 1]
+    match step {
+      :swap(from, to) | :try_both_ways(from, to) => {
+        (a, b) = (Int(from) % now.size(), Int(to) % now.size())
+        if a == b or now.partner(a) == b { continue }
+        asked.push(rejoined(now, Pair.of(a, b)))
+        if step is :try_both_ways(_, _) { asked.push(rejoined(now, Pair.of(a, now.partner(b)))) }
+      }
+      :go_back(to) => asked.push(copy asked[Int(to) % asked.size])
+      :start_over(seed) => asked.push(shuffled(now.size() / 2, seed))
+    }
+  }
+
+  asked
 }

@@ -1,0 +1,27 @@
+// A count that follows from two tests, so that the fork needn't be asked for it.
+import ./game { Test }
+import ./pairing { Pairing }
+import ./swap { is_third_way }
+
+// `earlier` and `later` are the positions of the two tests.
+pub data Forecast { loops: Int, earlier: Int, later: Int }
+
+// This is none unless the joins are untested, and are the third way of two tests. If several such
+// twos would do, the latest is freshest in mind.
+pub fn foretell(tests: [Test], joins: Pairing) -> Forecast? {
+  if tests.any(test => test.joins == joins) { return none }
+  for later in reverse 0..tests.size {
+    for earlier in reverse 0..later {
+      if is_third_way(joins, tests[earlier].joins, tests[later].joins) {
+        loops = third_count(tests[earlier].loops, tests[later].loops)
+        return Forecast { loops, earlier, later }
+      }
+    }
+  }
+
+  none
+}
+
+fn third_count(first: Int, second: Int) -> Int {
+  if first == second { first + 1 } else { min(first, second) }
+}
