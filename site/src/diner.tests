@@ -17,6 +17,22 @@ pub fn open_dish_7() -> BrowserTab {
   tab
 }
 
+// The napkin's cases play dish 4242, whose noodles are 1-8 2-10 3-5 4-7 6-9 for lunch, and
+// 1-5 2-3 4-6 in practice.
+pub const noodles_of_dish_4242 = "1-13 2-11 3-7 4-15 5-9 6-12 8-14 10-16"
+
+pub fn open_dish_4242(portion: Str = "dinner") -> BrowserTab {
+  tab = open_tab("/?dish=4242&portion={portion}")
+  tab.set_frame_rate(5)
+  tab
+}
+
+// On dish 4242, these make 2 loops and then 3.
+pub fn split_a_loop(tab: BrowserTab) {
+  ask(tab, "1-9 2-10 3-12 4-11 5-14 6-13")
+  ask(tab, "1-13")
+}
+
 // Presses the two ends of each pair, which are written as in "1-2 3-4".
 pub fn join(tab: BrowserTab, pairs: Str) {
   for pair in pairs.words() {
@@ -52,6 +68,7 @@ pub fn miss(tab: BrowserTab, steps: fn(BrowserTab)) {
 }
 
 pub fn picture(tab: BrowserTab) -> Text { tab.name_of(css("canvas")) }
+pub fn turns(tab: BrowserTab) -> Text { tab.texts(css(".turns")).join("") }
 pub fn headline(tab: BrowserTab) -> Text { tab.texts(css(".remark h2")).join("") }
 pub fn advice(tab: BrowserTab) -> Text { tab.texts(css(".remark p")).join(" ") }
 

@@ -37,7 +37,10 @@ view Entry(position: Int, test: Test) {
     class.evidence={is_evidence}
     aria-current={play.board.partners == test.joins.partners}
   >
-    <span class="ordinal">"{position + 1}"</span>
+    <span class="margin">
+      <span class="ordinal">"{position + 1}"</span>
+      if test.is_free { <span class="free">"free"</span> }
+    </span>
     <span class="pairs">
       for pair in test.joins.pairs() key pair.low {
         <span class.changed={found?.made.0 == pair or found?.made.1 == pair}>

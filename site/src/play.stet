@@ -6,6 +6,7 @@ import ./art/scene { Show }
 import ./hand
 import ./rules/board { Board }
 import ./rules/diary { Diary }
+import ./rules/forecast { Forecast, foretell }
 import ./rules/meal { Dish, DishNumber, Meal, Portion }
 import ./rules/pairing { Pair, Pairing }
 
@@ -43,6 +44,12 @@ pub live is_slate_out = @show is :untangling(_)
 
 // The joins that the fork could be asked about, or that could be named.
 pub live ready_joins = if @game.is_solved { none } else { @board.pairing() }
+
+pub live foretold: Forecast? = if @ready_joins is some(joins) {
+  foretell(@game.tests, joins)
+} else {
+  none
+}
 
 // No event leaves a move unsaved. There's no saved meal if the player has just cleared the storage.
 tested claim if saved_meal(@dish.portion) is some(kept) { kept == @sitting }

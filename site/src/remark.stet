@@ -12,6 +12,7 @@ pub view Remark() {
   <div class="remark" role="status">
     match play.remark {
       :welcome => <Welcome/>
+      :answer(_, _) if play.foretold is not none => <h2>"You can tell without the fork"</h2>
       :answer(test, is_repeat) => <Answer position={test} is_repeat={is_repeat}/>
       :contradiction(guess, test) => <Contradiction guess={guess} position={test}/>
       :wrong_but_possible => <WrongButPossible/>
@@ -19,6 +20,7 @@ pub view Remark() {
       :hint => <chef.Hint/>
       :solved => <Solved/>
     }
+    if play.foretold is some(found) { <p class="forecast">{words.foretell(found)}</p> }
   </div>
 }
 

@@ -1,5 +1,6 @@
 // How things are put on the screen, where ends are numbered from 1.
 import ./rules/clue { Clue }
+import ./rules/forecast { Forecast }
 import ./rules/game { Game }
 import ./rules/odds { Odds }
 import ./rules/pairing { Pair }
@@ -10,8 +11,10 @@ pub fn turns(count: Int) -> Text { count.with_noun("turn", "turns") }
 
 pub fn effort(game: Game, hints: Int) -> Text {
   tests = game.tests.size.with_noun("test", "tests")
+  free_count = game.tests.count(test => test.is_free)
+  free = if free_count == 0 { "" } else { " ({free_count} free)" }
   misses = game.wrong_names.size.with_noun("wrong naming", "wrong namings")
-  "{tests}, {misses} and {hints.with_noun("hint", "hints")}"
+  "{tests}{free}, {misses} and {hints.with_noun("hint", "hints")}"
 }
 
 pub fn challenge(game: Game, hints: Int, is_second_helping: Bool) -> Text {
@@ -43,6 +46,10 @@ pub fn summarize(clue: Clue) -> Text {
   }
 
   "{effect} of test {clue.earlier + 1}"
+}
+
+pub fn foretell(found: Forecast) -> Text {
+  "These joins will make {loops(found.loops)}. That follows from tests {found.earlier + 1} and {found.later + 1}, so asking is free."
 }
 
 pub fn describe_rings(rings: [List<Int>]) -> Text {

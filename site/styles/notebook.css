@@ -62,10 +62,19 @@
   outline-color: var(--ink);
 }
 
-.entry .ordinal {
+.entry .margin {
+  display: flex;
+  flex-direction: column;
+  align-items: center;
   color: var(--faint-ink);
   font-weight: 700;
-  text-align: center;
+  line-height: 1.15;
+}
+
+.entry .free {
+  color: var(--basil);
+  font-size: 0.75rem;
+  white-space: nowrap;
 }
 
 .entry .pairs {

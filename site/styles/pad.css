@@ -98,6 +98,11 @@
   line-height: 1.45;
 }
 
+.forecast {
+  color: var(--basil);
+  font-weight: 600;
+}
+
 .pair {
   white-space: nowrap;
 }

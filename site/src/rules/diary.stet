@@ -68,7 +68,7 @@ pub fn Diary.keep(edit self, sitting: Meal) {
     and not sitting.game.is_see_through
     and sitting.hinted_turns.size == 0
     and not sitting.is_second_helping
-  spec turns = sitting.game.tests.size + sitting.game.wrong_names.size
+  spec turns = sitting.game.tests.count(test => not test.is_free) + sitting.game.wrong_names.size
   claim @meals.get(sitting.dish.portion.name) == sitting and @latest == sitting.dish.portion
   claim every other: Portion {
     if other != sitting.dish.portion { @meals.get(other.name) == old @meals.get(other.name) }
@@ -87,8 +87,11 @@ pub fn Diary.keep(edit self, sitting: Meal) {
   // Such a meal is never passed over.
   claim if may_count { @best(sitting.dish.portion) is some(now) and now <= turns }
 
-  // Any turn, hint or solution counts as a taste of this dish, and of no other.
-  spec has_learned = turns > 0 or sitting.hinted_turns.size > 0 or sitting.game.is_solved
+  // Any test, turn, hint or solution counts as a taste of this dish, and of no other.
+  spec has_learned = sitting.game.tests.size > 0
+    or turns > 0
+    or sitting.hinted_turns.size > 0
+    or sitting.game.is_solved
   claim every dish: Dish {
     @has_tasted(dish) == (old @has_tasted(dish) or (dish == sitting.dish and has_learned))
   }

@@ -6,16 +6,20 @@ import ./swap { is_third_way }
 // `earlier` and `later` are the positions of the two tests.
 pub data Forecast { loops: Int, earlier: Int, later: Int }
 
-// This is none unless the joins are untested, and are the third way of two tests. If several such
-// twos would do, the latest is freshest in mind.
+// This is none unless the joins are untested, and are the third way of two tests.
 pub fn foretell(tests: [Test], joins: Pairing) -> Forecast? {
+  (earlier, later) = try find_grounds(tests, joins)
+  Forecast { loops: third_count(tests[earlier].loops, tests[later].loops), earlier, later }
+}
+
+pub fn is_foretold(tests: [Test], joins: Pairing) -> Bool { find_grounds(tests, joins) is not none }
+
+// If there's a choice of two tests, the latest are freshest in mind.
+fn find_grounds(tests: [Test], joins: Pairing) -> (Int, Int)? {
   if tests.any(test => test.joins == joins) { return none }
   for later in reverse 0..tests.size {
     for earlier in reverse 0..later {
-      if is_third_way(joins, tests[earlier].joins, tests[later].joins) {
-        loops = third_count(tests[earlier].loops, tests[later].loops)
-        return Forecast { loops, earlier, later }
-      }
+      if is_third_way(joins, tests[earlier].joins, tests[later].joins) { return (earlier, later) }
     }
   }
 

@@ -1,11 +1,12 @@
 // One dish from start to finish: its hidden noodles, the fork's answers, and the verdict on a
 // naming.
 import json { Json }
+import ./forecast { is_foretold }
 import ./loops { count_loops, trace_loops }
 import ./pairing { Pairing }
 
-// Some joins that the fork was asked about, and its answer.
-pub data Test { joins: Pairing, loops: Int }
+// Some joins that the fork was asked about, and its answer. A free test takes no turn.
+pub data Test { joins: Pairing, loops: Int, is_free: Bool = false }
 pub Test is Json
 
 // A contradiction holds the position of the test that rules the naming out.
@@ -21,6 +22,10 @@ pub type Game {
   // Every answer that the fork has given is true of the noodles in the dish.
   claim every test in @tests {
     test.joins.size() == @noodles.size() and test.loops == trace_loops(@noodles, test.joins).size
+  }
+  // Only a test that was foretold is free. One from an old save may have been, and still not be.
+  claim every position, test in @tests {
+    if test.is_free { is_foretold(@tests[..position], test.joins) }
   }
   // Each wrong naming pairs this dish's ends, really is wrong, and is listed once. The count of
   // possible dishes takes one off for each.
@@ -58,7 +63,7 @@ pub fn Game.end_count(self) -> Int { @noodles.size() }
 pub fn Game.noodle_count(self) -> Int { @noodles.size() / 2 }
 
 // The right naming is free, so that it pays to work the last step out.
-pub fn Game.turns(self) -> Int { @tests.size + @wrong_names.size }
+pub fn Game.turns(self) -> Int { @tests.count(test => not test.is_free) + @wrong_names.size }
 
 // This is the only way for the rest of the page to see the noodles.
 pub fn Game.revealed(self) -> Pairing? {
@@ -68,20 +73,25 @@ pub fn Game.revealed(self) -> Pairing? {
   if @is_solved or @is_see_through { @noodles } else { none }
 }
 
-// Returns the test's position in `tests`. Asking the same thing again costs nothing.
+// Returns the test's position in `tests`. Asking the same thing again costs nothing, and nor does
+// asking what was foretold.
 pub fn Game.ask(edit self, joins: Pairing) -> Int {
   require joins.size() == @end_count()
-  claim @tests.get(result) == Test { joins, loops: trace_loops(@noodles, joins).size }
+  claim @tests.get(result) is some(test)
+    and test.joins == joins
+    and test.loops == trace_loops(@noodles, joins).size
   claim if old @tests.any(test => test.joins == joins) {
     @tests == old @tests
   } else {
     @tests == old @tests + [@tests[result]]
+      and @tests[result].is_free == is_foretold(old @tests, joins)
   }
 
   claim @wrong_names == old @wrong_names and @is_solved == old @is_solved
 
   if @tests.find_where(test => test.joins == joins) is some(position) { return position }
-  @tests.push(Test { joins, loops: count_loops(@noodles, joins) })
+  is_free = is_foretold(@tests, joins)
+  @tests.push(Test { joins, loops: count_loops(@noodles, joins), is_free })
   @tests.size - 1
 }
 

@@ -73,3 +73,21 @@ test "a saved game is refused if a wrong naming is right, repeated, or of anothe
   expect saved_with_wrong_names(["1-2 3-4 5-6", "1-2 3-4 5-6"]) is none
   expect saved_with_wrong_names(["1-2 3-4"]) is none
 }
+
+fn after_a_twist() -> Game {
+  var game = Game(paired("1-5 2-3 4-6"))
+  for joins in ["1-2 3-4 5-6", "1-3 2-4 5-6"] { _ = game.ask(paired(joins)) }
+  game
+}
+
+test "a test that was foretold is numbered like any other, and takes no turn" {
+  var game = after_a_twist()
+  expect game.ask(paired("1-4 2-3 5-6")) == 2 and game.ask(paired("1-4 2-5 3-6")) == 3
+  expect game.tests.map(test => test.is_free) == [false, false, true, false] and game.turns() == 3
+  expect json.try_decode<Game>(json.encode(game)) == game
+}
+
+test "a saved game is refused if a test is free that wasn't foretold" {
+  saved = json.encode(after_a_twist())
+  expect json.try_decode<Game>(saved.replace(`"is_free":false`, `"is_free":true`)) is none
+}

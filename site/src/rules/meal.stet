@@ -64,7 +64,8 @@ pub fn Meal.is_under_way(self) -> Bool {
   @game.turns() > 0 and not @game.is_solved and not @game.is_see_through
 }
 
-// A hint only changes after a turn, so a second look at the same one isn't counted.
+// A hint only changes after a turn, since a free test rules out no dish. So a second look at the
+// same one isn't counted.
 pub fn Meal.take_hint(edit self) {
   claim @hinted_turns.has(@game.turns()) and @hinted_turns.starts_with(old @hinted_turns)
   claim self == Meal { ..old self, hinted_turns: @hinted_turns }

@@ -1,0 +1,73 @@
+// Tests whose count was foretold.
+import test_tabs { css, open_blank_tab }
+import ./diner { advice, headline, noodles_of_dish_4242, open_dish_4242, split_a_loop, turns }
+
+with test_tabs
+
+const two_loops_foretold =
+  "These joins will make 2 loops. That follows from tests 1 and 2, so asking is free."
+
+test "a foretold test takes no turn, in the notebook, the best result or the challenge" {
+  set_time_limit(120s)
+  tab = open_dish_4242()
+  split_a_loop(tab)
+  expect tab.count(css(".forecast")) == 0
+  diner.join(tab, "1-6")
+  expect advice(tab) == two_loops_foretold
+  tab.click("Ask the fork")
+  expect headline(tab) == "2 loops in test 3" and turns(tab) == "2 turns"
+  expect tab.count(css(".forecast")) == 0
+  tab.reload()
+  expect tab.texts(css(".entry:has(.free) .ordinal")) == ["3"] and turns(tab) == "2 turns"
+
+  diner.name(tab, noodles_of_dish_4242)
+  expect headline(tab) == "Bravo! Solved in 2 turns"
+  expect advice(tab).starts_with("That took 3 tests (1 free), 0 wrong namings and 0 hints.")
+  expect advice(tab).contains("Your best without hints is 2 turns.")
+  tab.click("Challenge a friend")
+  expect tab.copied()?.starts_with("I named these 8 noodles in 2 turns.") == true
+}
+
+test "a count is foretold beside a hint or a wrong naming, and a free test brings no new hint" {
+  set_time_limit(120s)
+  tab = open_dish_4242()
+  split_a_loop(tab)
+  diner.name(tab, "1-6")
+  expect headline(tab).starts_with("No.") and tab.texts(css(".forecast")) == [two_loops_foretold]
+  tab.click("Hint")
+  test_tabs.wait(1s)
+  [hint, forecast] = tab.texts(css(".remark p")) else panic("the pad says {advice(tab)}")
+  expect forecast == two_loops_foretold
+  tab.click("Ask the fork")
+  tab.click("Hint")
+  test_tabs.wait(1s)
+  expect advice(tab) == hint
+  diner.name(tab, noodles_of_dish_4242)
+  expect advice(tab).contains("and 1 hint.")
+}
+
+// The page wrote this before there were free tests. Its third test is the third way of the others.
+const old_save = `{"latest":"dinner","meals":{"dinner":{"dish":{"portion":"dinner","number":4242},`
+  + `"game":{"noodles":{"partners":[12,10,6,14,8,11,2,13,4,15,1,5,0,7,3,9]},`
+  + `"is_see_through":false,"tests":[`
+  + `{"joins":{"partners":[8,9,11,10,13,12,7,6,0,1,3,2,5,4,15,14]},"loops":2},`
+  + `{"joins":{"partners":[12,9,11,10,13,8,7,6,5,1,3,2,0,4,15,14]},"loops":3},`
+  + `{"joins":{"partners":[5,9,11,10,13,0,7,6,12,1,3,2,8,4,15,14]},"loops":2}],`
+  + `"wrong_names":[],"is_solved":false},`
+  + `"board":{"partners":[5,9,11,10,13,0,7,6,12,1,3,2,8,4,15,14],"pins":[false,false,false,`
+  + `false,false,false,false,false,false,false,false,false,false,false,false,false]},`
+  + `"hinted_turns":[],"is_second_helping":false}},"fewest_turns":{},`
+  + `"tasted":[{"portion":"dinner","number":4242}]}`
+
+test "a game from before there were free tests keeps its turns and its best result" {
+  set_time_limit(120s)
+  tab = open_blank_tab()
+  tab.store(:local, "noodle-loops", old_save.replace(`_turns":{}`, `_turns":{"dinner":2}`))
+  tab.visit("/")
+  tab.set_frame_rate(5)
+  expect turns(tab) == "3 turns" and tab.count(css(".entry")) == 3 and tab.count(css(".free")) == 0
+  tab.click("Ask the fork")
+  diner.name(tab, noodles_of_dish_4242)
+  expect headline(tab) == "Bravo! Solved in 3 turns"
+  expect advice(tab).contains("Your best without hints is 2 turns.")
+}
