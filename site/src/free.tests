@@ -1,4 +1,4 @@
-// Tests whose count was foretold.
+// Tests whose count was foretold, and par.
 import test_tabs { css, open_blank_tab }
 import ./diner { advice, headline, noodles_of_dish_4242, open_dish_4242, split_a_loop, turns }
 
@@ -23,7 +23,7 @@ test "a foretold test takes no turn, in the notebook, the best result or the cha
   diner.name(tab, noodles_of_dish_4242)
   expect headline(tab) == "Bravo! Solved in 2 turns"
   expect advice(tab).starts_with("That took 3 tests (1 free), 0 wrong namings and 0 hints.")
-  expect advice(tab).contains("Your best without hints is 2 turns.")
+  expect advice(tab).contains("That's 20 under par. Your best without hints is 2 turns.")
   tab.click("Challenge a friend")
   expect tab.copied()?.starts_with("I named these 8 noodles in 2 turns.") == true
 }
@@ -44,6 +44,25 @@ test "a count is foretold beside a hint or a wrong naming, and a free test bring
   expect advice(tab) == hint
   diner.name(tab, noodles_of_dish_4242)
   expect advice(tab).contains("and 1 hint.")
+}
+
+test "par shows during play, except in practice" {
+  tab = open_dish_4242()
+  expect tab.texts(css(".par")) == ["Par 22"]
+  tab.click("10 ends")
+  expect tab.texts(css(".par")) == ["Par 8"]
+  tab.click("Practice")
+  expect tab.count(css(".par")) == 0
+}
+
+test "a solved dish is said to be under par, over it or level with it" {
+  set_time_limit(120s)
+  (taken, said) =
+    each((7, "That's 1 under par."), (8, "You matched par."), (9, "That's 1 over par."))
+  tab = open_dish_4242(portion: "lunch")
+  for turn in 1..=taken { diner.name(tab, "1-{turn + 1}") }
+  diner.name(tab, "1-8 2-10 3-5 4-7")
+  expect headline(tab) == "Bravo! Solved in {taken} turns" and advice(tab).contains(said)
 }
 
 // The page wrote this before there were free tests. Its third test is the third way of the others.

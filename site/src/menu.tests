@@ -107,7 +107,7 @@ test "a dish that was solved with a hint, and is ordered again, sets no best res
   tab.visit("/?dish=7")
   diner.name(tab, noodles_of_dish_7)
   expect advice(tab)
-    == "That took 0 tests, 0 wrong namings and 0 hints. You've had this dish before, so it can't set a best result."
+    == "That took 0 tests, 0 wrong namings and 0 hints. That's 22 under par. You've had this dish before, so it can't set a best result."
   tab.click("Challenge a friend")
   expect tab.copied()?.starts_with("I named these 8 noodles in 0 turns, on a second helping.")
     == true

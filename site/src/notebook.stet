@@ -14,6 +14,7 @@ pub view Notebook() {
           ", with {play.game.wrong_names.size.with_noun("wrong naming", "wrong namings")}"
         }
       </span>
+      if play.dish.portion.par is some(par) { <span class="par">"Par {par}"</span> }
     </header>
     if play.game.tests.is_empty() {
       <p class="blank">"Each answer from the fork will be written here."</p>

@@ -100,6 +100,7 @@ view Solved() {
   <h2><strong>"Bravo!"</strong> " Solved in {words.turns(play.game.turns())}"</h2>
   <p>
     "That took {words.effort(play.game, play.hint_count)}. "
+    if play.dish.portion.par is some(par) { "{words.against_par(play.game.turns(), par)} " }
     if play.is_second_helping {
       "You've had this dish before, so it can't set a best result. "
     }

@@ -17,6 +17,11 @@ pub fn effort(game: Game, hints: Int) -> Text {
   "{tests}{free}, {misses} and {hints.with_noun("hint", "hints")}"
 }
 
+pub fn against_par(taken: Int, par: Int) -> Text {
+  if taken == par { return "You matched par." }
+  "That's {(taken - par).abs()} {if taken < par { "under" } else { "over" }} par."
+}
+
 pub fn challenge(game: Game, hints: Int, is_second_helping: Bool) -> Text {
   if not game.is_solved {
     return "Can you work out these {game.noodle_count()} noodles?"

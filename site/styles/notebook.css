@@ -8,6 +8,17 @@
 .notebook .turns {
   color: var(--faint-ink);
   font-size: 0.85rem;
+  text-align: end;
+}
+
+.notebook .par {
+  margin-inline-start: 0.5rem;
+  padding-inline: 0.5rem;
+  border: 1px solid var(--rule);
+  border-radius: 1rem;
+  font-size: 0.8rem;
+  font-weight: 600;
+  white-space: nowrap;
 }
 
 .notebook .blank {

@@ -24,6 +24,7 @@
   font: 700 0.75rem var(--font-sans);
   letter-spacing: 0.09em;
   text-transform: uppercase;
+  white-space: nowrap;
 }
 
 .chips {
