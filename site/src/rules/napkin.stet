@@ -1,0 +1,99 @@
+// The napkin's chart of which pairs are ruled out and which are sure. It's given only the tests.
+import ./game { Test }
+import ./pairing { Pair }
+import ./swap { Swap }
+
+// Tests are named by their positions. A `lower_way` is one of the two ways, out of the three that
+// those tests leave to join four ends, that make fewer loops.
+pub type Reason =
+  | one_loop(test: Int)
+  | every_loop(test: Int)
+  | lower_way(earlier: Int, later: Int)
+  | last_at(end: Int)
+  | taken_by(sure: Pair)
+
+pub fn Reason.is_sure(self) -> Bool { self is :every_loop(_) | :last_at(_) }
+
+data Note { pair: Pair, reason: Reason }
+
+// A pair keeps the first reason that's found for it, which only rests on the notes before it. So
+// reasons can't go round in a circle.
+pub type Napkin { notes: List<Note> = [] }
+
+pub fn Napkin.new(end_count: Int, tests: [Test]) -> Napkin {
+  var napkin = Napkin {}
+  for later in 0..tests.size {
+    napkin.read_one(tests, later)
+    for earlier in 0..later { napkin.read_two(tests, earlier, later) }
+  }
+
+  loop {
+    written = napkin.notes.size
+    for end in 0..end_count { napkin.look_along(end, end_count) }
+    if napkin.notes.size == written { return napkin }
+  }
+}
+
+// This is none while the pair is open.
+pub fn Napkin.reason(self, pair: Pair) -> Reason? {
+  @notes.first_where(note => note.pair == pair)?.reason
+}
+
+pub fn Napkin.is_sure(self, pair: Pair) -> Bool { @reason(pair)?.is_sure() == true }
+pub fn Napkin.rules_out(self, pair: Pair) -> Bool { @reason(pair)?.is_sure() == false }
+
+fn Napkin.write(edit self, pair: Pair, reason: Reason) {
+  if @reason(pair) is none { @notes.push(Note { pair, reason }) }
+}
+
+// Rule 1.
+fn Napkin.read_one(edit self, tests: [Test], position: Int) {
+  test = tests[position]
+  for pair in test.joins.pairs() {
+    if 2 * test.loops == test.joins.size() {
+      @write(pair, :every_loop(position))
+    } else if test.loops == 1 {
+      @write(pair, :one_loop(position))
+    }
+  }
+}
+
+// Rule 2.
+fn Napkin.read_two(edit self, tests: [Test], earlier: Int, later: Int) {
+  for pair in lower_joins(tests[earlier], tests[later]) { @write(pair, :lower_way(earlier, later)) }
+}
+
+// The four joins of the two ways that make fewer loops, if these tests are just two joins apart.
+fn lower_joins(before: Test, after: Test) -> List<Pair> {
+  change = Swap.between(before.joins, after.joins) else return []
+  (first, second) = if before.loops == after.loops {
+    (change.undone(), change.made())
+  } else if before.loops < after.loops {
+    (change.undone(), change.third_way())
+  } else {
+    (change.made(), change.third_way())
+  }
+
+  [first.0, first.1, second.0, second.1]
+}
+
+// Rule 3, at one end.
+fn Napkin.look_along(edit self, end: Int, end_count: Int) {
+  left = @pairs_left_at(end, end_count)
+  if left is [last] {
+    @write(last, :last_at(end))
+  } else if left.first_where(pair => @is_sure(pair)) is some(sure) {
+    for pair in left {
+      if pair != sure { @write(pair, :taken_by(sure)) }
+    }
+  }
+}
+
+fn Napkin.pairs_left_at(self, end: Int, end_count: Int) -> List<Pair> {
+  var left = List<Pair>()
+  for other in 0..end_count {
+    if other != end and not @rules_out(Pair.of(end, other)) { left.push(Pair.of(end, other)) }
+  }
+
+  left
+}
