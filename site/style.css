@@ -3,6 +3,7 @@
 @import "./styles/dish.css";
 @import "./styles/pad.css";
 @import "./styles/notebook.css";
+@import "./styles/napkin.css";
 @import "./styles/help.css";
 @import "./styles/screens.css";
 

@@ -1,4 +1,5 @@
-import test_tabs { css, open_tab, wait }
+import test_tabs { css, open_blank_tab, open_tab, wait }
+import ./art/layout
 import ./art/point { Point }
 import ./diner
 
@@ -33,6 +34,45 @@ test "at any width from the smallest phone's, nothing sticks out and no pair is 
     expect not tab.overflows_horizontally(css("html"))
     expect not tab.overflows_horizontally(css(".moves"))
     expect tab.bounding_boxes(css(".pairs span")).count(it => it.height < 24.0) == 16
+  }
+}
+
+test "at 1280 by 800, the whole napkin and the whole plate are in view, and clear of each other" {
+  set_time_limit(120s)
+  (portion, pair_count) = each(("practice", 15), ("lunch", 45), ("dinner", 120))
+  tab = diner.open_dish_4242(portion: portion)
+  tab.resize(1280, 800)
+  (canvas, squares) = (tab.bounding_box(css("canvas")), tab.bounding_boxes(css(".square")))
+  for box in squares + [canvas, tab.bounding_box(css(".reason"))] {
+    expect box.x >= 0.0 and box.x + box.width <= tab.bounding_box(css(".pad")).x
+    expect box.y >= 0.0 and box.y + box.height <= 800.0
+  }
+
+  scale = canvas.width / layout.width
+  middle = Point { x: canvas.x, y: canvas.y } + layout.center * scale
+  expect squares.size == pair_count
+  for box in squares {
+    nearest_corner = Point { x: box.x + box.width, y: box.y }
+    expect box.width >= 24.0 and (nearest_corner - middle).length() > layout.plate_radius * scale
+  }
+}
+
+test "on the smallest phone, a finger can press any pair, and its reason is in view" {
+  set_time_limit(120s)
+  tab = open_blank_tab()
+  tab.add_touch_screen()
+  tab.resize(320, 568)
+  tab.visit("/?dish=4242")
+  tab.set_frame_rate(5)
+  diner.ask(tab, "")
+  squares = tab.bounding_boxes(css(".square"))
+  expect squares.count(it => min(it.width, it.height) >= 30.0 and it.x + it.width <= 320.0) == 120
+  for pair in ["1–2", "15–16"] {
+    // Scrolling takes a person a moment. A tap at once, in the same spot, would be a double press.
+    wait(1s)
+    tab.tap(diner.square(pair))
+    reason = tab.bounding_box(css(".reason", showing: "{pair} is ruled out."))
+    expect reason.y >= 0.0 and reason.y + reason.height <= 568.5
   }
 }
 

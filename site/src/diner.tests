@@ -72,6 +72,26 @@ pub fn turns(tab: BrowserTab) -> Text { tab.texts(css(".turns")).join("") }
 pub fn headline(tab: BrowserTab) -> Text { tab.texts(css(".remark h2")).join("") }
 pub fn advice(tab: BrowserTab) -> Text { tab.texts(css(".remark p")).join(" ") }
 
+// The pairs that the napkin calls "open", "ruled out" or "sure", in order.
+pub fn charted(tab: BrowserTab, standing: Str) -> Text {
+  var found = List<(Int, Int)>()
+  for label in tab.screen().split('[') {
+    (pair, some(_)) = label.cut_text(", {standing}") else continue
+    (low, some(high)) = pair.cut_text("–") else continue
+    found.push((low.to_int() else continue, high.to_int() else continue))
+  }
+
+  found.sorted().map(((low, high)) => "{low}-{high}").join(" ")
+}
+
+pub fn square(pair: Str) -> Text { css(".square[aria-label^='{pair.replace("-", "–")},']") }
+
+// Presses a pair on the napkin, and returns what it says.
+pub fn press_pair(tab: BrowserTab, pair: Str) -> Text {
+  tab.click(square(pair))
+  tab.texts(css(".reason")).join("")
+}
+
 pub type Paint = sauce | cream | noodle | green | other
 
 pub fn color_at(tab: BrowserTab, point: Point) -> TestColor {

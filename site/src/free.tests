@@ -78,13 +78,14 @@ const old_save = `{"latest":"dinner","meals":{"dinner":{"dish":{"portion":"dinne
   + `"hinted_turns":[],"is_second_helping":false}},"fewest_turns":{},`
   + `"tasted":[{"portion":"dinner","number":4242}]}`
 
-test "a game from before there were free tests keeps its turns and its best result" {
+test "a game from before there were free tests has its napkin filled, and keeps its turns and best" {
   set_time_limit(120s)
   tab = open_blank_tab()
   tab.store(:local, "noodle-loops", old_save.replace(`_turns":{}`, `_turns":{"dinner":2}`))
   tab.visit("/")
   tab.set_frame_rate(5)
   expect turns(tab) == "3 turns" and tab.count(css(".entry")) == 3 and tab.count(css(".free")) == 0
+  expect diner.charted(tab, "ruled out") == "1-6 1-9 6-13 9-13"
   tab.click("Ask the fork")
   diner.name(tab, noodles_of_dish_4242)
   expect headline(tab) == "Bravo! Solved in 3 turns"

@@ -78,8 +78,31 @@ pub view Help() {
       "Keep splitting until each noodle is a loop by itself. Press a join in the list to pin it once "
       "you're sure of it, and press a test to go back to its joins."
     </p>
+    <h3>"Your napkin keeps what follows from your tests"</h3>
+    <p>
+      "It has a square for each pair of ends, where one's row meets the other's column. A cross means "
+      "ruled out, and a tick means sure. Press either to see why. The napkin isn't a hint, and it "
+      "knows just three rules:"
+    </p>
+    <ol>
+      <li>
+        "A test with one loop rules out its joins. One with a loop for every noodle makes them sure."
+      </li>
+      <li>
+        "Two tests that differ by just two joins leave a third way to join those four ends. One of "
+        "the three ways makes a loop more than the other two, whose joins there are ruled out."
+      </li>
+      <li>
+        "The last pair that's left at an end is sure. A sure pair rules out the others at both its ends."
+      </li>
+    </ol>
+    <p>
+      "When your joins are such a third way, the pad foretells their count, and asking takes no turn. "
+      "Par is 8 turns for ten ends, and 22 for sixteen."
+    </p>
     <details class="wide-only">
       <summary>"Keys"</summary><shortcuts.Sheet commands={@commands}/>
+      <p>"On the napkin, the arrows move between pairs, and Enter or Space presses one."</p>
     </details>
     <footer>
       <button on.click={practice()}>"Try a see-through dish"</button>

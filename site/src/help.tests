@@ -30,6 +30,7 @@ test "no key changes a dish that's been solved" {
 test "the help keeps keys from the game, and leads to a practice dish" {
   tab = open_dish_7()
   tab.click("How does it work?")
+  expect tab.has_text(role(:dialog), "The napkin isn't a hint")
   tab.press("j")
   tab.click("Play")
   expect joins(tab) == "" and not tab.is_visible(role(:dialog))

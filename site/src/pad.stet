@@ -1,5 +1,6 @@
 // The waiter's pad beside the dish, which has the player's joins and the buttons.
 import icons { Icon }
+import ./chart { Chart, Stamp }
 import ./chef
 import ./menu
 import ./notebook { Notebook }
@@ -26,6 +27,7 @@ pub view Pad() {
         <button on.click={menu.share()}>"Challenge a friend"</button>
       </div>
     }
+    <Chart key="{play.dish.portion.name} {play.dish.number}" end_count={play.game.end_count()}/>
     <Notebook/>
   </section>
 }
@@ -75,13 +77,17 @@ view Joins() {
 }
 
 view Chip(pair: Pair) {
+  live reason = play.napkin.reason(pair)
+
   <button
     class="chip"
     data-tip="Pin a join that you're sure of"
     aria-label="Pin {words.pair(pair)}"
+    aria-description={words.standing(@reason)}
     aria-pressed={play.board.pins.get(pair.low) == true}
     on.click={play.toggle_pin(pair.low)}
   >
     <Icon name={icons.pin}/>{words.pair(pair)}
+    if @reason is some(found) { <Stamp is_sure={found.is_sure()}/> }
   </button>
 }

@@ -8,6 +8,7 @@ import ./rules/board { Board }
 import ./rules/diary { Diary }
 import ./rules/forecast { Forecast, foretell }
 import ./rules/meal { Dish, DishNumber, Meal, Portion }
+import ./rules/napkin { Napkin }
 import ./rules/pairing { Pair, Pairing }
 
 // What the pad has to say about the latest move.
@@ -35,6 +36,7 @@ pub live dish = @sitting.dish
 pub live best = @saved.value.best(@dish.portion)
 pub live game = @sitting.game
 pub live board = @sitting.board
+pub live napkin = Napkin(@game.end_count(), @game.tests)
 pub live is_under_way = @sitting.is_under_way()
 pub live is_second_helping = @sitting.is_second_helping
 pub live hint_count = @sitting.hinted_turns.size

@@ -1,9 +1,11 @@
 // How things are put on the screen, where ends are numbered from 1.
 import ./rules/clue { Clue }
 import ./rules/forecast { Forecast }
-import ./rules/game { Game }
+import ./rules/game { Game, Test }
+import ./rules/napkin { Reason }
 import ./rules/odds { Odds }
 import ./rules/pairing { Pair }
+import ./rules/swap { Swap }
 
 pub fn pair(ends: Pair) -> Text { "{ends.low + 1}–{ends.high + 1}" }
 pub fn loops(count: Int) -> Text { count.with_noun("loop", "loops") }
@@ -55,6 +57,36 @@ pub fn summarize(clue: Clue) -> Text {
 
 pub fn foretell(found: Forecast) -> Text {
   "These joins will make {loops(found.loops)}. That follows from tests {found.earlier + 1} and {found.later + 1}, so asking is free."
+}
+
+pub fn standing(reason: Reason?) -> Str {
+  found = reason else return "open"
+  if found.is_sure() { "sure" } else { "ruled out" }
+}
+
+pub fn give_reason(settled: Pair, reason: Reason, tests: [Test]) -> Text {
+  why = match reason {
+    :one_loop(test) =>
+      "It was joined in test {test + 1}, which made just 1 loop. A noodle would have made a loop of its own."
+    :every_loop(test) => "It was joined in test {test + 1}, which made a loop for every noodle."
+    :lower_way(earlier, later) => compare_ways(tests, earlier, later)
+    :last_at(end) => "Every other pair at end {end + 1} is ruled out."
+    :taken_by(sure) => "It shares an end with {pair(sure)}, which is sure."
+  }
+
+  "{pair(settled)} is {standing(reason)}. {why}"
+}
+
+fn compare_ways(tests: [Test], earlier: Int, later: Int) -> Text {
+  (before, after) = (tests[earlier], tests[later])
+  change = Swap.between(before.joins, after.joins) else panic("they're two joins apart")
+  best = match after.loops - before.loops {
+    1 => change.made()
+    -1 => change.undone()
+    else => change.third_way()
+  }
+
+  "Tests {earlier + 1} and {later + 1} show that joining {both(best)} instead gains a loop. If it were a noodle, that would lose one."
 }
 
 pub fn describe_rings(rings: [List<Int>]) -> Text {

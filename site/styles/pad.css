@@ -52,7 +52,7 @@
   white-space: nowrap;
 }
 
-.chip svg {
+.chip > svg {
   width: 0.8rem;
   height: 0.8rem;
   opacity: 0.4;
@@ -66,9 +66,20 @@
   color: white;
 }
 
-.chip[aria-pressed="true"] svg {
+.chip[aria-pressed="true"] > svg {
   opacity: 1;
   rotate: 0deg;
+}
+
+.chip:has(.stamp) {
+  --square: 1.15rem;
+  position: relative;
+}
+
+.chip .stamp {
+  position: absolute;
+  inset: -0.25rem -0.2rem auto auto;
+  box-shadow: 0 0 0 1px var(--paper);
 }
 
 .rest {

@@ -1,0 +1,206 @@
+.napkin {
+  --linen: #fffefb;
+  --stitch: #2f5d8c;
+  flex: none;
+  container-type: inline-size;
+}
+
+/* These count the column of numbers too. */
+.napkin-practice { --columns: 6 }
+.napkin-lunch { --columns: 10 }
+.napkin-dinner { --columns: 16 }
+
+.legend,
+.legend li {
+  display: flex;
+  align-items: center;
+  gap: 0.3rem;
+  margin: 0;
+  padding: 0;
+  font-size: 0.8rem;
+  white-space: nowrap;
+}
+
+.legend {
+  --square: 1.25rem;
+  gap: 0.8rem;
+}
+
+.chart {
+  --square: min(2.5rem, (100cqw + 0.5rem) / var(--columns));
+  display: flex;
+  align-items: end;
+  justify-content: center;
+  margin: 0.5rem -0.5rem 0;
+  padding-block: 0.25rem 0.6rem;
+  border-block: 4px double var(--stitch);
+  background: var(--linen);
+}
+
+.band + .band .row-number,
+.band .foot {
+  display: none;
+}
+
+.squares {
+  display: flex;
+}
+
+.squares > * {
+  display: grid;
+  flex: none;
+  place-content: center;
+  width: var(--square);
+  height: var(--square);
+  color: var(--stitch);
+  font-size: clamp(0.7rem, 0.45 * var(--square), 1.1rem);
+  font-weight: 700;
+}
+
+.square {
+  min-height: 0;
+  padding: 0;
+  border: 1px solid #c9d3de;
+  border-radius: 0;
+  scroll-margin-bottom: 6rem;
+  touch-action: manipulation;
+}
+
+.square:hover,
+.square[aria-current="true"] {
+  outline: 2px solid var(--pasta);
+  outline-offset: -2px;
+}
+
+.square:focus-visible {
+  outline: 3px solid var(--tomato);
+  outline-offset: -2px;
+}
+
+.stamp {
+  display: grid;
+  place-items: center;
+  width: calc(var(--square) - 2px);
+  height: calc(var(--square) - 2px);
+  background: #dde6f0;
+  color: #234a73;
+}
+
+.stamp.sure {
+  border-radius: 50%;
+  background: var(--basil);
+  color: white;
+}
+
+.stamp svg {
+  width: calc(0.66 * var(--square));
+  height: calc(0.66 * var(--square));
+  stroke-width: 3;
+}
+
+.reason {
+  min-height: 4.4rem;
+  padding-block: 0.4rem;
+  background: var(--paper);
+  font-size: 0.875rem;
+  line-height: 1.35;
+}
+
+/* The chart may be taller than the screen, and a reason has to be seen from any square. */
+.reason.told {
+  position: sticky;
+  bottom: 0;
+  margin-inline: -0.5rem;
+  padding-inline: 0.5rem;
+}
+
+/* Where sixteen columns would be too fine for a finger, the second band goes below the first. */
+@media (max-width: 34rem), (pointer: coarse) and (52rem < width < 75rem) {
+  .napkin-dinner {
+    --columns: 9;
+  }
+
+  .chart {
+    display: grid;
+  }
+
+  .band + .band .row-number {
+    display: grid;
+  }
+
+  .band .foot {
+    display: flex;
+  }
+}
+
+/* On a middling screen, the napkin and the notebook scroll with the pad, under its padding. */
+@media (52rem < width < 75rem), (52rem < width) and (height < 38rem) {
+  .reason.told {
+    bottom: -1.1rem;
+  }
+
+  .notebook {
+    min-height: 18rem;
+  }
+}
+
+/* On a large screen, the napkin leaves the pad and lies folded in the corner below the plate. Both
+   are measured in hundredths of the largest square that fits there, so they never overlap. */
+@media (min-width: 75rem) and (min-height: 38rem) {
+  .bistro {
+    position: relative;
+  }
+
+  .place .dish {
+    width: 87cqmin;
+    translate: 7.5cqmin -11.5cqmin;
+  }
+
+  .napkin {
+    position: absolute;
+    grid-area: place;
+    inset: 0;
+    container-type: size;
+    pointer-events: none;
+  }
+
+  .napkin > * {
+    pointer-events: auto;
+  }
+
+  .napkin .chart {
+    --square: calc(53.2cqmin / (var(--columns) + 1));
+    position: absolute;
+    bottom: calc(50% - 50cqmin);
+    left: calc(50% - 51.5cqmin);
+    justify-content: start;
+    width: 56.5cqmin;
+    height: 56.5cqmin;
+    margin: 0;
+    padding: 0 0 1cqmin 0.2cqmin;
+    border: double var(--stitch);
+    border-width: 0 0 4px 4px;
+    clip-path: polygon(0 0, 7% 0, 100% 93%, 100% 100%, 0 100%);
+  }
+
+  .napkin > :not(.chart) {
+    position: absolute;
+    inset: calc(50% + 28cqmin) calc(50% - 50cqmin) auto calc(50% + 7cqmin);
+    margin: 0;
+    padding: 0;
+    background: none;
+    color: var(--paper);
+  }
+
+  .pad .napkin h2 {
+    color: var(--pasta);
+  }
+
+  .napkin > .legend {
+    margin-top: 1.9rem;
+  }
+
+  .napkin > .reason {
+    margin-top: 3.6rem;
+  }
+}
