@@ -16,6 +16,11 @@ pub view Chart(end_count: Int) {
 
   live is_reason_told = @pressed is some(pair) and play.napkin.reason(pair) is not none
 
+  fn press(pair: Pair) {
+    @pressed = pair
+    play.pencil_in(pair)
+  }
+
   fn hear_key(event: KeyEvent) {
     next = square_after(@cursor, event.key, end_count) else return
     event.prevent_default()
@@ -42,7 +47,7 @@ pub view Chart(end_count: Int) {
                   tabindex={if @cursor == pair { 0 } else { -1 }}
                   aria-current={@pressed == pair}
                   on.focus={@cursor = pair}
-                  on.click={@pressed = pair}
+                  on.click={press(pair)}
                 />
               }
               if high < to { <span aria-hidden="true">"{high + 1}"</span> }
@@ -59,7 +64,7 @@ pub view Chart(end_count: Int) {
       if @pressed is some(pair) {
         <Prose text={caption(pair)}/>
       } else {
-        "Your tests fill this in. Press a pair that they've settled to see why."
+        "Your tests fill this in. Press a settled pair to see why, or an open one to pencil a guess."
       }
     </p>
   </section>
@@ -88,21 +93,29 @@ fn square_after(from: Pair, key: Str, end_count: Int) -> Pair? {
 fn caption(pair: Pair) -> Text {
   match play.napkin.reason(pair) {
     some(reason) => words.give_reason(pair, reason, play.game.tests)
-    none => "{words.pair(pair)} is open."
+    none => "{words.pair(pair)} is {state_of(pair)}."
   }
 }
 
-view Square(pair: Pair, ...button) {
-  live reason = play.napkin.reason(pair)
+fn state_of(pair: Pair) -> Text {
+  standing = words.standing(play.napkin.reason(pair))
+  is_yes = play.pencilled.says(pair) else return standing
+  "{standing}, pencilled {words.yes_or_no(is_yes)}"
+}
 
+view Square(pair: Pair, ...button) {
   <button
     class="plain square"
     id="pair-{pair.low}-{pair.high}"
-    aria-label="{words.pair(pair)}, {words.standing(@reason)}"
+    aria-label="{words.pair(pair)}, {state_of(pair)}"
     data-tip={words.pair(pair)}
     ...
   >
-    if @reason is some(found) { <Stamp is_sure={found.is_sure()}/> }
+    if play.napkin.reason(pair) is some(found) {
+      <Stamp is_sure={found.is_sure()}/>
+    } else if play.pencilled.says(pair) is some(is_yes) {
+      <Scribble is_yes={is_yes}/>
+    }
   </button>
 }
 
@@ -113,9 +126,14 @@ pub view Stamp(is_sure: Bool) {
   </span>
 }
 
+view Scribble(is_yes: Bool) {
+  <span class="scribble" class.yes={is_yes}>{words.yes_or_no(is_yes)}</span>
+}
+
 view Legend() {
   <ul class="legend" aria-hidden="true">
     <li><Stamp is_sure={false}/>"ruled out"</li>
     <li><Stamp is_sure={true}/>"sure"</li>
+    <li><Scribble is_yes={false}/><Scribble is_yes={true}/>"pencil"</li>
   </ul>
 }

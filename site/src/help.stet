@@ -97,7 +97,11 @@ pub view Help() {
       </li>
     </ol>
     <p>
-      "When your joins are such a third way, the pad foretells their count, and asking takes no turn. "
+      "Press an open pair to pencil a no, again for a yes, and once more to rub it out. Pencil is "
+      "only your guess, and goes when the napkin settles that pair."
+    </p>
+    <p>
+      "When your joins are a third way, the pad foretells their count, and asking takes no turn. "
       "Par is 8 turns for ten ends, and 22 for sixteen."
     </p>
     <details class="wide-only">

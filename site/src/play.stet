@@ -10,16 +10,20 @@ import ./rules/forecast { Forecast, foretell }
 import ./rules/meal { Dish, DishNumber, Meal, Portion }
 import ./rules/napkin { Napkin }
 import ./rules/pairing { Pair, Pairing }
+import ./rules/pencil { Mark }
 
 // What the pad has to say about the latest move.
 pub type Remark =
   | welcome
-  | answer(test: Int, is_repeat: Bool)
+  | answer(test: Int, aside: Aside?)
   | contradiction(guess: Pairing, test: Int)
   | wrong_but_possible
   | pinned(join: Pair)
   | hint
   | solved
+
+// What else happened as a test was asked.
+pub type Aside = repeat | wrong_pencil(List<Mark>)
 
 live saved = storage.slot("noodle-loops", Diary(), on.outside_change: follow_other_tab())
 
@@ -37,6 +41,7 @@ pub live best = @saved.value.best(@dish.portion)
 pub live game = @sitting.game
 pub live board = @sitting.board
 pub live napkin = Napkin(@game.end_count(), @game.tests)
+pub live pencilled = @sitting.pencil
 pub live is_under_way = @sitting.is_under_way()
 pub live is_second_helping = @sitting.is_second_helping
 pub live hint_count = @sitting.hinted_turns.size
@@ -104,7 +109,7 @@ fn was_behind() -> Bool {
 fn sit(next: Meal) {
   @sitting = next
   @history.clear()
-  @remark = if @game.tests.is_empty() { :welcome } else { :answer(@game.tests.size - 1, false) }
+  @remark = if @game.tests.is_empty() { :welcome } else { :answer(@game.tests.size - 1, none) }
   if @game.is_solved { show_solved() } else { begin(:nothing) }
 }
 
@@ -153,7 +158,7 @@ pub fn revisit(position: Int) {
   if was_behind() { return }
   joins = copy @game.tests[position].joins
   change_board(it => it.restore(joins))
-  @remark = :answer(position, false)
+  @remark = :answer(position, none)
   if @game.revealed() is some(noodles) { begin(:untangling(Knot { noodles, joins })) }
 }
 
@@ -173,12 +178,20 @@ pub fn ask() {
   joins = @ready_joins else return
   known = @game.tests.size
   test = @sitting.game.ask(joins)
+  wrong = @sitting.pencil.rub_out(copy @napkin)
   save()
-  @remark = :answer(test, test < known)
+  aside: Aside? = if test < known { :repeat } else if wrong.is_empty() { none } else { :wrong_pencil(wrong) }
+  @remark = :answer(test, aside)
   match @game.revealed() {
     none => begin(:counting(@game.tests[test].loops))
     some(noodles) => begin(:untangling(Knot { noodles, joins }))
   }
+}
+
+pub fn pencil_in(pair: Pair) {
+  if was_behind() or @napkin.reason(pair) is not none { return }
+  @sitting.pencil.cycle(pair)
+  save()
 }
 
 pub fn take_hint() {

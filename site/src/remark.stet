@@ -1,7 +1,7 @@
 // What the pad says about the latest move.
 import ./chef
 import ./help
-import ./play
+import ./play { Aside }
 import ./prose { Prose }
 import ./rules/clue
 import ./rules/loops { count_loops }
@@ -13,7 +13,7 @@ pub view Remark() {
     match play.remark {
       :welcome => <Welcome/>
       :answer(_, _) if play.foretold is not none => <h2>"You can tell without the fork"</h2>
-      :answer(test, is_repeat) => <Answer position={test} is_repeat={is_repeat}/>
+      :answer(test, aside) => <Answer position={test} aside={aside}/>
       :contradiction(guess, test) => <Contradiction guess={guess} position={test}/>
       :wrong_but_possible => <WrongButPossible/>
       :pinned(join) => <Pinned join={join}/>
@@ -41,12 +41,12 @@ view Welcome() {
   </p>
 }
 
-view Answer(position: Int, is_repeat: Bool) {
+view Answer(position: Int, aside: Aside?) {
   test = play.game.tests.get(position) else return
 
   <h2><strong>{words.loops(test.loops)}</strong> " in test {position + 1}"</h2>
   <p>
-    if is_repeat { "You've asked this before, so it's free. " }
+    if aside is some(:repeat) { "You've asked this before, so it's free. " }
     if play.game.is_solved {
       "These are the loops that the fork counted, with the noodles in gold and your joins in white."
     } else if test.loops == play.game.noodle_count() {
@@ -55,6 +55,9 @@ view Answer(position: Int, is_repeat: Bool) {
       <Prose text={words.explain(found)}/>
     } else {
       "Drag an end to a new partner, which changes two joins, and ask again. You're after {play.game.noodle_count()}."
+    }
+    if aside is some(:wrong_pencil(marks)) {
+      " "<em class="aside"><Prose text={words.correct_pencil(marks)}/></em>
     }
   </p>
 }

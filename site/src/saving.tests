@@ -6,9 +6,14 @@ with test_tabs
 
 // All that a reload should bring back. The last remark and the steps to undo aren't kept.
 fn kept(tab: BrowserTab) -> List<Text> {
-  [".segmented [aria-pressed=true]", ".chip", ".chip[aria-pressed=true]", ".turns", ".entry"].map(
-    selector => tab.texts(css(selector)).join(" ")
-  )
+  [
+    ".segmented [aria-pressed=true]",
+    ".chip",
+    ".chip[aria-pressed=true]",
+    ".turns",
+    ".entry",
+    ".square .scribble",
+  ].map(selector => tab.texts(css(selector)).join(" "))
 }
 
 fn check_reload_keeps_all(tab: BrowserTab) {
@@ -29,6 +34,7 @@ test "each kind of move is saved as it's made" {
   tab = open_dish_7()
   check_saved(tab, () => diner.join(tab, "1-9"))
   check_saved(tab, () => tab.click("Pin 1–9"))
+  check_saved(tab, () => tab.click(diner.square("3-9")))
   check_saved(tab, () => tab.click("Join the rest"))
   check_saved(tab, () => tab.click("Ask the fork"))
   check_saved(tab, () => tab.click("Name the noodles"))
@@ -92,7 +98,17 @@ test "no move in a tab that missed another's test loses that test" {
   diner.ask(tab, "")
   diner.join(tab, "2-4")
   miss(tab, other => diner.ask(other, "5-12"))
-  tab.click(each("Ask the fork", "Name the noodles", "Hint", "Undo", "Loosen", css(".entry")))
+  tab.click(
+    each(
+      "Ask the fork",
+      "Name the noodles",
+      "Hint",
+      "Undo",
+      "Loosen",
+      css(".entry"),
+      diner.square("3-9"),
+    )
+  )
   expect tab.texts(css(".entry .count")) == ["3 loops", "1 loop"]
   check_reload_keeps_all(tab)
 }

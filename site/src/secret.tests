@@ -54,6 +54,12 @@ test "dishes that give the same answers look alike through their tests, hints an
   set_time_limit(180s)
   twins = Twins()
   twins.check(_ => {})
+
+  // Each of these guesses is wrong of just one dish, which no test here can show.
+  twins.both(tab => {
+    for pair in ["1-11", "1-6", "5-12"] { tab.click(diner.square(pair)) }
+  })
+
   for join in ["", "5-11", "5-12", "2-4"] { twins.check(tab => diner.ask(tab, join)) }
   twins.check(tab => tab.click("Hint"))
   expect advice(twins.tabs[0]).starts_with("No noodle is certain yet.")

@@ -5,6 +5,7 @@ import ./rules/game { Game, Test }
 import ./rules/napkin { Reason }
 import ./rules/odds { Odds }
 import ./rules/pairing { Pair }
+import ./rules/pencil { Mark }
 import ./rules/swap { Swap }
 
 pub fn pair(ends: Pair) -> Text { "{ends.low + 1}–{ends.high + 1}" }
@@ -62,6 +63,18 @@ pub fn foretell(found: Forecast) -> Text {
 pub fn standing(reason: Reason?) -> Str {
   found = reason else return "open"
   if found.is_sure() { "sure" } else { "ruled out" }
+}
+
+pub fn yes_or_no(is_yes: Bool) -> Str { if is_yes { "yes" } else { "no" } }
+
+pub fn correct_pencil(wrong: [Mark]) -> Text {
+  "Your pencil was wrong about {list_pairs(wrong.map(mark => mark.pair))}."
+}
+
+fn list_pairs(pairs: [Pair]) -> Text {
+  var listed = pairs.sorted_by(it => (it.low, it.high)).map(pair)
+  last = listed.pop() else return ""
+  if listed.is_empty() { last } else { "{listed.join(", ")} and {last}" }
 }
 
 pub fn give_reason(settled: Pair, reason: Reason, tests: [Test]) -> Text {

@@ -98,6 +98,24 @@
   stroke-width: 3;
 }
 
+.scribble {
+  display: grid;
+  place-content: center;
+  width: calc(var(--square) - 2px);
+  height: calc(var(--square) - 2px);
+  font: italic 400 calc(0.56 * var(--square)) / 1 var(--font-heading);
+  rotate: -12deg;
+}
+
+.square .scribble {
+  color: #55524e;
+}
+
+.scribble.yes {
+  border: 1px dashed;
+  border-radius: 50%;
+}
+
 .reason {
   min-height: 4.4rem;
   padding-block: 0.4rem;

@@ -110,6 +110,11 @@
   line-height: 1.45;
 }
 
+.aside {
+  color: var(--tomato);
+  font-style: normal;
+}
+
 .forecast {
   color: var(--basil);
   font-weight: 600;

@@ -4,6 +4,7 @@ import random
 import ./board { Board }
 import ./game { Game }
 import ./pairing { Pairing }
+import ./pencil { Pencil }
 
 // There are far more numbers than pairings, so that any pairing may be served.
 pub const dish_count = 1_000_000_000
@@ -28,6 +29,7 @@ pub data Meal {
   board: Board,
   hinted_turns: List<Int> = [],
   is_second_helping: Bool = false,
+  pencil: Pencil = Pencil(),
 }
 
 pub Meal is Json

@@ -7,6 +7,7 @@ pub const most_ends = 16
 
 // Ends are counted from 0 here, and from 1 on the screen.
 pub data Pair { low: Int, high: Int }
+pub Pair is Json
 
 pub fn Pair.of(a: Int, b: Int) -> Pair { Pair { low: min(a, b), high: max(a, b) } }
 
