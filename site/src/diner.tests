@@ -33,6 +33,14 @@ pub fn split_a_loop(tab: BrowserTab) {
   ask(tab, "1-13")
 }
 
+// In practice, this asks about 1-2 3-4, 1-3 2-4 and 1-4 2-3, and puts each slate away.
+pub fn ask_all_three_ways(tab: BrowserTab) {
+  for pairs in ["", "1-3", "1-4"] {
+    ask(tab, pairs)
+    tab.click("Back to the dish")
+  }
+}
+
 // Presses the two ends of each pair, which are written as in "1-2 3-4".
 pub fn join(tab: BrowserTab, pairs: Str) {
   for pair in pairs.words() {

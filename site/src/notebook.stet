@@ -1,7 +1,9 @@
 // The list of tests so far, with the latest on top.
+import icons { Icon }
 import ./play
 import ./rules/clue
 import ./rules/game { Test }
+import ./rules/pairing { Pairing }
 import ./words
 
 pub view Notebook() {
@@ -23,6 +25,9 @@ pub view Notebook() {
       for position in reverse 0..play.game.tests.size {
         <li><Entry position={position} test={play.game.tests[position]}/></li>
       }
+      for position in reverse 0..play.game.wrong_names.size {
+        <WrongNaming guess={play.game.wrong_names[position]}/>
+      }
     </ol>
   </section>
 }
@@ -30,7 +35,7 @@ pub view Notebook() {
 view Entry(position: Int, test: Test) {
   found = clue.find(play.game.tests, position)
 
-  is_evidence = play.remark is :contradiction(_, cited) and cited == position
+  is_evidence = play.remark is :contradiction(_, cited, _) and cited == position
 
   <button
     class="plain entry"
@@ -54,4 +59,14 @@ view Entry(position: Int, test: Test) {
       if found is some(it) { <small>{words.summarize(it)}</small> }
     </span>
   </button>
+}
+
+view WrongNaming(guess: Pairing) {
+  <li class="miss">
+    <span class="margin"><Icon name={icons.utensils}/></span>
+    <span class="pairs">
+      for pair in guess.pairs() key pair.low { <span>{words.pair(pair)}</span> }
+    </span>
+    <span class="outcome"><small>"wrong naming"</small></span>
+  </li>
 }

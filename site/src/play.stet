@@ -16,8 +16,8 @@ import ./rules/pencil { Mark }
 pub type Remark =
   | welcome
   | answer(test: Int, aside: Aside?)
-  | contradiction(guess: Pairing, test: Int)
-  | wrong_but_possible
+  | contradiction(guess: Pairing, test: Int, is_repeat: Bool)
+  | wrong_but_possible(is_repeat: Bool)
   | pinned(join: Pair)
   | hint
   | solved
@@ -205,6 +205,7 @@ pub fn take_hint() {
 pub fn name() {
   if was_behind() { return }
   guess = @ready_joins else return
+  is_repeat = @game.wrong_names.has(guess)
   verdict = @sitting.game.name(guess)
   save()
   match verdict {
@@ -213,11 +214,11 @@ pub fn name() {
       begin(:lifting(guess))
     }
     :contradicts(test) => {
-      @remark = :contradiction(guess, test)
+      @remark = :contradiction(guess, test, is_repeat)
       begin(:untangling(Knot { noodles: guess, joins: @game.tests[test].joins }))
     }
     :wrong_but_possible => {
-      @remark = :wrong_but_possible
+      @remark = :wrong_but_possible(is_repeat)
       begin(:refusing)
     }
   }

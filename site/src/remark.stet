@@ -14,8 +14,12 @@ pub view Remark() {
       :welcome => <Welcome/>
       :answer(_, _) if play.foretold is not none => <h2>"You can tell without the fork"</h2>
       :answer(test, aside) => <Answer position={test} aside={aside}/>
-      :contradiction(guess, test) => <Contradiction guess={guess} position={test}/>
-      :wrong_but_possible => <WrongButPossible/>
+      :contradiction(guess, test, is_repeat) => <Contradiction
+        guess={guess}
+        position={test}
+        is_repeat={is_repeat}
+      />
+      :wrong_but_possible(is_repeat) => <WrongButPossible is_repeat={is_repeat}/>
       :pinned(join) => <Pinned join={join}/>
       :hint => <chef.Hint/>
       :solved => <Solved/>
@@ -62,11 +66,14 @@ view Answer(position: Int, aside: Aside?) {
   </p>
 }
 
-view Contradiction(guess: Pairing, position: Int) {
+const named_before = "You've named these before, so it's free. "
+
+view Contradiction(guess: Pairing, position: Int, is_repeat: Bool) {
   test = play.game.tests.get(position) else return
 
   <h2><strong>"No."</strong> " Test {position + 1} rules that out"</h2>
   <p>
+    if is_repeat { {named_before} }
     "If your pairs were the noodles, the joins in test {position + 1} would have made "
     "{words.loops(count_loops(guess, test.joins))}. The fork counted {test.loops}."
     if play.is_slate_out {
@@ -75,9 +82,10 @@ view Contradiction(guess: Pairing, position: Int) {
   </p>
 }
 
-view WrongButPossible() {
+view WrongButPossible(is_repeat: Bool) {
   <h2><strong>"No."</strong> " But it could have been"</h2>
   <p>
+    if is_repeat { {named_before} }
     if play.game.tests.is_empty() {
       "Those aren't the noodles. You have no tests to go on yet, so ask the fork."
     } else {

@@ -63,6 +63,29 @@ test "a wrong naming that fits every test is told so, and gives nothing more awa
   expect picture(tab).starts_with("A plate") and tab.count(css(".entry")) == 2
 }
 
+test "a free test can rule out a naming, which is listed once, and is free to repeat" {
+  set_time_limit(120s)
+  tab = diner.open_dish_4242(portion: "practice")
+  diner.ask_all_three_ways(tab)
+  for is_repeat in [false, true] {
+    tab.click("Name the noodles")
+    expect headline(tab) == "No. Test 3 rules that out"
+    expect advice(tab).starts_with("You've named these before, so it's free.") == is_repeat
+    expect tab.texts(css(".miss .pairs span")) == ["1–4", "2–3", "5–6"]
+    expect diner.turns(tab) == "3 turns, with 1 wrong naming"
+  }
+}
+
+test "wrong namings that fit every test are listed too, the latest first, and are free to repeat" {
+  tab = diner.open_dish_4242(portion: "practice")
+  for (joins, is_repeat) in [("", false), ("1-3", false), ("1-2", true)] {
+    diner.name(tab, joins)
+    expect advice(tab).contains("it's free") == is_repeat
+  }
+
+  expect tab.texts(css(".miss .pairs span")).join(" ") == "1–3 2–4 5–6 1–2 3–4 5–6"
+}
+
 test "the right naming solves the dish, and takes no turn" {
   tab = open_dish_7()
   diner.ask(tab, "")

@@ -44,7 +44,7 @@
   border-top: 1px solid var(--rule);
 }
 
-.entry {
+:is(.entry, .miss) {
   display: grid;
   grid-template-columns: 1.5rem 1fr 6.2rem;
   align-items: center;
@@ -73,7 +73,7 @@
   outline-color: var(--ink);
 }
 
-.entry .margin {
+:is(.entry, .miss) .margin {
   display: flex;
   flex-direction: column;
   align-items: center;
@@ -88,7 +88,7 @@
   white-space: nowrap;
 }
 
-.entry .pairs {
+:is(.entry, .miss) .pairs {
   display: grid;
   grid-template-columns: repeat(4, 1fr);
   gap: 2px;
@@ -103,7 +103,7 @@
   font-weight: 600;
 }
 
-.entry .outcome {
+:is(.entry, .miss) .outcome {
   display: grid;
   text-align: end;
 }
@@ -113,8 +113,13 @@
   font-weight: 700;
 }
 
-.entry small {
+:is(.entry, .miss) small {
   color: var(--faint-ink);
   font-size: 0.75rem;
   white-space: nowrap;
+}
+
+.miss small {
+  color: var(--tomato);
+  font-weight: 700;
 }

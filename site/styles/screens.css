@@ -8,16 +8,16 @@
     min-height: 5.2rem;
   }
 
-  .entry {
+  :is(.entry, .miss) {
     grid-template-columns: 1.5rem 1fr 9.2rem;
     padding-block: 0.3rem;
   }
 
-  .entry .pairs {
+  :is(.entry, .miss) .pairs {
     grid-template-columns: repeat(8, 1fr);
   }
 
-  .entry .outcome {
+  :is(.entry, .miss) .outcome {
     display: flex;
     flex-direction: row-reverse;
     align-items: baseline;
@@ -102,7 +102,7 @@
     display: none;
   }
 
-  .entry {
+  :is(.entry, .miss) {
     grid-template-columns: 1rem 1fr 5.6rem;
     gap: 0.2rem;
   }
