@@ -45,8 +45,26 @@ test "pressing a test puts its joins back, and Undo restores a pin that it took 
     and headline(tab) == "1 loop in test 1"
   expect tab.texts(css(".chip[aria-pressed=true]")) == ["1–2"]
   expect picture(tab).starts_with("A plate")
+  expect tab.texts(css(".aside")) == ["The pin in 5–12 came out."]
   tab.click("Undo")
   expect tab.texts(css(".chip[aria-pressed=true]")) == ["1–2", "5–12"]
+  expect tab.count(css(".aside")) == 0
+  tab.click("Pin 6–11")
+  tab.click(css("li:last-child .entry"))
+  expect tab.texts(css(".aside")) == ["The pins in 5–12 and 6–11 came out."]
+}
+
+test "in practice too, going back to a test says which pin came out, if any did" {
+  set_time_limit(120s)
+  tab = diner.open_dish_4242(portion: "practice")
+  diner.ask_all_three_ways(tab)
+  for label in ["Name the noodles", "Pin 1–4", "Pin 5–6"] { tab.click(label) }
+  tab.click(css("li:nth-child(3) .entry"))
+  expect headline(tab) == "1 loop in test 1"
+  expect tab.texts(css(".aside")) == ["The pin in 1–4 came out."]
+  expect tab.texts(css(".chip[aria-pressed=true]")) == ["5–6"]
+  tab.click(css("li:nth-child(2) .entry"))
+  expect tab.count(css(".aside")) == 0
 }
 
 test "once the dish is solved, pressing a test shows its real loops" {

@@ -22,8 +22,8 @@ pub type Remark =
   | hint
   | solved
 
-// What else happened as a test was asked.
-pub type Aside = repeat | wrong_pencil(List<Mark>)
+// What else happened as a test was asked, or gone back to.
+pub type Aside = repeat | wrong_pencil(List<Mark>) | unpinned(List<Pair>)
 
 live saved = storage.slot("noodle-loops", Diary(), on.outside_change: follow_other_tab())
 
@@ -157,8 +157,9 @@ pub fn take_back() {
 pub fn revisit(position: Int) {
   if was_behind() { return }
   joins = copy @game.tests[position].joins
+  pinned = @board.pinned_joins()
   change_board(it => it.restore(joins))
-  @remark = :answer(position, none)
+  @remark = :answer(position, :unpinned(pinned.filter(it => not @board.pinned_joins().has(it))))
   if @game.revealed() is some(noodles) { begin(:untangling(Knot { noodles, joins })) }
 }
 

@@ -63,7 +63,16 @@ view Answer(position: Int, aside: Aside?) {
     if aside is some(:wrong_pencil(marks)) {
       " "<em class="aside"><Prose text={words.correct_pencil(marks)}/></em>
     }
+    if aside is some(:unpinned(joins)) { <PinsOut joins={joins}/> }
   </p>
+}
+
+// Undo puts the pins back, and then there's nothing to say.
+view PinsOut(joins: List<Pair>) {
+  still_out = joins.filter(it => not play.board.pinned_joins().has(it))
+  if still_out.is_empty() { return }
+
+  " "<em class="aside"><Prose text={words.pins_out(still_out)}/></em>
 }
 
 const named_before = "You've named these before, so it's free. "

@@ -71,6 +71,10 @@ pub fn correct_pencil(wrong: [Mark]) -> Text {
   "Your pencil was wrong about {list_pairs(wrong.map(mark => mark.pair))}."
 }
 
+pub fn pins_out(joins: [Pair]) -> Text {
+  "The {if joins.size == 1 { "pin" } else { "pins" }} in {list_pairs(joins)} came out."
+}
+
 fn list_pairs(pairs: [Pair]) -> Text {
   var listed = pairs.sorted_by(it => (it.low, it.high)).map(pair)
   last = listed.pop() else return ""

@@ -32,6 +32,7 @@ pub fn Board.size(self) -> Int { @partners.size }
 pub fn Board.is_loose(self, end: Int) -> Bool { @partners[end] == end }
 pub fn Board.loose_count(self) -> Int { @size() - 2 * @joins().size }
 pub fn Board.joins(self) -> List<Pair> { pairs_in(@partners) }
+pub fn Board.pinned_joins(self) -> List<Pair> { @joins().filter(pair => @pins[pair.low]) }
 
 // This is none while any end is loose.
 pub fn Board.pairing(self) -> Pairing? {
