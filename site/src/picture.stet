@@ -1,5 +1,6 @@
 // The canvas, and the loop that keeps it up to date.
 import browser
+import ./art/lanes
 import ./art/rings
 import ./art/scene { Easel, Scene }
 import ./art/tips { Tip }
@@ -18,7 +19,8 @@ pub view Picture() {
   <canvas role="img" aria-label={@description} on.mount={await animate(element)}></canvas>
 }
 
-live resting_places = tips.resting_places(play.board, hand.grip)
+live planned = lanes.plan(play.board)
+live resting_places = tips.resting_places(@planned, play.board.size(), hand.grip)
 
 fn animate(canvas: HTMLCanvasElement) {
   var easel = Easel(canvas, pixels_needed())

@@ -181,7 +181,14 @@ pub fn ask() {
   test = @sitting.game.ask(joins)
   wrong = @sitting.pencil.rub_out(copy @napkin)
   save()
-  aside: Aside? = if test < known { :repeat } else if wrong.is_empty() { none } else { :wrong_pencil(wrong) }
+  aside: Aside? = if test < known {
+    :repeat
+  } else if wrong.is_empty() {
+    none
+  } else {
+    :wrong_pencil(wrong)
+  }
+
   @remark = :answer(test, aside)
   match @game.revealed() {
     none => begin(:counting(@game.tests[test].loops))

@@ -70,6 +70,7 @@ view Answer(position: Int, aside: Aside?) {
 // Undo puts the pins back, and then there's nothing to say.
 view PinsOut(joins: List<Pair>) {
   still_out = joins.filter(it => not play.board.pinned_joins().has(it))
+
   if still_out.is_empty() { return }
 
   " "<em class="aside"><Prose text={words.pins_out(still_out)}/></em>

@@ -65,7 +65,9 @@ pub fn standing(reason: Reason?) -> Str {
   if found.is_sure() { "sure" } else { "ruled out" }
 }
 
-pub fn yes_or_no(is_yes: Bool) -> Str { if is_yes { "yes" } else { "no" } }
+pub fn yes_or_no(is_yes: Bool) -> Str {
+  if is_yes { "yes" } else { "no" }
+}
 
 pub fn correct_pencil(wrong: [Mark]) -> Text {
   "Your pencil was wrong about {list_pairs(wrong.map(mark => mark.pair))}."
@@ -83,8 +85,7 @@ fn list_pairs(pairs: [Pair]) -> Text {
 
 pub fn give_reason(settled: Pair, reason: Reason, tests: [Test]) -> Text {
   why = match reason {
-    :one_loop(test) =>
-      "It was joined in test {test + 1}, which made just 1 loop. A noodle would have made a loop of its own."
+    :one_loop(test) => "It was joined in test {test + 1}, which made just 1 loop. A noodle would have made a loop of its own."
     :every_loop(test) => "It was joined in test {test + 1}, which made a loop for every noodle."
     :lower_way(earlier, later) => compare_ways(tests, earlier, later)
     :last_at(end) => "Every other pair at end {end + 1} is ruled out."

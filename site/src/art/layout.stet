@@ -47,19 +47,19 @@ pub fn end_near(point: Point, end_count: Int) -> Int? {
     .find_where(tag => (tag - point).length() <= reach)
 }
 
-// A point on the curve that a join makes over the sauce, from one tag to the other.
-pub fn on_join(from: Int, to: Int, end_count: Int, along: F64) -> Point {
-  if from > to { return on_join(to, from, end_count, 1.0 - along) }
+// A point on the curve that a join makes over the sauce, from one tag to the other. `sway`
+// bows it further in, by that share of its length.
+pub fn on_join(from: Int, to: Int, end_count: Int, along: F64, sway: F64 = 0.0) -> Point {
+  if from > to { return on_join(to, from, end_count, 1.0 - along, sway: sway) }
   (start, finish) = (tag_at(from, end_count), tag_at(to, end_count))
   length = (finish - start).length()
 
   // A long join is nearly straight, so that the joins don't crowd in the middle. A short one bows
-  // in over the sauce, where it shows up.
+  // in from the tags, but not as far as a longer one that passes round it.
   outward = Point.polar(1.0, (end_angle(from, end_count) + end_angle(to, end_count)) / 2.0)
   inward = if 2 * (to - from) > end_count { outward } else { outward * -1.0 }
-  bow = 24.0 + 130.0 * (1.0 - length / (2.0 * tag_orbit))
-  ripple = 0.014 * length * (along * length / 38.0 + F64(from)).sin()
-  start.toward(finish, along) + inward * ((bow + ripple) * (along * pi).sin())
+  bow = 0.18 * (start.toward(finish, 0.5) - center).length() + sway * length
+  start.toward(finish, along) + inward * (bow * (along * pi).sin())
 }
 
 // An end that's been picked up, and stretched to a point.

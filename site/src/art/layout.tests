@@ -1,6 +1,7 @@
 // The page's tests find things by these same functions, so here they're tied to the tags.
 import ../rules/board { Board }
 import ../rules/pairing { Pair }
+import ./lanes
 import ./tangle
 import ./tips
 
@@ -23,7 +24,7 @@ test "the two halves of a join leave their own tags, and meet" {
     for low in 0..high {
       var joins = Board(count)
       expect joins.join(low, high)
-      places = tips.resting_places(joins, none)
+      places = tips.resting_places(lanes.plan(joins), count, none)
       (from_low, from_high) = (places[low], places[high])
       expect is_at(from_low[0], tag_at(low, count)) and is_at(from_high[0], tag_at(high, count))
       expect is_at(from_low[from_low.size - 1], from_high[from_high.size - 1])

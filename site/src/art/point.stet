@@ -10,6 +10,20 @@ pub fn Point.polar(radius: F64, angle: F64) -> Point {
 pub fn Point.length(self) -> F64 { @x.hypot(@y) }
 pub fn Point.toward(self, other: Point, share: F64) -> Point { self + (other - self) * share }
 
+// How far this is from the line that runs through these points, which all differ.
+pub fn Point.distance_to_line(self, points: [Point]) -> F64 {
+  var least = F64.infinity()
+  for i in 1..points.size {
+    (run, off) = (points[i] - points[i - 1], self - points[i - 1])
+    miss = off - run * (dot(off, run) / dot(run, run)).clamp(0.0, 1.0)
+    least = min(least, dot(miss, miss))
+  }
+
+  least.sqrt()
+}
+
+fn dot(a: Point, b: Point) -> F64 { a.x * b.x + a.y * b.y }
+
 // Returns points along a curve, evenly spaced from 0 to 1 with both of those included.
 pub fn sample(count: Int, point_at: fn(F64) -> Point) -> List<Point> {
   List.filled_by(count, i => point_at(F64(i) / F64(count - 1)))

@@ -1,7 +1,7 @@
 // The part of each noodle that's past its tag. It stretches to wherever it's wanted, on springs.
-import ../rules/board { Board }
+import ./lanes { Lane }
 import ./layout
-import ./point { Point, sample }
+import ./point { Point, blend, sample }
 
 const point_count = 14
 const longest_step = 1.0 / 60.0
@@ -12,16 +12,16 @@ pub data Tip { points: List<Point>, speeds: List<Point> }
 pub data Grip { end: Int, pointer: Point? = none }
 
 // Where each end's tip should come to rest.
-pub fn resting_places(board: Board, grip: Grip?) -> List<List<Point>> {
-  count = board.size()
+pub fn resting_places(joins: [Lane], count: Int, grip: Grip?) -> List<List<Point>> {
   List.filled_by(count, end => {
     if grip is some(held) and held.end == end {
       raised = layout.tag_at(end, count).toward(layout.center, 0.36)
       layout.stretched_tip(end, count, held.pointer else raised, point_count)
-    } else if board.is_loose(end) {
-      layout.loose_tip(end, count, point_count)
+    } else if joins.first_where(it => it.join.low == end or it.join.high == end) is some(lane) {
+      tag = if lane.join.low == end { 0.0 } else { 1.0 }
+      sample(point_count, along => lane.point(blend(tag, lane.pinch, along)))
     } else {
-      sample(point_count, along => layout.on_join(end, board.partners[end], count, along / 2.0))
+      layout.loose_tip(end, count, point_count)
     }
   })
 }

@@ -12,9 +12,9 @@ pub const dish_count = 1_000_000_000
 pub type DishNumber = Int where 0 <= it < dish_count
 
 pub table Portion | label: Str | noodle_count: Int | is_see_through: Bool | par: Int? {
-  practice        | "Practice" | 3                 | true | none
-  lunch           | "10 ends"  | 5 | false | 8
-  dinner          | "16 ends"  | 8 | false | 22
+  practice        | "Practice" | 3                 | true                 | none
+  lunch           | "10 ends"  | 5                 | false                | 8
+  dinner          | "16 ends"  | 8                 | false                | 22
 }
 
 pub Portion is Json
