@@ -1,5 +1,6 @@
 import test_tabs { css, open_blank_tab, open_tab, wait }
 import ./diner { join, joins, paint_at }
+import ./rules/samples { paired }
 
 with test_tabs
 
@@ -68,6 +69,21 @@ test "a join is drawn over the sauce, until it's loosened" {
   tab.click("Loosen")
   wait(1s)
   expect paint_at(tab, pinch) == :sauce
+}
+
+test "each join is painted in a color of its own, which both of its tags wear" {
+  tab = diner.open_dish_7()
+  knotted = "1-13 2-10 3-12 4-11 5-14 6-9 7-8 15-16"
+  join(tab, knotted)
+  wait(2s)
+  collars = List.filled_by(16, end => {
+    outward = Point.polar(layout.tag_radius + 5.0, layout.end_angle(end, 16))
+    diner.color_at(tab, layout.tag_at(end, 16) + outward)
+  })
+
+  for end, color in collars {
+    expect collars[paired(knotted).partner(end)] == color and collars.count(it => it == color) == 2
+  }
 }
 
 test "a drag lights the end that it's over, and Escape abandons it" {

@@ -1,5 +1,6 @@
 // The canvas, and the loop that keeps it up to date.
 import browser
+import ./art/dyes { Dyes }
 import ./art/lanes
 import ./art/rings
 import ./art/scene { Easel, Scene }
@@ -24,7 +25,7 @@ live resting_places = tips.resting_places(@planned, play.board.size(), hand.grip
 
 fn animate(canvas: HTMLCanvasElement) {
   var easel = Easel(canvas, pixels_needed())
-  var moving_tips = List<Tip>()
+  var moving_tips = List<Tip>(), colors = Dyes()
   var painted: Scene? = none
   var age = 0.0, shows_seen = 0
   var last_frame = await Window.next_frame()
@@ -39,17 +40,19 @@ fn animate(canvas: HTMLCanvasElement) {
     if age > play.show.seconds() or prefers_stillness() { age = play.show.seconds() }
 
     move_tips(edit moving_tips, seconds)
-    scene = current_scene(moving_tips, age)
+    colors.follow(play.board.joins())
+    scene = current_scene(moving_tips, colors, age)
     if canvas.width != pixels_needed() { (easel, painted) = (Easel(canvas, pixels_needed()), none) }
     if painted != scene { easel.paint(scene) }
     painted = scene
   }
 }
 
-fn current_scene(moving_tips: [Tip], age: F64) -> Scene {
+fn current_scene(moving_tips: [Tip], colors: Dyes, age: F64) -> Scene {
   Scene {
     visible_noodles: if play.game.is_see_through { play.game.revealed() } else { none },
     board: play.board,
+    dyes: colors,
     tips: moving_tips,
     lit_ends: hand.lit_ends,
     show: play.show,

@@ -3,6 +3,7 @@ import browser
 import ../rules/board { Board }
 import ../rules/pairing { Pair, Pairing }
 import ./brush { Pen }
+import ./dyes { Dyes }
 import ./fork
 import ./layout
 import ./pasta { Dough, Glaze }
@@ -36,6 +37,7 @@ pub fn Show.seconds(self) -> F64 {
 pub data Scene {
   visible_noodles: Pairing?,
   board: Board,
+  dyes: Dyes,
   tips: List<Tip>,
   lit_ends: List<Int>,
   show: Show,
@@ -113,6 +115,7 @@ fn Easel.paint_dish(self, scene: Scene) {
   paint_tips(@pen, scene)
   for end in 0..count {
     pasta.paint_tag(@pen, end, layout.tag_at(end, count), glaze: scene.glaze(end))
+    if not scene.board.is_loose(end) { pasta.paint_collar(@pen, layout.tag_at(end, count), scene.dough(end)) }
   }
 }
 
@@ -150,19 +153,27 @@ fn Scene.glaze(self, end: Int) -> Glaze {
   if @lit_ends.has(end) { :held } else if @board.pins[end] { :pinned } else { :plain }
 }
 
+// What the join at this end is made of.
+fn Scene.dough(self, end: Int) -> Dough {
+  if @board.pins[end] { :pinned } else { @dyes.dough(Pair.of(end, @board.partners[end])) }
+}
+
 // Two tips that have met are painted as one strand, so that no other can pass between them.
 fn paint_tips(pen: Pen, scene: Scene) {
   for end, tip in scene.tips {
     partner = scene.board.partners[end]
     other = scene.tips[partner]
-    dough: Dough = if scene.board.pins[end] { :pinned } else { :join }
     if partner == end {
       pasta.paint_strand(
         pen,
         tip.points,
         if scene.lit_ends.first() == end { :join } else { :noodle },
       )
-    } else if (tip.last_point() - other.last_point()).length() > 12.0 {
+      continue
+    }
+
+    dough = scene.dough(end)
+    if (tip.last_point() - other.last_point()).length() > 12.0 {
       pasta.paint_strand(pen, tip.points, dough)
     } else if end < partner {
       pasta.paint_strand(pen, tip.points + other.points.reversed(), dough)
