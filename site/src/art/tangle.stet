@@ -8,25 +8,35 @@ import ./point { Point }
 
 // The whole noodle, from the tag on its low end to the tag on its high one.
 pub fn route(noodle: Pair, end_count: Int) -> List<Point> {
-  var rng = random.new(noodle.low * end_count + noodle.high)
   (first, last) = (layout.stub(noodle.low, end_count), layout.stub(noodle.high, end_count))
+  (from, to) = (heading_in(first), heading_in(last).reversed())
+  var corners = if end_count > 6 {
+    winding(from, to, noodle.low * end_count + noodle.high)
+  } else {
+    from + plain_bends(noodle, from[1], to[0]) + to
+  }
 
-  // Most random routes have a kink somewhere, so this takes the gentlest of many.
-  sketches = List.filled_by(
-    40,
-    _ => heading_in(first) + bends(end_count, edit rng) + heading_in(last).reversed(),
-  )
-  var corners = sketches.min_by(it => -tightest_radius(it)) else panic("there are some sketches")
   for _ in 0..3 { corners = rounded(corners) }
   first + corners + last.reversed()
 }
 
-// A small dish has plainer noodles, since they're meant to be followed by eye.
-fn bends(end_count: Int, edit rng: Rng) -> List<Point> {
-  List.filled_by(
-    if end_count > 6 { 3 } else { 2 },
-    _ => center + Point.polar(90.0 + 170.0 * rng.float(), tau * rng.float()),
-  )
+// A practice noodle is meant to be followed by eye, so it goes straight across. Those between
+// opposite ends pass the middle on different sides, so that all three don't meet there.
+fn plain_bends(noodle: Pair, from: Point, to: Point) -> List<Point> {
+  if noodle.high - noodle.low != 3 { return [from.toward(to, 0.5).toward(center, 0.1)] }
+  aside = Point { x: to.y - from.y, y: from.x - to.x } * if noodle.low == 1 { -0.2 } else { 0.2 }
+  [from.toward(to, 0.3) + aside, from.toward(to, 0.7) + aside]
+}
+
+// Most random routes have a kink somewhere, so this takes the gentlest of many.
+fn winding(from: [Point], to: [Point], seed: Int) -> List<Point> {
+  var rng = random.new(seed)
+  sketches = List.filled_by(40, _ => from + bends(edit rng) + to)
+  sketches.min_by(it => -tightest_radius(it)) else panic("there are some sketches")
+}
+
+fn bends(edit rng: Rng) -> List<Point> {
+  List.filled_by(3, _ => center + Point.polar(90.0 + 170.0 * rng.float(), tau * rng.float()))
 }
 
 // Roughly the radius of the sharpest turn, once the corners have been rounded.
