@@ -115,7 +115,9 @@ fn Easel.paint_dish(self, scene: Scene) {
   paint_tips(@pen, scene)
   for end in 0..count {
     pasta.paint_tag(@pen, end, layout.tag_at(end, count), glaze: scene.glaze(end))
-    if not scene.board.is_loose(end) { pasta.paint_collar(@pen, layout.tag_at(end, count), scene.dough(end)) }
+    if not scene.board.is_loose(end) {
+      pasta.paint_collar(@pen, layout.tag_at(end, count), scene.dough(end))
+    }
   }
 }
 

@@ -12,7 +12,16 @@ pub fn foretell(tests: [Test], joins: Pairing) -> Forecast? {
   Forecast { loops: third_count(tests[earlier].loops, tests[later].loops), earlier, later }
 }
 
-pub fn is_foretold(tests: [Test], joins: Pairing) -> Bool { find_grounds(tests, joins) is not none }
+pub fn is_foretold(tests: [Test], joins: Pairing) -> Bool {
+  claim result
+    == (tests.all(test => test.joins != joins) and any later in 0..tests.size {
+      any earlier in 0..later {
+        is_third_way(joins, tests[earlier].joins, tests[later].joins)
+      }
+    })
+
+  find_grounds(tests, joins) is not none
+}
 
 // If there's a choice of two tests, the latest are freshest in mind.
 fn find_grounds(tests: [Test], joins: Pairing) -> (Int, Int)? {

@@ -63,7 +63,13 @@ pub fn Game.end_count(self) -> Int { @noodles.size() }
 pub fn Game.noodle_count(self) -> Int { @noodles.size() / 2 }
 
 // The right naming is free, so that it pays to work the last step out.
-pub fn Game.turns(self) -> Int { @tests.count(test => not test.is_free) + @wrong_names.size }
+pub fn Game.turns(self) -> Int {
+  // Nothing foretells the first test.
+  claim (result > 0) == (@tests.size > 0 or @wrong_names.size > 0)
+
+  prove if @tests.size > 0 { not @tests[0].is_free }
+  @tests.count(test => not test.is_free) + @wrong_names.size
+}
 
 // This is the only way for the rest of the page to see the noodles.
 pub fn Game.revealed(self) -> Pairing? {
