@@ -10,8 +10,23 @@ pub fn Swap.third_way(self) -> (Pair, Pair) { (Pair.of(@a, @d), Pair.of(@b, @c))
 
 fn Swap.moves(self, end: Int) -> Bool { end == @a or end == @b or end == @c or end == @d }
 
+pub spec fn Swap.leads(self, before: Pairing, after: Pairing) -> Bool {
+  before.size() == after.size()
+    and @b != @c
+    and before.partners.get(@a) == @b
+    and before.partners.get(@c) == @d
+    and after.partners.get(@a) == @c
+    and after.partners.get(@b) == @d
+    and every end, partner in before.partners { @moves(end) or after.partners[end] == partner }
+}
+
 // This is none unless the two differ by just two joins. The lowest of the four ends is `a`.
 pub fn Swap.between(before: Pairing, after: Pairing) -> Swap? {
+  claim if result is some(change) { change.leads(before, after) }
+  claim if result is none {
+    every change: Swap { not change.leads(before, after) }
+  }
+
   if before.size() != after.size() { return none }
   a = try first_difference(before, after)
   (b, c) = (before.partner(a), after.partner(a))
