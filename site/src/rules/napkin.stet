@@ -1,7 +1,11 @@
 // The napkin's chart of which pairs are ruled out and which are sure. It's given only the tests.
 import ./game { Test }
-import ./pairing { Pair }
+import ./pairing { Pair, Pairing }
+import ./proofs/splitting { noodle_is_a_loop }
+import ./proofs/three_ways { Ways, noodle_is_in_best_way, one_way_is_best, with_join }
 import ./swap { Swap }
+
+part proofs/napkin
 
 // Tests are named by their positions. A `lower_way` is one of the two ways, out of the three that
 // those tests leave to join four ends, that make fewer loops.
@@ -18,20 +22,34 @@ data Note { pair: Pair, reason: Reason }
 
 // A pair keeps the first reason that's found for it, which only rests on the notes before it. So
 // reasons can't go round in a circle.
-pub type Napkin { notes: List<Note> = [] }
+pub type Napkin { end_count: Int, tests: List<Test>, notes: List<Note> = [] }
+  claim all_follow(@notes, @end_count, @tests)
 
 pub fn Napkin.new(end_count: Int, tests: [Test]) -> Napkin {
-  var napkin = Napkin {}
+  claim result.end_count == end_count and result.tests == tests
+
+  var napkin = Napkin { end_count, tests }
   for later in 0..tests.size {
-    napkin.read_one(tests, later)
-    for earlier in 0..later { napkin.read_two(tests, earlier, later) }
+    napkin.read_one(later)
+    for earlier in 0..later { napkin.read_two(earlier, later) }
   }
 
   loop {
     written = napkin.notes.size
-    for end in 0..end_count { napkin.look_along(end, end_count) }
+    for end in 0..end_count { napkin.look_along(end) }
     if napkin.notes.size == written { return napkin }
   }
+}
+
+// The napkin never rules out a real noodle, or calls a false pair sure. That holds for every dish
+// that fits the tests, so it gives away nothing that they don't.
+pub proof fn tells_the_truth(tests: [Test], noodles: Pairing, pair: Pair) {
+  require every test in tests { test.allows(noodles) }
+
+  napkin = Napkin(noodles.size(), tests)
+  claim if noodles.has(pair) { not napkin.rules_out(pair) } else { not napkin.is_sure(pair) }
+
+  notes_are_true(napkin.notes, napkin.tests, noodles)
 }
 
 // This is none while the pair is open.
@@ -43,12 +61,14 @@ pub fn Napkin.is_sure(self, pair: Pair) -> Bool { @reason(pair)?.is_sure() == tr
 pub fn Napkin.rules_out(self, pair: Pair) -> Bool { @reason(pair)?.is_sure() == false }
 
 fn Napkin.write(edit self, pair: Pair, reason: Reason) {
+  proved require follows(pair, reason, @notes, @end_count, @tests)
+
   if @reason(pair) is none { @notes.push(Note { pair, reason }) }
 }
 
 // Rule 1.
-fn Napkin.read_one(edit self, tests: [Test], position: Int) {
-  test = tests[position]
+fn Napkin.read_one(edit self, position: Int) {
+  test = copy @tests[position]
   for pair in test.joins.pairs() {
     if 2 * test.loops == test.joins.size() {
       @write(pair, :every_loop(position))
@@ -59,8 +79,12 @@ fn Napkin.read_one(edit self, tests: [Test], position: Int) {
 }
 
 // Rule 2.
-fn Napkin.read_two(edit self, tests: [Test], earlier: Int, later: Int) {
-  for pair in lower_joins(tests[earlier], tests[later]) { @write(pair, :lower_way(earlier, later)) }
+fn Napkin.read_two(edit self, earlier: Int, later: Int) {
+  proved require earlier < later
+
+  for pair in lower_joins(@tests[earlier], @tests[later]) {
+    @write(pair, :lower_way(earlier, later))
+  }
 }
 
 // The four joins of the two ways that make fewer loops, if these tests are just two joins apart.
@@ -78,8 +102,10 @@ fn lower_joins(before: Test, after: Test) -> List<Pair> {
 }
 
 // Rule 3, at one end.
-fn Napkin.look_along(edit self, end: Int, end_count: Int) {
-  left = @pairs_left_at(end, end_count)
+fn Napkin.look_along(edit self, end: Int) {
+  proved require 0 <= end < @end_count
+
+  left = @pairs_left_at(end)
   if left is [last] {
     @write(last, :last_at(end))
   } else if left.first_where(pair => @is_sure(pair)) is some(sure) {
@@ -89,9 +115,17 @@ fn Napkin.look_along(edit self, end: Int, end_count: Int) {
   }
 }
 
-fn Napkin.pairs_left_at(self, end: Int, end_count: Int) -> List<Pair> {
+fn Napkin.pairs_left_at(self, end: Int) -> List<Pair> {
+  claim every pair in result {
+    pair.low < pair.high and (pair.low == end or pair.high == end)
+  }
+
+  claim every other in 0..@end_count {
+    other == end or @rules_out(Pair.of(end, other)) or result.has(Pair.of(end, other))
+  }
+
   var left = List<Pair>()
-  for other in 0..end_count {
+  for other in 0..@end_count {
     if other != end and not @rules_out(Pair.of(end, other)) { left.push(Pair.of(end, other)) }
   }
 

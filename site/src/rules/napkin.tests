@@ -88,7 +88,12 @@ fn check_napkin(noodles: Pairing, asked: [Pairing]) {
   }
 
   for at, note in napkin.notes {
-    expect is_true_reason(note, Napkin { notes: napkin.notes[..at] }, tests, noodles.size())
+    expect is_true_reason(
+      note,
+      Napkin { ..napkin, notes: napkin.notes[..at] },
+      tests,
+      noodles.size(),
+    )
   }
 }
 

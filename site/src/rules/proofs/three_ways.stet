@@ -29,7 +29,7 @@ pub spec fn Ways.differ_at(self, a: Int) -> Bool {
     }
 }
 
-pub spec fn rejoined(joins: Pairing, a: Int, b: Int) -> Pairing {
+pub spec fn with_join(joins: Pairing, a: Int, b: Int) -> Pairing {
   opaque
 
   require 0 <= a < joins.size(), 0 <= b < joins.size(), a != b, joins.partners[a] != b
@@ -45,8 +45,28 @@ spec fn one_is_higher(x: Int, y: Int, z: Int) -> Bool {
   (x == y and z == x + 1) or (y == z and x == y + 1) or (z == x and y == z + 1)
 }
 
-// If one of the ways joins the noodle at end a, that splits a loop of each of the others. If none
-// does, joining it in all three gives each a loop more, and leaves three ways at another end.
+// If one of the ways joins the noodle at end a, that splits a loop of each of the others.
+pub proof fn noodle_is_in_best_way(noodles: Pairing, ways: Ways, a: Int) {
+  require ways.differ_at(a), noodles.size() == ways.first.size()
+  (first, second, third, mate) = (ways.first, ways.second, ways.third, noodles.partners[a])
+  (x, y, z) = (loop_count(noodles, first), loop_count(noodles, second), loop_count(noodles, third))
+  claim if first.partners[a] == mate { x == y + 1 and x == z + 1 }
+  claim if second.partners[a] == mate { y == x + 1 and y == z + 1 }
+  claim if third.partners[a] == mate { z == x + 1 and z == y + 1 }
+
+  if first.partners[a] == mate {
+    noodle_splits_a_loop(noodles, second, first, a, mate)
+    noodle_splits_a_loop(noodles, third, first, a, mate)
+  } else if second.partners[a] == mate {
+    noodle_splits_a_loop(noodles, first, second, a, mate)
+    noodle_splits_a_loop(noodles, third, second, a, mate)
+  } else if third.partners[a] == mate {
+    noodle_splits_a_loop(noodles, first, third, a, mate)
+    noodle_splits_a_loop(noodles, second, third, a, mate)
+  }
+}
+
+// If none does, joining it in all three gives each a loop more, and leaves three ways at another end.
 pub proof fn one_way_is_best(noodles: Pairing, ways: Ways, a: Int) {
   require ways.differ_at(a), noodles.size() == ways.first.size()
   decreases noodles.size() - loop_count(noodles, ways.first)
@@ -57,20 +77,13 @@ pub proof fn one_way_is_best(noodles: Pairing, ways: Ways, a: Int) {
   )
 
   (first, second, third, mate) = (ways.first, ways.second, ways.third, noodles.partners[a])
-  if first.partners[a] == mate {
-    noodle_splits_a_loop(noodles, second, first, a, mate)
-    noodle_splits_a_loop(noodles, third, first, a, mate)
-  } else if second.partners[a] == mate {
-    noodle_splits_a_loop(noodles, first, second, a, mate)
-    noodle_splits_a_loop(noodles, third, second, a, mate)
-  } else if third.partners[a] == mate {
-    noodle_splits_a_loop(noodles, first, third, a, mate)
-    noodle_splits_a_loop(noodles, second, third, a, mate)
+  if mate == first.partners[a] or mate == second.partners[a] or mate == third.partners[a] {
+    noodle_is_in_best_way(noodles, ways, a)
   } else {
     next = Ways {
-      first: rejoined(first, a, mate),
-      second: rejoined(second, a, mate),
-      third: rejoined(third, a, mate),
+      first: with_join(first, a, mate),
+      second: with_join(second, a, mate),
+      third: with_join(third, a, mate),
     }
 
     noodle_splits_a_loop(noodles, first, next.first, a, mate)
