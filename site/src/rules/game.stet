@@ -94,6 +94,8 @@ pub fn Game.ask(edit self, joins: Pairing) -> Int {
   }
 
   claim @wrong_names == old @wrong_names and @is_solved == old @is_solved
+  claim @turns()
+    == old @turns() + if @tests == old @tests or is_foretold(old @tests, joins) { 0 } else { 1 }
 
   if @tests.find_where(test => test.joins == joins) is some(position) { return position }
   is_free = is_foretold(@tests, joins)

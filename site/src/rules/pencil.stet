@@ -18,6 +18,16 @@ pub fn Pencil.says(self, pair: Pair) -> Bool? {
 
 // Goes from blank to no, then to yes, and back to blank.
 pub fn Pencil.cycle(edit self, pair: Pair) {
+  claim @says(pair) == match old @says(pair) {
+    none => some(false)
+    some(false) => some(true)
+    some(true) => none
+  }
+
+  claim every mark: Mark {
+    mark.pair == pair or @marks.has(mark) == old @marks.has(mark)
+  }
+
   before = @says(pair)
   @marks.retain(mark => mark.pair != pair)
   if before != true { @marks.push(Mark { pair, is_yes: before == false }) }
@@ -25,6 +35,16 @@ pub fn Pencil.cycle(edit self, pair: Pair) {
 
 // Rubs out the marks on the pairs that the napkin has settled, and returns those that were wrong.
 pub fn Pencil.rub_out(edit self, napkin: Napkin) -> List<Mark> {
+  claim every mark: Mark {
+    @marks.has(mark) == (old @marks.has(mark) and napkin.reason(mark.pair) is none)
+  }
+
+  claim every mark: Mark {
+    result.has(mark)
+      == (old @marks.has(mark)
+        and if mark.is_yes { napkin.rules_out(mark.pair) } else { napkin.is_sure(mark.pair) })
+  }
+
   wrong = @marks.filter(mark => napkin.reason(mark.pair)?.is_sure() == not mark.is_yes)
   @marks.retain(mark => napkin.reason(mark.pair) is none)
   wrong

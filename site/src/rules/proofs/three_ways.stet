@@ -48,6 +48,7 @@ spec fn one_is_higher(x: Int, y: Int, z: Int) -> Bool {
 // If one of the ways joins the noodle at end a, that splits a loop of each of the others.
 pub proof fn noodle_is_in_best_way(noodles: Pairing, ways: Ways, a: Int) {
   require ways.differ_at(a), noodles.size() == ways.first.size()
+
   (first, second, third, mate) = (ways.first, ways.second, ways.third, noodles.partners[a])
   (x, y, z) = (loop_count(noodles, first), loop_count(noodles, second), loop_count(noodles, third))
   claim if first.partners[a] == mate { x == y + 1 and x == z + 1 }
@@ -66,7 +67,8 @@ pub proof fn noodle_is_in_best_way(noodles: Pairing, ways: Ways, a: Int) {
   }
 }
 
-// If none does, joining it in all three gives each a loop more, and leaves three ways at another end.
+// If none does, joining it in all three gives each a loop more, and leaves three ways at another
+// end.
 pub proof fn one_way_is_best(noodles: Pairing, ways: Ways, a: Int) {
   require ways.differ_at(a), noodles.size() == ways.first.size()
   decreases noodles.size() - loop_count(noodles, ways.first)
