@@ -1,3 +1,4 @@
+import ./game { Game }
 import ./loops { count_loops }
 import ./samples { Step, all_pairings, ends_that_differ, paired, shuffled, tests_of, wander }
 
@@ -37,9 +38,11 @@ test "all through a game, just the third ways are foretold, and rightly" (
   seed: Int,
   steps: List<Step>,
 ) {
+  set_time_limit(120s)
   noodles = shuffled(each(3, 5, 8), seed)
-  asked = wander(shuffled(noodles.size() / 2, 0), steps)
-  for i, joins in asked {
-    check_forecast(noodles, tests_of(noodles, asked[..i]), joins)
+  var game = Game(noodles)
+  for joins in wander(shuffled(noodles.size() / 2, 0), steps) {
+    check_forecast(noodles, game.tests, joins)
+    _ = game.ask(joins)
   }
 }
