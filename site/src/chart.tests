@@ -94,3 +94,13 @@ test "the arrows move about the chart and stop at its edges, and Tab leaves it" 
   tab.press("tab")
   expect tab.is_focused(css(".entry"))
 }
+
+test "a square's tooltip names its pair, and doesn't block the square below" {
+  set_time_limit(120s)
+  tab = open_dish_4242()
+  tab.resize(1280, 800)
+  tab.hover(square("4-11"))
+  test_tabs.wait(1s)
+  expect tab.texts(test_tabs.role(:tooltip)) == ["4–11"]
+  expect press_pair(tab, "4-12") == "4–12 is open, pencilled no."
+}

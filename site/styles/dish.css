@@ -32,7 +32,7 @@
 
 .noodle-end:focus-visible {
   outline: 3px solid var(--tomato);
-  outline-offset: -0.9rem;
+  outline-offset: -0.4rem;
 }
 
 @media (hover: hover) {

@@ -52,10 +52,6 @@
     width: min(100cqw, 105dvh);
   }
 
-  .noodle-end:focus-visible {
-    outline-offset: -0.4rem;
-  }
-
   .slate-cover span {
     padding: 0.15rem 0.8rem;
     translate: 0 0.3rem;
@@ -95,7 +91,7 @@
 /* The smallest phones give up the icons in the main buttons, and some spacing. */
 @media (max-width: 22rem) {
   .menu .segmented button {
-    padding-inline: 0.4rem;
+    padding-inline: 0.3rem;
   }
 
   .moves svg {
