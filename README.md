@@ -15,7 +15,7 @@ It's a web page that draws on a 2D canvas, written in Stet. Stet's pages are exp
 2. **Ask the fork.** When a test is two joins away from an earlier one, the pad explains whether you split a loop, merged two, or only twisted one.
 3. **Name the noodles** when you think that your joins are the real pairs. If you're right, the fork lifts each noodle clear. If a test rules your pairs out, the page draws the loops that they would have made in it.
 
-Press a join in the list to pin it, and a test to go back to its joins. Once the dish is solved, pressing a test shows its real loops. There's also a dish of ten ends, and a see-through one of six for practice. Press `?` for help and the keys.
+Each join has a color of its own. Press one in the list to pin it, which turns it green, and press a test to go back to its joins. The pad says which pins that takes out. Once the dish is solved, pressing a test shows its real loops. There's also a dish of ten ends, and a see-through one of six for practice. Press `?` for help and the keys.
 
 ### The napkin
 
@@ -25,7 +25,7 @@ The napkin charts every pair of ends as open, ruled out or sure. It isn't a hint
 2. Any two tests that differ by just two joins leave a third way to join those four ends. If their counts are equal, it makes one loop more, and otherwise the lower count. The two ways with the lower count have their joins of those ends ruled out.
 3. When an end has just one pair that isn't ruled out, that pair is sure. A sure pair rules out the others at both its ends. This repeats until nothing changes.
 
-Press a settled pair for its reason. Press an open one to pencil a no, then a yes, then nothing. Pencil is saved with the meal, affects nothing else, and isn't touched by Undo. A mark goes once the napkin settles its pair, and the pad says if it was wrong.
+On a large screen it lies beside the plate, and otherwise it's on the pad. The arrow keys move about it, and "Your joins" wears its marks. Press a settled pair for its reason. Press an open one to pencil a no, then a yes, then nothing. Pencil is saved with the meal, affects nothing else, and isn't touched by Undo. A mark goes once the napkin settles its pair, and the pad says if it was wrong.
 
 When your joins are a third way that isn't in the notebook, the pad foretells their count, and asking is a **free test**, which takes no turn. **Par** is 8 turns for ten ends and 22 for sixteen.
 
@@ -55,10 +55,13 @@ These are proved of the code in site/src/rules, for every input:
 - **A naming is accepted just when it's right. A wrong one is answered with a test that it really contradicts, whenever there is one,** and that test is chosen as described above.
 - Each wrong naming on record really is wrong, pairs that dish's ends, and is listed once.
 - **The answers give nothing extra away.** Take two hidden dishes that have given the same answers so far. A test that makes the same count in both, or a naming that's wrong for both, gets the same answer and leaves the same record. A game only hands over its noodles once it's solved, or if it's see-through, which only a practice dish is.
-- **Only a first helping that was solved without a hint, and wasn't see-through, sets a best result.** That's its tests plus its wrong namings, and it counts for its own portion alone. A better result is never passed over, and a best never rises. A dish is a second helping just when an earlier meal of it was saved with a turn, a hint or a solution.
+- **The napkin never rules out a real noodle, or calls a false pair sure.** That holds for every dish that fits your tests, and the napkin is given nothing else, not even your pencil. So **it gives away nothing that your tests don't.** Each reason follows from the tests or from pairs that were settled before it, so none goes round in a circle. That it finishes, and settles all that its rules allow, is only tested.
+- **A count that's foretold is the count that the fork gives,** and follows from the two tests that are named. Joins are foretold just when they're an untested third way. **A new test is free just when it was foretold,** and otherwise takes one turn.
+- A press of the pencil takes one pair to its next mark, and changes no other. Rubbing out removes just the marks on settled pairs, and reports just those that were wrong.
+- **Only a first helping that was solved without a hint, and wasn't see-through, sets a best result.** That's its wrong namings plus its tests that weren't free, and it counts for its own portion alone. A better result is never passed over, and a best never rises. A dish is a second helping just when an earlier meal of it was saved with a turn, a hint or a solution.
 - Making a join never moves a pinned one, or any join that doesn't touch those two ends. Nor does joining the rest move any join, or loosening move a pinned one.
 
-The proofs stop at that folder. They don't say that the page passes the rules your joins, notes each hint, or shows what the rules answer.
+The proofs stop at that folder. They don't say that the page passes the rules your joins, notes each hint, rubs out pencil after each test, or shows what the rules answer.
 
 ### Checked by the compiler
 
@@ -69,11 +72,14 @@ The limits in package.stet keep these true:
 
 ### Checked as it runs
 
-A saved game is checked as it's read. If its noodles don't pair every end, an answer is false, or a wrong naming is right, repeated or of another size, all that was saved is set aside, best results included. The page says so, and serves a fresh dish.
+A saved game is checked as it's read. If its noodles don't pair every end, an answer is false, a test is free that wasn't foretold, or a wrong naming is right, repeated or of another size, all that was saved is set aside, best results included. The page says so, and serves a fresh dish.
 
 ### Only tested
 
 - The explanations of splits, merges and twists, on every swap of eight ends and on random ones of sixteen.
+- That the napkin follows its three rules and no others, against a slow model that asks the fork about every third way. That's tried after any three tests of six ends, and in random games of every size.
+- That joins can be followed by eye. On every plate of six or ten ends, and random ones of sixteen, they only touch where they have to cross, and no pinch touches another join. With sixteen, three joins can still cross at one spot, and then their colors tell them apart. Practice noodles only meet where they have to cross, two at a time.
+- That a game from before the napkin opens with it filled, and keeps its turns and its best result.
 - The count of possible dishes and the hints, against trying every dish of six, eight or ten ends. For sixteen they're compared with trying the dishes near a good test, and the count with a formula. The count on the page is checked against the notebook after every frame of a short game.
 - That the shuffle is even, that links work, and that the page says when one names no dish.
 - That a new dish asks before it loses tests, and asks about the ones in view.
@@ -85,9 +91,9 @@ A saved game is checked as it's read. If its noodles don't pair every end, an an
 
 | In site/src | |
 |-|-|
-| rules/ | The rules, with no vars or views. Start with pairing.stet, loops.stet and game.stet. |
+| rules/ | The rules, with no vars or views. Start with pairing.stet, loops.stet and game.stet, and then napkin.stet and forecast.stet. Why their deductions are true is in proofs/, from splitting.stet on. |
 | art/ | The picture's geometry and painting. scene.stet puts a frame together. |
 | play.stet, hand.stet | The state of play, and the gestures that change it. |
-| The rest | The views, and words.stet for their sentences. |
+| The rest | The views, of which chart.stet is the napkin, and words.stet for their sentences. |
 
-It uses Stet's look, icons, dialog, toasts, tooltips, shortcuts and extra/undo. It leaves out extra/data_table, since the notebook is a list of buttons whose order matters, with nothing to sort or filter. It leaves out widgets/tabs too, since choosing a portion changes the whole game and not a panel, and the look's segmented buttons do that.
+It uses Stet's look, icons, dialog, toasts, tooltips, shortcuts, list_keys and extra/undo. It leaves out extra/data_table, since the notebook is a list of buttons whose order matters, with nothing to sort or filter. Nor does its grid suit the napkin, which is a triangle of buttons that are narrower than its columns can be. On a phone the napkin splits into two bands, so it doesn't need extra/zoomable. It leaves out widgets/tabs too, since choosing a portion changes the whole game and not a panel, and the look's segmented buttons do that.
