@@ -48,16 +48,6 @@ proof fn colors_need_loops(colors: [Int], used: Int, noodles: Pairing, joins: Pa
 proof fn loop_is_whole(ends: [Int], noodles: Pairing, joins: Pairing, end: Int) {
   require is_closed(ends, noodles, joins), ends.has(end)
   claim ends.has(noodles.partners[end]) and ends.has(joins.partners[end])
-
-  if ends.find(end) is some(at) {
-    if at % 2 == 0 {
-      prove ends[at + 1] == noodles.partners[end]
-      prove ends[if at == 0 { ends.size - 1 } else { at - 1 }] == joins.partners[end]
-    } else {
-      prove ends[at - 1] == noodles.partners[end]
-      prove ends[if at + 1 == ends.size { 0 } else { at + 1 }] == joins.partners[end]
-    }
-  }
 }
 
 spec fn loop_with(found: [Loop], end: Int) -> Int {
@@ -118,11 +108,6 @@ proof fn gains_a_loop(noodles: Pairing, before: Pairing, after: Pairing, a: Int,
 
   (colors, spare) = (by_loop(noodles, before), loop_count(noodles, before))
   repainted = colors.with_item_at(a, spare).with_item_at(b, spare)
-  prove repainted[before.partners[a]] == colors[a] and repainted[before.partners[b]] == colors[a]
-  prove repainted[b] == spare and colors[b] == colors[a]
-  prove every end in 0..colors.size { repainted.has(colors[end]) } by {
-    prove end == a or end == b or repainted[end] == colors[end]
-  }
 
   colors_need_loops(repainted, spare + 1, noodles, after)
 }
@@ -136,13 +121,10 @@ proof fn gains_no_more(noodles: Pairing, before: Pairing, after: Pairing, a: Int
   (colors, last) = (by_loop(noodles, after), loop_count(noodles, after) - 1)
   beside = colors[before.partners[a]]
   merged = colors.with_item_at(a, beside).with_item_at(b, beside)
-  prove colors[b] == colors[a] and colors[before.partners[b]] == beside
-  prove is_coloring(merged, noodles, before)
   repainted = merged.map(color => if color == last { colors[a] } else { color })
   prove every color in 0..last { repainted.has(color) } by {
     wanted = if color == colors[a] { last } else { color }
     prove colors.has(wanted)
-    if colors.find(wanted) is some(end) { prove repainted[end] == color }
   }
 
   colors_need_loops(repainted, last, noodles, before)
@@ -170,6 +152,5 @@ pub proof fn noodle_is_a_loop(noodles: Pairing, joins: Pairing, a: Int, b: Int) 
   claim loop_count(noodles, joins) >= 2
 
   colors = range_list(0, noodles.size()).map(end => if end == a or end == b { 1 } else { 0 })
-  prove colors[a] == 1 and (colors[0] == 0 or colors[1] == 0 or colors[2] == 0)
   colors_need_loops(colors, 2, noodles, joins)
 }
