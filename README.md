@@ -29,12 +29,20 @@ On a large screen it lies beside the plate, and otherwise it's on the pad. The a
 
 When your joins are a third way that isn't in the notebook, the pad foretells their count, and asking is a **free test**, which takes no turn. **Par** is 8 turns for ten ends and 22 for sixteen.
 
+### Putting tests away
+
+"Put away" takes a test off the notebook's list, and the others keep their numbers. Below the list, the notebook says how many are put away, and "Bring back" returns them all. Asking a test's joins again brings back that test alone. Solving the dish brings back every test, and none can be put away after that. Wrong namings can't be put away.
+
+What's put away is saved with the meal, isn't touched by Undo, and isn't a hint. It still counts for turns, the napkin, foretold counts, explanations, possible dishes and hints. All that it changes is which test answers a wrong naming, which is one on the list.
+
+**If only tests that are put away contradict a naming, one of those answers it.** That test alone comes back to the list, and the pad says so. The ticket asked for answers from the list, but the brief says that a wrong pairing is answered with a test that it contradicts whenever there is one, and "it could have been" would be false.
+
 ### What the brief left open
 
 - The fork only answers when every end is joined.
 - A test or a wrong naming takes a turn. A repeat of either is free, and so are a foretold test and the right naming. A test that was saved before there were free ones keeps its turn.
 - Wrong namings are listed below the tests. The napkin learns nothing from them, or from the right one.
-- A naming that contradicts several tests is shown the test of those very pairs if there is one, and otherwise the latest. One that contradicts none is only told that it's wrong.
+- A naming that contradicts several tests is shown the test of those very pairs if there is one, and otherwise the latest. That choice is made among the tests on the list, or among the rest if none of those contradicts it. One that contradicts none is only told that it's wrong.
 - The count of possible dishes, and the hints, are worked out from your tests and wrong namings alone.
 - A dish that took a hint doesn't count toward your best result. Nor does a second helping, which is a dish that you've played before and order again by its link. A challenge owns up to both.
 - The browser keeps one meal of each size, and its tabs share them. If a tab has fallen behind another, its next move only brings it up to date.
