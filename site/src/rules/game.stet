@@ -18,6 +18,9 @@ pub type Game {
   pub readonly tests: List<Test> = [],
   pub readonly wrong_names: List<Pairing> = [],
   pub readonly is_solved: Bool = false,
+
+  // The positions of the tests that the player has taken off the notebook's list.
+  pub readonly tests_put_away: Set<Int> = Set(),
 }
   // Every answer that the fork has given is true of the noodles in the dish.
   claim every test in @tests {
@@ -34,6 +37,8 @@ pub type Game {
   claim every later in 0..@wrong_names.size {
     every earlier in 0..later { @wrong_names[earlier] != @wrong_names[later] }
   }
+  // Only a test can be put away, and only until the dish is solved.
+  claim every position in @tests_put_away { 0 <= position < @tests.size and not @is_solved }
   // Nothing disturbs the dish.
   claim every method {
     @noodles == old @noodles and @is_see_through == old @is_see_through
@@ -54,7 +59,7 @@ pub fn Test.allows(self, noodles: Pairing) -> Bool {
 
 pub fn Game.new(noodles: Pairing, is_see_through: Bool = false) -> Game {
   claim result.noodles == noodles and result.is_see_through == is_see_through
-  claim result.turns() == 0 and not result.is_solved
+  claim result.turns() == 0 and not result.is_solved and result.tests_put_away.is_empty()
 
   Game { noodles, is_see_through }
 }
@@ -79,6 +84,44 @@ pub fn Game.revealed(self) -> Pairing? {
   if @is_solved or @is_see_through { @noodles } else { none }
 }
 
+pub fn Game.is_listed(self, position: Int) -> Bool {
+  0 <= position < @tests.size and not @tests_put_away.has(position)
+}
+
+// The positions of the tests that the notebook lists, with the latest first.
+pub fn Game.listed(self) -> List<Int> {
+  claim every position: Int { result.has(position) == @is_listed(position) }
+  claim every i in 1..result.size { result[i - 1] > result[i] }
+
+  var positions = List<Int>()
+  for position in reverse 0..@tests.size {
+    if @is_listed(position) { positions.push(position) }
+  }
+
+  positions
+}
+
+pub fn Game.put_away(edit self, position: Int) {
+  require 0 <= position < @tests.size
+  claim @is_listed(position) == @is_solved
+  claim every other: Int {
+    other == position or @is_listed(other) == old @is_listed(other)
+  }
+
+  // The napkin is given just the tests, so it knows what it did.
+  claim @tests == old @tests and @turns() == old @turns()
+  claim @wrong_names == old @wrong_names and @is_solved == old @is_solved
+
+  if not @is_solved { @tests_put_away.add(position) }
+}
+
+pub fn Game.bring_back(edit self) {
+  claim @tests_put_away.is_empty()
+  claim @tests == old @tests and @wrong_names == old @wrong_names and @is_solved == old @is_solved
+
+  @tests_put_away.clear()
+}
+
 // Returns the test's position in `tests`. Asking the same thing again costs nothing, and nor does
 // asking what was foretold.
 pub fn Game.ask(edit self, joins: Pairing) -> Int {
@@ -97,7 +140,16 @@ pub fn Game.ask(edit self, joins: Pairing) -> Int {
   claim @turns()
     == old @turns() + if @tests == old @tests or is_foretold(old @tests, joins) { 0 } else { 1 }
 
-  if @tests.find_where(test => test.joins == joins) is some(position) { return position }
+  // The test is on the list afterward, and no other comes or goes.
+  claim every position: Int {
+    @is_listed(position) == (old @is_listed(position) or position == result)
+  }
+
+  if @tests.find_where(test => test.joins == joins) is some(position) {
+    @tests_put_away.swap_remove(position)
+    return position
+  }
+
   is_free = is_foretold(@tests, joins)
   @tests.push(Test { joins, loops: count_loops(@noodles, joins), is_free })
   @tests.size - 1
@@ -137,6 +189,7 @@ pub fn Game.name(edit self, guess: Pairing) -> Verdict {
   }
 
   if guess == @noodles {
+    @tests_put_away.clear()
     @is_solved = true
     return :right
   }
@@ -161,6 +214,7 @@ spec fn look_alike(a: Game, b: Game) -> Bool {
     and a.end_count() == b.end_count()
     and a.tests == b.tests
     and a.wrong_names == b.wrong_names
+    and a.tests_put_away == b.tests_put_away
 }
 
 // The fork gives away its count, and nothing more. Nothing calls this or the next, which are only

@@ -91,3 +91,41 @@ test "a saved game is refused if a test is free that wasn't foretold" {
   saved = json.encode(after_a_twist())
   expect json.try_decode<Game>(saved.replace(`"is_free":false`, `"is_free":true`)) is none
 }
+
+// These make 2, 4 and 3 loops.
+fn after_three_tests() -> Game {
+  var game = Game(paired("1-8 2-10 3-5 4-7 6-9"))
+  for joins in ["1-2 3-4 5-6 7-9 8-10", "1-8 2-10 3-5 4-6 7-9", "1-8 2-10 3-4 5-6 7-9"] {
+    _ = game.ask(paired(joins))
+  }
+
+  game
+}
+
+test "tests that are put away leave the list, and come back to their places" {
+  var game = after_three_tests()
+  for position in [2, 0, 2] { game.put_away(position) }
+  expect game.listed() == [1] and game.tests_put_away.size == 2 and game.turns() == 3
+  expect json.try_decode<Game>(json.encode(game)) == game
+  game.bring_back()
+  expect game.listed() == [2, 1, 0] and game == after_three_tests()
+}
+
+test "a repeat brings back its own test, and solving brings back all for good" {
+  var game = after_three_tests()
+  for position in 0..3 { game.put_away(position) }
+  expect game.ask(paired("1-8 2-10 3-5 4-6 7-9")) == 1
+  expect game.listed() == [1] and game.turns() == 3
+  expect game.name(paired("1-8 2-10 3-5 4-7 6-9")) == :right
+  game.put_away(0)
+  expect game.listed() == [2, 1, 0]
+}
+
+test "a saved game is refused if what's put away is no test, or its dish is solved" {
+  saved = json.encode(after_three_tests())
+  for (position, is_test) in [(-1, false), (0, true), (2, true), (3, false)] {
+    edited = saved.replace(`"tests_put_away":[]`, "\"tests_put_away\":[{position}]")
+    expect (json.try_decode<Game>(edited) is not none) == is_test
+    expect json.try_decode<Game>(edited.replace(`"is_solved":false`, `"is_solved":true`)) is none
+  }
+}
