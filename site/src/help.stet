@@ -76,7 +76,8 @@ pub view Help() {
     </div>
     <p>
       "Keep splitting until each noodle is a loop by itself. Press a join in the list to pin it once "
-      "you're sure of it, and press a test to go back to its joins."
+      "you're sure of it, and press a test to go back to its joins. "
+      "“Put away” takes a test off the list until you press “Bring back”, and it still counts."
     </p>
     <h3>"Your napkin keeps what follows from your tests"</h3>
     <p>

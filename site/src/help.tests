@@ -31,6 +31,7 @@ test "the help keeps keys from the game, and leads to a practice dish" {
   tab = open_dish_7()
   tab.click("How does it work?")
   expect tab.has_text(role(:dialog), "The napkin isn't a hint")
+  expect tab.has_text(role(:dialog), "“Put away” takes a test off the list")
   tab.press("j")
   tab.click("Play")
   expect joins(tab) == "" and not tab.is_visible(role(:dialog))

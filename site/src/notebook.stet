@@ -7,7 +7,10 @@ import ./rules/pairing { Pairing }
 import ./words
 
 pub view Notebook() {
-  <section class="notebook">
+  live away_count = play.game.tests_put_away.size
+
+  // The focus falls back to the notebook when the button that had it goes.
+  <section class="notebook" tabindex="-1" aria-label="Your tests">
     <header>
       <h2>"Your tests"</h2>
       <span class="turns">
@@ -22,14 +25,51 @@ pub view Notebook() {
       <p class="blank">"Each answer from the fork will be written here."</p>
     }
     <ol>
-      for position in reverse 0..play.game.tests.size {
-        <li><Entry position={position} test={play.game.tests[position]}/></li>
+      for position in play.game.listed() {
+        <li class="test">
+          <Entry position={position} test={play.game.tests[position]}/>
+          if not play.game.is_solved { <PutAway position={position}/> }
+        </li>
       }
       for position in reverse 0..play.game.wrong_names.size {
         <WrongNaming guess={play.game.wrong_names[position]}/>
       }
     </ol>
+    // This is below the list, so that no test moves from under the pointer when it appears.
+    <footer>
+      <span role="status">
+        if @away_count > 0 { "{@away_count.with_noun("test is", "tests are")} put away." }
+      </span>
+      if @away_count > 0 {
+        <button class="small" id="bring-back" on.click={play.bring_tests_back()}>
+          "Bring back"
+        </button>
+      }
+    </footer>
   </section>
+}
+
+view PutAway(position: Int) {
+  <button
+    class="ghost put-away"
+    id="put-away-{position}"
+    aria-label="Put away test {position + 1}"
+    on.click={put_away_and_move_on(position)}
+  >
+    "Put away"
+  </button>
+}
+
+// The focus goes to the test below, or else the one above, so that the keyboard keeps its place.
+fn put_away_and_move_on(position: Int) {
+  play.put_test_away(position)
+
+  // A tab that had fallen behind has only caught up.
+  if not play.game.tests_put_away.has(position) { return }
+  listed = play.game.listed()
+  below = listed.first_where(other => other < position)
+  above = listed.last_where(other => other > position)
+  Window.focus(if (below else above) is some(next) { "put-away-{next}" } else { "bring-back" })
 }
 
 view Entry(position: Int, test: Test) {

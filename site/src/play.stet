@@ -163,6 +163,18 @@ pub fn revisit(position: Int) {
   if @game.revealed() is some(noodles) { begin(:untangling(Knot { noodles, joins })) }
 }
 
+pub fn put_test_away(position: Int) {
+  if was_behind() { return }
+  @sitting.game.put_away(position)
+  save()
+}
+
+pub fn bring_tests_back() {
+  if was_behind() { return }
+  @sitting.game.bring_back()
+  save()
+}
+
 pub fn put_slate_away() {
   if not @is_slate_out { return }
   if @game.is_solved { show_solved() } else { begin(:nothing) }

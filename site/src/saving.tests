@@ -40,6 +40,8 @@ test "each kind of move is saved as it's made" {
   check_saved(tab, () => tab.click("Name the noodles"))
   check_saved(tab, () => tab.click("Loosen"))
   check_saved(tab, () => tab.click(css(".entry")))
+  check_saved(tab, () => tab.click("Put away test 1"))
+  check_saved(tab, () => tab.click("Bring back"))
   check_saved(tab, () => tab.click("10 ends"))
 }
 
@@ -106,11 +108,29 @@ test "no move in a tab that missed another's test loses that test" {
       "Undo",
       "Loosen",
       css(".entry"),
+      "Put away test 1",
       diner.square("3-9"),
     )
   )
   expect tab.texts(css(".entry .count")) == ["3 loops", "1 loop"]
   check_reload_keeps_all(tab)
+}
+
+test "a tab that missed another's putting away loses nothing by bringing tests back" {
+  set_time_limit(120s)
+  tab = open_dish_7()
+  diner.ask(tab, "")
+  tab.click("Put away test 1")
+  miss(tab, other => {
+    diner.ask(other, "5-12")
+    other.click("Put away test 2")
+  })
+
+  // The first press only brings the tab up to date.
+  tab.click("Bring back")
+  expect tab.is_visible("2 tests are put away.")
+  tab.click("Bring back")
+  expect tab.texts(css(".entry .count")) == ["2 loops", "1 loop"]
 }
 
 test "a hint that was taken in another tab still bars a best result" {

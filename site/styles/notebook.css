@@ -1,4 +1,5 @@
 .notebook {
+  --put-away-width: 2.25rem;
   display: flex;
   flex: 1;
   flex-direction: column;
@@ -42,6 +43,42 @@
 .notebook li {
   margin: 0;
   border-top: 1px solid var(--rule);
+}
+
+.notebook .test {
+  display: flex;
+}
+
+.test .entry {
+  flex: 1;
+}
+
+.put-away {
+  flex: none;
+  width: var(--put-away-width);
+  min-height: 0;
+  padding: 0;
+  color: var(--faint-ink);
+  font-size: 0.75rem;
+  line-height: 1.1;
+  white-space: normal;
+  touch-action: manipulation;
+}
+
+/* A wrong naming has no such button, but keeps its columns in line with the tests'. */
+.notebook:has(.put-away) .miss {
+  padding-inline-end: calc(0.5rem + var(--put-away-width));
+}
+
+.notebook footer:has(button) {
+  display: flex;
+  align-items: center;
+  gap: 0.6rem;
+  margin: 4px -0.5rem -0.5rem;
+  padding: 0.3rem 0.5rem 0;
+  border-top: 1px solid var(--rule);
+  color: var(--faint-ink);
+  font-size: 0.85rem;
 }
 
 :is(.entry, .miss) {

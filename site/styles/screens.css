@@ -15,6 +15,7 @@
 
   :is(.entry, .miss) .pairs {
     grid-template-columns: repeat(8, 1fr);
+    gap: 4px;
   }
 
   :is(.entry, .miss) .outcome {
@@ -88,6 +89,18 @@
   }
 }
 
+/* Beside "Put away", a small phone has no room for "merge of test 12" on one line. */
+@media (max-width: 25rem) {
+  :is(.entry, .miss) {
+    grid-template-columns: 1.5rem 1fr 3.4rem;
+  }
+
+  :is(.entry, .miss) small {
+    line-height: 1.1;
+    white-space: normal;
+  }
+}
+
 /* The smallest phones give up the icons in the main buttons, and some spacing. */
 @media (max-width: 22rem) {
   .menu .segmented button {
@@ -99,7 +112,7 @@
   }
 
   :is(.entry, .miss) {
-    grid-template-columns: 1rem 1fr 5.6rem;
+    grid-template-columns: 1rem 1fr 3.2rem;
     gap: 0.2rem;
   }
 }

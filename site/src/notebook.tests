@@ -1,0 +1,161 @@
+// Putting tests away, and bringing them back.
+import test_tabs { BrowserTab, css, open_blank_tab, wait }
+import ./diner { advice, charted, headline, joins, open_dish_4242, turns }
+
+with test_tabs
+
+const third_joins = "1-8 2-10 3-4 5-6 7-9"
+
+// These make 2, 4 and 3 loops.
+fn after_three_tests() -> BrowserTab {
+  tab = open_dish_4242(portion: "lunch")
+  for pairs in ["1-2 3-4 5-6 7-9", "1-8 3-5", "3-4"] { diner.ask(tab, pairs) }
+  tab
+}
+
+fn put_away(tab: BrowserTab, numbers: [Int]) {
+  for number in numbers { tab.click("Put away test {number}") }
+}
+
+fn listed(tab: BrowserTab) -> Text { tab.texts(css(".entry .ordinal")).join(" ") }
+fn away(tab: BrowserTab) -> Text { tab.texts(css(".notebook [role=status]")).join("") }
+
+test "a test that's put away leaves the list and changes nothing else, also after a reload" {
+  set_time_limit(120s)
+  tab = after_three_tests()
+  put_away(tab, [1])
+  for is_reloaded in [false, true] {
+    if is_reloaded { tab.reload() }
+    wait(1s)
+    expect listed(tab) == "3 2" and away(tab) == "1 test is put away."
+    expect joins(tab) == third_joins and turns(tab) == "3 turns"
+    expect tab.texts(css(".possibilities strong")) == ["16"]
+    expect charted(tab, "ruled out") == "1-2 1-10 2-8 3-4 3-6 4-5 5-6 8-10"
+    expect diner.press_pair(tab, "1-2").starts_with("1–2 is ruled out. Tests 1 and 3 show")
+  }
+}
+
+test "tests that are put away still foretell a count, and come back to their places" {
+  set_time_limit(120s)
+  tab = after_three_tests()
+  put_away(tab, [1, 3])
+  diner.join(tab, "1-10")
+  expect advice(tab)
+    == "These joins will make 2 loops. That follows from tests 1 and 3, so asking is free."
+  tab.click("Ask the fork")
+  expect listed(tab) == "4 2" and away(tab) == "2 tests are put away." and turns(tab) == "3 turns"
+  expect tab.texts(css(".entry:has(.free) .ordinal")) == ["4"]
+  expect tab.texts(css(".entry small")) == ["merge of test 3"]
+  expect advice(tab).starts_with("A merge. 1–8 and 2–10 were on different loops in test 3.")
+  tab.click("Bring back")
+  expect listed(tab) == "4 3 2 1" and away(tab) == "" and not tab.is_visible("Bring back")
+}
+
+test "asking a test that's put away is a free repeat, and brings back that test alone" {
+  set_time_limit(120s)
+  tab = after_three_tests()
+  put_away(tab, [2, 3])
+  tab.click("Ask the fork")
+  expect headline(tab) == "3 loops in test 3" and advice(tab).contains("so it's free")
+  expect listed(tab) == "3 1" and away(tab) == "1 test is put away." and turns(tab) == "3 turns"
+}
+
+test "Undo leaves a test put away, which is no hint, and solving brings it back for good" {
+  set_time_limit(120s)
+  tab = after_three_tests()
+  diner.join(tab, "1-10")
+  put_away(tab, [1])
+  tab.click("Undo")
+  expect joins(tab) == third_joins and listed(tab) == "3 2" and tab.count(css(".put-away")) == 2
+  diner.name(tab, "3-5 4-7")
+  expect headline(tab) == "Bravo! Solved in 3 turns"
+  expect advice(tab).contains("That's 5 under par. Your best without hints is 3 turns.")
+  expect listed(tab) == "3 2 1" and tab.count(css(".put-away")) == 0
+  expect not tab.is_visible("Bring back")
+}
+
+test "each meal has its own tests put away, and a new dish still asks first" {
+  set_time_limit(120s)
+  tab = after_three_tests()
+  put_away(tab, [1, 2, 3])
+  tab.click("16 ends")
+  expect away(tab) == "" and tab.count(css(".blank")) == 1
+  tab.click("10 ends")
+  expect listed(tab) == "" and away(tab) == "3 tests are put away."
+  expect tab.count(css(".blank")) == 0
+  tab.click("New dish")
+  tab.click("Send it back")
+  diner.ask(tab, "")
+  expect listed(tab) == "1" and away(tab) == ""
+}
+
+// The page wrote this before tests could be put away. Its untouched dinner is left out.
+const old_save = `{"latest":"lunch","meals":{"lunch":{"dish":{"portion":"lunch","number":4242},`
+  + `"game":{"noodles":{"partners":[7,9,4,6,2,8,3,0,5,1]},"is_see_through":false,"tests":[`
+  + `{"joins":{"partners":[1,0,3,2,5,4,8,9,6,7]},"loops":2,"is_free":false},`
+  + `{"joins":{"partners":[7,9,4,5,2,3,8,0,6,1]},"loops":4,"is_free":false},`
+  + `{"joins":{"partners":[7,9,3,2,5,4,8,0,6,1]},"loops":3,"is_free":false}],`
+  + `"wrong_names":[],"is_solved":false},"board":{"partners":[7,9,3,2,5,4,8,0,6,1],`
+  + `"pins":[false,false,false,false,false,false,false,false,false,false]},`
+  + `"hinted_turns":[],"is_second_helping":false,"pencil":{"marks":[]}}},"fewest_turns":{},`
+  + `"tasted":[{"portion":"lunch","number":4242}]}`
+
+fn open_old_save(tab: BrowserTab) {
+  tab.store(:local, "noodle-loops", old_save)
+  tab.visit("/")
+  tab.set_frame_rate(5)
+}
+
+test "a game from before tests could be put away lists them all" {
+  tab = open_blank_tab()
+  open_old_save(tab)
+  expect listed(tab) == "3 2 1" and away(tab) == "" and turns(tab) == "3 turns"
+}
+
+test "the keyboard puts tests away and brings them back, and keeps its place" {
+  set_time_limit(120s)
+  tab = after_three_tests()
+  tab.focus(css("li:nth-child(2) .entry"))
+  tab.press("tab")
+  expect tab.is_focused("Put away test 2")
+  for (key, next) in [
+    ("enter", "Put away test 1"), ("space", "Put away test 3"), ("enter", "Bring back"),
+  ] {
+    tab.press(key)
+    expect tab.is_focused(next)
+  }
+
+  tab.press("enter")
+  tab.press("tab")
+  expect listed(tab) == "3 2 1" and tab.is_focused(css("li:first-child .entry"))
+}
+
+test "on the smallest phone, a finger puts a test away and brings it back" {
+  set_time_limit(120s)
+  tab = open_blank_tab()
+  tab.add_touch_screen()
+  tab.resize(320, 568)
+  open_old_save(tab)
+  for (label, left) in [("Put away test 2", "3 1"), ("Bring back", "3 2 1")] {
+    box = tab.bounding_box(label)
+    expect min(box.width, box.height) >= 30.0 and box.x + box.width <= 320.0
+    wait(1s)
+    tab.tap(label)
+    expect listed(tab) == left and joins(tab) == third_joins
+  }
+}
+
+test "at any width, the notebook's rows fit with their buttons, and a wrong naming has none" {
+  set_time_limit(120s)
+  tab = open_dish_4242()
+  for pairs in ["", "13-15", "11-13"] { diner.ask(tab, pairs) }
+  tab.click("Name the noodles")
+  put_away(tab, [1])
+  expect tab.count(css(".miss")) == 1 and tab.count(css(".miss button")) == 0
+  for width in [320, 352, 353, 400, 401, 833, 1280] {
+    tab.resize(width, 700)
+    for part in ["html", ".notebook ol", "li:first-child .entry"] {
+      expect not tab.overflows_horizontally(css(part))
+    }
+  }
+}
