@@ -75,7 +75,7 @@ fn put_away_and_move_on(position: Int) {
 view Entry(position: Int, test: Test) {
   found = clue.find(play.game.tests, position)
 
-  is_evidence = play.remark is :contradiction(_, cited, _) and cited == position
+  is_evidence = play.remark is :contradiction(_, cited, _, _) and cited == position
 
   <button
     class="plain entry"

@@ -51,6 +51,45 @@ test "tests that are put away still foretell a count, and come back to their pla
   expect listed(tab) == "4 3 2 1" and away(tab) == "" and not tab.is_visible("Bring back")
 }
 
+test "a wrong naming is answered with the latest test on the list that it contradicts" {
+  set_time_limit(120s)
+  tab = after_three_tests()
+  diner.ask(tab, "1-10")
+  put_away(tab, [4])
+  diner.name(tab, "1-2 7-8")
+  expect joins(tab) == "1-2 3-4 5-6 7-8 9-10" and headline(tab) == "No. Test 2 rules that out"
+  expect advice(tab).contains("would have made 2 loops. The fork counted 4.")
+  expect listed(tab) == "3 2 1" and turns(tab) == "4 turns, with 1 wrong naming"
+  tab.click("Bring back")
+  tab.click("Name the noodles")
+  expect headline(tab) == "No. Test 4 rules that out" and advice(tab).contains("so it's free")
+  expect advice(tab).contains("would have made 3 loops. The fork counted 2.")
+  expect turns(tab) == "4 turns, with 1 wrong naming"
+}
+
+test "the test of those very pairs stays put away, if one on the list rules them out" {
+  set_time_limit(120s)
+  tab = after_three_tests()
+  put_away(tab, [3])
+  tab.click("Name the noodles")
+  expect headline(tab) == "No. Test 1 rules that out" and tab.count(css(".aside")) == 0
+  expect advice(tab).contains("would have made 4 loops. The fork counted 2.")
+  expect listed(tab) == "2 1" and turns(tab) == "4 turns, with 1 wrong naming"
+}
+
+test "if only tests that are put away rule a naming out, one comes back to say so" {
+  set_time_limit(120s)
+  tab = after_three_tests()
+  put_away(tab, [1, 3])
+  tab.click("Name the noodles")
+  expect headline(tab) == "No. Test 3 rules that out"
+  expect advice(tab).contains("would have made 5 loops. The fork counted 3.")
+  expect tab.texts(css(".aside")) == ["That test was put away, and is back on the list."]
+  expect listed(tab) == "3 2" and tab.texts(css(".evidence .ordinal")) == ["3"]
+  put_away(tab, [3])
+  expect tab.count(css(".aside")) == 0
+}
+
 test "asking a test that's put away is a free repeat, and brings back that test alone" {
   set_time_limit(120s)
   tab = after_three_tests()

@@ -16,7 +16,7 @@ import ./rules/pencil { Mark }
 pub type Remark =
   | welcome
   | answer(test: Int, aside: Aside?)
-  | contradiction(guess: Pairing, test: Int, is_repeat: Bool)
+  | contradiction(guess: Pairing, test: Int, is_repeat: Bool, was_put_away: Bool)
   | wrong_but_possible(is_repeat: Bool)
   | pinned(join: Pair)
   | hint
@@ -226,6 +226,7 @@ pub fn name() {
   if was_behind() { return }
   guess = @ready_joins else return
   is_repeat = @game.wrong_names.has(guess)
+  put_away_before = copy @game.tests_put_away
   verdict = @sitting.game.name(guess)
   save()
   match verdict {
@@ -234,7 +235,7 @@ pub fn name() {
       begin(:lifting(guess))
     }
     :contradicts(test) => {
-      @remark = :contradiction(guess, test, is_repeat)
+      @remark = :contradiction(guess, test, is_repeat, put_away_before.has(test))
       begin(:untangling(Knot { noodles: guess, joins: @game.tests[test].joins }))
     }
     :wrong_but_possible => {

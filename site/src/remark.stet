@@ -14,10 +14,11 @@ pub view Remark() {
       :welcome => <Welcome/>
       :answer(_, _) if play.foretold is not none => <h2>"You can tell without the fork"</h2>
       :answer(test, aside) => <Answer position={test} aside={aside}/>
-      :contradiction(guess, test, is_repeat) => <Contradiction
+      :contradiction(guess, test, is_repeat, was_put_away) => <Contradiction
         guess={guess}
         position={test}
         is_repeat={is_repeat}
+        was_put_away={was_put_away}
       />
       :wrong_but_possible(is_repeat) => <WrongButPossible is_repeat={is_repeat}/>
       :pinned(join) => <Pinned join={join}/>
@@ -78,7 +79,7 @@ view PinsOut(joins: List<Pair>) {
 
 const named_before = "You've named these before, so it's free. "
 
-view Contradiction(guess: Pairing, position: Int, is_repeat: Bool) {
+view Contradiction(guess: Pairing, position: Int, is_repeat: Bool, was_put_away: Bool) {
   test = play.game.tests.get(position) else return
 
   <h2><strong>"No."</strong> " Test {position + 1} rules that out"</h2>
@@ -88,6 +89,9 @@ view Contradiction(guess: Pairing, position: Int, is_repeat: Bool) {
     "{words.loops(count_loops(guess, test.joins))}. The fork counted {test.loops}."
     if play.is_slate_out {
       " In the picture, your pairs are gold and those joins are white."
+    }
+    if was_put_away and play.game.is_listed(position) {
+      " "<em class="aside">"That test was put away, and is back on the list."</em>
     }
   </p>
 }

@@ -174,13 +174,28 @@ pub fn Game.name(edit self, guess: Pairing) -> Verdict {
     0 <= at < @tests.size and trace_loops(guess, @tests[at].joins).size != @tests[at].loops
   }
 
-  // That's the test of those very pairs if there is one, and otherwise the latest.
+  // It's chosen from the list, unless only tests that are put away contradict the naming.
+  spec is_list_enough = any position, test in old @tests {
+    old @is_listed(position) and trace_loops(guess, test.joins).size != test.loops
+  }
+
+  claim if result is :contradicts(at) { old @is_listed(at) == is_list_enough }
+
+  // Among those, it's the test of those very pairs if there is one, and otherwise the latest.
   claim if result is :contradicts(at) {
-    if @tests.any(test => test.joins == guess) {
-      @tests[at].joins == guess
-    } else {
-      every test in @tests[at + 1..] { trace_loops(guess, test.joins).size == test.loops }
+    every position, test in @tests {
+      if old @is_listed(position) or not is_list_enough {
+        @tests[at].joins == guess
+          or (test.joins != guess
+            and (position <= at or trace_loops(guess, test.joins).size == test.loops))
+      }
     }
+  }
+
+  // The player can see the test that answers them. No other comes or goes, until they're right.
+  claim every position in 0..@tests.size {
+    @is_listed(position)
+      == (old @is_listed(position) or result == :contradicts(position) or result == :right)
   }
 
   // Nobody who has seen the fork count a loop for each noodle is then told that they're wrong.
@@ -195,16 +210,24 @@ pub fn Game.name(edit self, guess: Pairing) -> Verdict {
   }
 
   if not @wrong_names.has(guess) { @wrong_names.push(guess) }
-  :contradicts(find_contradiction(@tests, guess) else return :wrong_but_possible)
+  if find_contradiction(@tests, guess, @tests_put_away) is some(at) { return :contradicts(at) }
+
+  // A test that's put away still rules the naming out, so it comes back to say so.
+  position = find_contradiction(@tests, guess, Set()) else return :wrong_but_possible
+  @tests_put_away.swap_remove(position)
+  :contradicts(position)
 }
 
 // A test of the guess itself is the easiest to follow. After that, the latest is freshest in mind.
-fn find_contradiction(tests: [Test], guess: Pairing) -> Int? {
-  if tests.find_where(test => test.joins == guess and not test.allows(guess)) is some(own) {
-    return own
+fn find_contradiction(tests: [Test], guess: Pairing, left_out: Set<Int>) -> Int? {
+  var latest: Int? = none
+  for position, test in tests {
+    if left_out.has(position) or test.allows(guess) { continue }
+    if test.joins == guess { return position }
+    latest = position
   }
 
-  tests.find_last_where(test => not test.allows(guess))
+  latest
 }
 
 // Two games whose noodles are still hidden, and whose players have been told the same things.

@@ -1,5 +1,5 @@
 import json
-import ./samples { paired, shuffled }
+import ./samples { all_pairings, paired, shuffled }
 
 fn small_game() -> Game { Game(paired("1-4 2-6 3-5")) }
 
@@ -127,5 +127,31 @@ test "a saved game is refused if what's put away is no test, or its dish is solv
     edited = saved.replace(`"tests_put_away":[]`, "\"tests_put_away\":[{position}]")
     expect (json.try_decode<Game>(edited) is not none) == is_test
     expect json.try_decode<Game>(edited.replace(`"is_solved":false`, `"is_solved":true`)) is none
+  }
+}
+
+// The ticket's words, with the brief's rule where the list has no answer.
+fn expected_verdict(tests: [Test], away: [Int], guess: Pairing) -> Verdict {
+  against = List.filled_by(tests.size, it => it).filter(it => not tests[it].allows(guess))
+  on_list = against.filter(it => not away.has(it))
+  choices = if on_list.is_empty() { against } else { on_list }
+  own = choices.first_where(it => tests[it].joins == guess)
+  :contradicts(own else (choices.max() else return :wrong_but_possible))
+}
+
+test "whatever is put away, each wrong naming gets the model's answer, and leaves no other trace" {
+  set_time_limit(120s)
+  away = each<List<Int>>([], [0], [1], [2], [0, 1], [0, 2], [1, 2], [0, 1, 2])
+  start = after_three_tests()
+  for guess in all_pairings(5) {
+    if guess == start.noodles { continue }
+    var tidy = copy start, untouched = copy start
+    for position in away { tidy.put_away(position) }
+    verdict = tidy.name(guess)
+    expect verdict == expected_verdict(start.tests, away, guess)
+    expect tidy.listed() == [2, 1, 0].filter(it => not away.has(it) or verdict == :contradicts(it))
+    expect (untouched.name(guess) == :wrong_but_possible) == (verdict == :wrong_but_possible)
+    tidy.bring_back()
+    expect tidy == untouched
   }
 }
