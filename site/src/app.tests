@@ -76,6 +76,20 @@ test "on the smallest phone, a finger can press any pair, and its reason is in v
   }
 }
 
+test "at any width, the napkin's marks leave the numbers on the joins clear" {
+  set_time_limit(120s)
+  tab = diner.open_dish_4242()
+  diner.split_a_loop(tab)
+  for pairs in ["1-6", "14-15"] { diner.ask(tab, pairs) }
+  for width in [320, 360, 390, 833, 1280] {
+    tab.resize(width, 700)
+    (marks, numbers) =
+      (tab.bounding_boxes(css(".chip .stamp")), tab.bounding_boxes(css(".chip .pair")))
+    expect marks.size == 8 and numbers.size == 8
+    expect not marks.any(mark => numbers.any(number => mark.overlaps(number)))
+  }
+}
+
 // The look draws its focus ring this far outside a control.
 const ring_width = 4.0
 

@@ -87,7 +87,7 @@ view Chip(pair: Pair) {
     aria-pressed={play.board.pins.get(pair.low) == true}
     on.click={play.toggle_pin(pair.low)}
   >
-    <Icon name={icons.pin}/>{words.pair(pair)}
+    <Icon name={icons.pin}/><span class="pair">{words.pair(pair)}</span>
     if @reason is some(found) { <Stamp is_sure={found.is_sure()}/> }
   </button>
 }

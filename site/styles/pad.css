@@ -76,9 +76,10 @@
   position: relative;
 }
 
+/* On a phone the number fills its end of the chip, so the mark goes at the pin's end. */
 .chip .stamp {
   position: absolute;
-  inset: -0.25rem -0.2rem auto auto;
+  inset: -0.3rem auto auto -0.2rem;
   box-shadow: 0 0 0 1px var(--paper);
 }
 
