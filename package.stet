@@ -11,6 +11,7 @@ limits site
   only site/src/play may use site/src/rules/diary.Diary.serve
   only site/src/play may use site/src/rules/game.Game.ask, site/src/rules/game.Game.name
   nobody may use site/src/rules/game.answers_alike, site/src/rules/game.refuses_alike
+  nobody may use site/src/rules/game.leaves_no_trace
   only site/src/play may use json.encode, json.decode, json.try_decode, Storage
 
   // The rules never see where a noodle lies, so no crossing can affect an answer.

@@ -220,6 +220,21 @@ pub fn Game.name(edit self, guess: Pairing) -> Verdict {
 
 // A test of the guess itself is the easiest to follow. After that, the latest is freshest in mind.
 fn find_contradiction(tests: [Test], guess: Pairing, left_out: Set<Int>) -> Int? {
+  claim if result is some(at) {
+    0 <= at < tests.size and not left_out.has(at) and not tests[at].allows(guess)
+  }
+
+  claim every position, test in tests {
+    if not left_out.has(position) and not test.allows(guess) {
+      result is some(at)
+        and if test.joins == guess {
+          tests[at].joins == guess and at <= position
+        } else {
+          tests[at].joins == guess or at >= position
+        }
+    }
+  }
+
   var latest: Int? = none
   for position, test in tests {
     if left_out.has(position) or test.allows(guess) { continue }
@@ -258,4 +273,35 @@ pub fn refuses_alike(edit a: Game, edit b: Game, guess: Pairing) -> Bool {
   claim if look_alike(old a, old b) and is_wrong_of_both { result and look_alike(a, b) }
 
   a.name(guess) == b.name(guess)
+}
+
+pub type Move = ask(Pairing) | name(Pairing) | put_away(Int) | bring_back
+
+// Whatever is played in between, bringing the tests back leaves just the game of a player who never
+// put any away. This too is only here to be proved.
+pub fn leaves_no_trace(start: Game, moves: [Move]) -> Bool {
+  require start.tests_put_away.is_empty()
+  claim result
+
+  var tidied = copy start, untouched = copy start
+  for move in moves {
+    invariant untouched == Game { ..tidied, tests_put_away: Set() }
+
+    match move {
+      :ask(joins) if joins.size() == tidied.end_count() => {
+        _ = tidied.ask(joins)
+        _ = untouched.ask(joins)
+      }
+      :name(guess) if guess.size() == tidied.end_count() => {
+        _ = tidied.name(guess)
+        _ = untouched.name(guess)
+      }
+      :put_away(position) if tidied.is_listed(position) => tidied.put_away(position)
+      :bring_back => tidied.bring_back()
+      else => {}
+    }
+  }
+
+  tidied.bring_back()
+  tidied == untouched
 }
