@@ -60,9 +60,11 @@ These are proved of the code in site/src/rules, for every input:
 - **Every end belongs to exactly one noodle,** and is in one join at most. A shuffle always pairs every end, and a list of the noodles has each end once.
 - **The loop count is exact.** Each loop that's counted is a closed path of noodles and joins, every end is on one of them, and no end is on two. There are as many loops as noodles just when every join is right.
 - **Asking and naming never disturb the noodles,** and every answer in the notebook is true of them. A repeat is free, and no turn is ever taken back.
-- **A naming is accepted just when it's right. A wrong one is answered with a test that it really contradicts, whenever there is one,** and that test is chosen as described above.
+- **A naming is accepted just when it's right. A wrong one is answered with a test that it really contradicts, whenever there is one,** and that test is chosen as described above. It's on the list afterward, and no other test comes or goes.
+- **Putting a test away never changes your turns, any test's number, or the tests that the napkin is given.** It takes just that test off the list, which has all the others, the latest first. Asking lists just the test that's asked, and a solved dish has none put away.
+- **Bringing the tests back leaves the game just as if none had been put away,** whatever was asked or named in between.
 - Each wrong naming on record really is wrong, pairs that dish's ends, and is listed once.
-- **The answers give nothing extra away.** Take two hidden dishes that have given the same answers so far. A test that makes the same count in both, or a naming that's wrong for both, gets the same answer and leaves the same record. A game only hands over its noodles once it's solved, or if it's see-through, which only a practice dish is.
+- **The answers give nothing extra away.** Take two hidden dishes that have given the same answers so far, with the same tests put away. A test that makes the same count in both, or a naming that's wrong for both, gets the same answer and leaves the same record. A game only hands over its noodles once it's solved, or if it's see-through, which only a practice dish is.
 - **The napkin never rules out a real noodle, or calls a false pair sure.** That holds for every dish that fits your tests, and the napkin is given nothing else, not even your pencil. So **it gives away nothing that your tests don't.** Each reason follows from the tests or from pairs that were settled before it, so none goes round in a circle. That it finishes, and settles all that its rules allow, is only tested.
 - **A count that's foretold is the count that the fork gives,** and follows from the two tests that are named. Joins are foretold just when they're an untested third way. **A new test is free just when it was foretold,** and otherwise takes one turn.
 - A press of the pencil takes one pair to its next mark, and changes no other. Rubbing out removes just the marks on settled pairs, and reports just those that were wrong.
@@ -80,14 +82,15 @@ The limits in package.stet keep these true:
 
 ### Checked as it runs
 
-A saved game is checked as it's read. If its noodles don't pair every end, an answer is false, a test is free that wasn't foretold, or a wrong naming is right, repeated or of another size, all that was saved is set aside, best results included. The page says so, and serves a fresh dish.
+A saved game is checked as it's read. If its noodles don't pair every end, an answer is false, a test is free that wasn't foretold, a wrong naming is right, repeated or of another size, or something is put away that isn't a test of an unsolved dish, all that was saved is set aside, best results included. The page says so, and serves a fresh dish.
 
 ### Only tested
 
 - The explanations of splits, merges and twists, on every swap of eight ends and on random ones of sixteen.
 - That the napkin follows its three rules and no others, against a slow model that asks the fork about every third way. That's tried after any three tests of six ends, and in random games of every size.
 - That joins can be followed by eye. On every plate of six or ten ends, and random ones of sixteen, they only touch where they have to cross, and no pinch touches another join. With sixteen, three joins can still cross at one spot, and then their colors tell them apart. Practice noodles only meet where they have to cross, two at a time.
-- That a game from before the napkin opens with it filled, and keeps its turns and its best result.
+- That a game from before the napkin opens with it filled, and keeps its turns and its best result. One from before tests could be put away lists them all.
+- That the page works out its napkin, forecasts, explanations and count of dishes from every test, listed or not. That what's put away outlasts Undo and a reload, and that its buttons work by mouse, keyboard and an emulated finger.
 - The count of possible dishes and the hints, against trying every dish of six, eight or ten ends. For sixteen they're compared with trying the dishes near a good test, and the count with a formula. The count on the page is checked against the notebook after every frame of a short game.
 - That the shuffle is even, that links work, and that the page says when one names no dish.
 - That a new dish asks before it loses tests, and asks about the ones in view.
