@@ -55,23 +55,41 @@ What's put away is saved with the meal, isn't touched by Undo, and isn't a hint.
 
 ### Proved
 
-These are proved of the code in site/src/rules, for every input:
+These are proved of the code in site/src/rules, for every input.
+
+The dish and the fork:
 
 - **Every end belongs to exactly one noodle,** and is in one join at most. A shuffle always pairs every end, and a list of the noodles has each end once.
-- **The loop count is exact.** Each loop that's counted is a closed path of noodles and joins, every end is on one of them, and no end is on two. There are as many loops as noodles just when every join is right.
+- **The loop count is exact.** Each loop that's counted is a closed path of noodles and joins, and every end is on exactly one of them. There are as many loops as noodles just when every join is right.
 - **Asking and naming never disturb the noodles,** and every answer in the notebook is true of them. A repeat is free, and no turn is ever taken back.
-- **A naming is accepted just when it's right. A wrong one is answered with a test that it really contradicts, whenever there is one,** and that test is chosen as described above. It's on the list afterward, and no other test comes or goes.
-- **Putting a test away never changes your turns, any test's number, or the tests that the napkin is given.** It takes just that test off the list, which has all the others, the latest first. Asking lists just the test that's asked, and a solved dish has none put away.
-- **Bringing the tests back leaves the game just as if none had been put away,** whatever was asked or named in between.
-- Each wrong naming on record really is wrong, pairs that dish's ends, and is listed once.
-- **The answers give nothing extra away.** Take two hidden dishes that have given the same answers so far, with the same tests put away. A test that makes the same count in both, or a naming that's wrong for both, gets the same answer and leaves the same record. A game only hands over its noodles once it's solved, or if it's see-through, which only a practice dish is.
-- **The napkin never rules out a real noodle, or calls a false pair sure.** That holds for every dish that fits your tests, and the napkin is given nothing else, not even your pencil. So **it gives away nothing that your tests don't.** Each reason follows from the tests or from pairs that were settled before it, so none goes round in a circle. That it finishes, and settles all that its rules allow, is only tested.
-- **A count that's foretold is the count that the fork gives,** and follows from the two tests that are named. Joins are foretold just when they're an untested third way. **A new test is free just when it was foretold,** and otherwise takes one turn.
-- A press of the pencil takes one pair to its next mark, and changes no other. Rubbing out removes just the marks on settled pairs, and reports just those that were wrong.
-- **Only a first helping that was solved without a hint, and wasn't see-through, sets a best result.** That's its wrong namings plus its tests that weren't free, and it counts for its own portion alone. A better result is never passed over, and a best never rises. A dish is a second helping just when an earlier meal of it was saved with a turn, a hint or a solution.
-- Making a join never moves a pinned one, or any join that doesn't touch those two ends. Nor does joining the rest move any join, or loosening move a pinned one.
+- **A naming is accepted just when it's right. A wrong one is answered with a test that it really contradicts, whenever there is one.** That test is chosen as described above. If it was put away, it alone comes back to the list.
+- Each wrong naming on record really is wrong, and is recorded once.
+- **The answers give nothing extra away.** If two hidden dishes have given the same answers so far, the next test tells them apart only by its count. A naming that's wrong for both gets the same answer from both.
+- The game only shows its noodles once it's solved, or in practice.
 
-The proofs stop at that folder. They don't say that the page passes the rules your joins, notes each hint, rubs out pencil after each test, or shows what the rules answer.
+The napkin and free tests:
+
+- **The napkin never rules out a real noodle, or calls a false pair sure.** That holds for every dish that fits your tests, so **it gives away nothing that your tests don't.** It never sees your pencil.
+- Each reason that the napkin writes down follows from the tests, or from pairs that were settled earlier, so none goes round in a circle. Finding that reason again when you press its pair is only tested.
+- **A foretold count is the count that the fork gives,** and follows from the two tests that are named. Only an untested third way is ever foretold.
+- **A new test is free just when it was foretold,** and otherwise takes one turn.
+- A press of the pencil takes one pair to its next mark, and changes no other. Rubbing out removes just the marks on settled pairs, and reports just those that were wrong.
+
+So what the napkin and the forecasts say is proved true. That they miss nothing is only tested: that the napkin finishes and settles all that its rules allow, and that every untested third way is foretold, and so is free.
+
+Putting tests away:
+
+- **Putting a test away never changes your turns, any test's number, or the tests that the napkin is given.** It takes just that test off the list, which has all that aren't put away, the latest first.
+- Asking a test that's put away brings back that one alone. Solving the dish brings back all of them.
+- **Bringing the tests back leaves the game just as if none had been put away,** whatever was asked or named in between.
+
+Best results and joins:
+
+- **Only a first helping that's solved without a hint, and isn't practice, sets a best result.** The result is its wrong namings plus its tests that weren't free, and counts for its own portion alone. A better result always replaces the best, and a worse one never does.
+- A dish is a second helping just when an earlier meal of it was saved with a turn, a hint or a solution.
+- Making a join never moves a pinned one, or any join that doesn't touch those two ends. "Join the rest" moves no join, and "Loosen" leaves the pinned ones.
+
+The proofs stop at that folder. It's only tested that the page gives the rules your joins, notes each hint, rubs out pencil after each test, and shows what the rules answer. The same goes for saving: if the browser's save is cleared or damaged, your best results go with it, and so does the record of which dishes you've had.
 
 ### Checked by the compiler
 
