@@ -39,3 +39,50 @@ Each of these was seen, and may be as you want it.
 - **A link that's cut short serves another dish, with no warning.** `/?dish=424&portion=lunch` is a different dish from 4242's, and `/?dish=4242`, cut before its portion, has sixteen ends in place of ten.
 - **Two tabs that save at the same moment lose a test,** even on different portions. With both made to ask at the same millisecond, that happened 14 times in 20. One person is unlikely to manage it.
 - **The noodles can be read from the browser's storage,** so a best result or a challenge rests on trust.
+
+## 2027-01-09, at 926f855
+
+A second look at the same code, where the first didn't go. Two more bugs were found, of which the second is small. No wrong count, verdict or deduction was found.
+
+### What was tried
+
+The released page, in Chromium. Touch was emulated, and no real phone or graphics card was used.
+
+- 36 random games of all three sizes, in which the page's sentences and picture were checked against the real noodles: about 460 splits, merges and twists, 1,200 reasons on the napkin, 100 answers to wrong namings, 370 slates and 36 racks. All were true.
+- A drag from every end to every other, by mouse and by finger, and drags that are interrupted by a key or a change of portion.
+- A game of 445 tests. A move still took under a tenth of a second, and a reload about half a second.
+- Saves made by three earlier versions of the page, with the old tab left open. Nothing was lost. An old tab that can't save says so.
+- Whether any button is covered, at 28 sizes from 568 by 320 to 3840 by 2000, with and without touch. Also dark mode, forced colors, reduced motion, and a clipboard that refuses.
+- A reset of the browser's graphics, and tooltips that lie over buttons.
+
+### Bug: after the browser resets its graphics, the dish vanishes, and then pressing one number joins another end
+
+A browser does this when its graphics process or the driver restarts. I forced it, so I can't say how often a player would meet it.
+
+**Input.** Use Chromium with an accelerated canvas, at 1280 by 800 and a pixel ratio of 1. Without a graphics card, start it with `--use-angle=swiftshader --enable-unsafe-swiftshader --ignore-gpu-blocklist`.
+
+1. Open `/?dish=4242`, ask 1–9 2–10 3–12 4–11 5–14 6–13 7–8 15–16, and let the fork come to rest.
+2. Send the DevTools command `Browser.crashGpuProcess`, and wait a few seconds. The canvas gets `contextlost` and then `contextrestored`.
+3. Pick up any end and put it down, so that the picture returns. Press the 1 in the picture, and then the 16.
+
+**The right answer.** The dish comes back as it was, since the browser has given the canvas back. Step 3 joins 1–16.
+
+**What it did.** After step 2 there's only the tablecloth where the dish was, and no message. In step 3 the ends come back with no plate or sauce, and too large, so that 7 to 10 are mostly or wholly cut off. The two presses joined **1–2**. None of the sixteen numbers presses its own end: 1, 12, 13 and 16 press ends 2, 11, 12 and 1, and the rest do nothing.
+
+Another portion or a new dish doesn't mend it. A reload does, and the game is kept. On an emulated phone of 412 by 800, with a pixel ratio of 2.625, the plate and sauce stayed away too, but the numbers pressed their own ends.
+
+### Bug: a join's tooltip covers the join below it, and swallows a click on it
+
+**Input.** With a mouse, at 1280 by 800 or 1920 by 950, open `/?dish=4242` and press "Join the rest". In "Your joins", rest the pointer on 3–4 for half a second. Move straight down to the middle of 11–12, and click.
+
+**The right answer.** 11–12 is pinned. README.md says to press a join in the list to pin it, and the napkin's tooltips let presses through.
+
+**What it did.** "Pin a join that you're sure of" stayed over 11–12, hid its number and took the click. Nothing was pinned until a second click.
+
+### For the owner to decide
+
+Each of these was seen, and may be as you want it.
+
+- **The test that answers a wrong naming can be out of sight,** though the ticket wants "a test that I can see". With 11 tests at 1280 by 800, name the joins of test 1. The pad cites test 1, whose row is about 280 pixels below the end of the list's window, and the list doesn't scroll to it. The slate does draw its loops. Nor does a list that's scrolled down move to show a new test.
+- **A hint costs the best result, and the page gives no warning.** One press of H is enough. Neither the button nor the help mentions the cost, and "Bravo!" doesn't say why no best was set, as it does for a second helping.
+- **"Every noodle is a loop by itself. Name them!" stays up after the joins change.** On `/?dish=4242`, ask 1–13 2–11 3–7 4–15 5–9 6–12 8–14 10–16, and then join 3–4. Doing as the pad says is now a wrong naming, and takes a turn.
