@@ -1,5 +1,5 @@
 // What the page tests do and read, in a player's terms.
-import test_tabs { BrowserTab, TestColor, css, open_blank_tab, open_tab }
+import test_tabs { BoundingBox, BrowserTab, TestColor, css, open_blank_tab, open_tab }
 import ./art/layout
 import ./art/point { Point }
 
@@ -25,6 +25,23 @@ pub fn open_dish_4242(portion: Str = "dinner") -> BrowserTab {
   tab = open_tab("/?dish=4242&portion={portion}")
   tab.set_frame_rate(5)
   tab
+}
+
+pub fn open_on_screen(address: Str, width: Int, height: Int, has_touch: Bool) -> BrowserTab {
+  tab = open_blank_tab()
+  if has_touch { tab.add_touch_screen() }
+  tab.resize(width, height)
+  tab.visit(address)
+  tab.set_frame_rate(5)
+  tab
+}
+
+// Layout is in fractions of a pixel, and scrolling in whole ones.
+pub fn is_inside(box: BoundingBox, frame: BoundingBox) -> Bool {
+  box.x >= frame.x - 0.5
+    and box.y >= frame.y - 0.5
+    and box.x + box.width <= frame.x + frame.width + 0.5
+    and box.y + box.height <= frame.y + frame.height + 0.5
 }
 
 // On dish 4242, these make 2 loops and then 3.

@@ -1,0 +1,44 @@
+// The page fits every screen from 320 pixels up, and its warnings and reasons show whole.
+import test_tabs { BoundingBox, css, role, wait }
+import ./diner { is_inside, open_on_screen }
+
+with test_tabs
+
+const menu_labels = ["Practice", "10 ends", "16 ends", "New dish", "Share this dish", "How to play"]
+
+fn screen_of(width: Int, height: Int) -> BoundingBox {
+  BoundingBox { x: 0.0, y: 0.0, width: F64(width), height: F64(height) }
+}
+
+test "on a phone, a bad link's warning, the whole menu and the help are on the screen" {
+  set_time_limit(120s)
+  width = each(320, 344, 360, 375, 390)
+  tab = open_on_screen("/?dish=4242.", width, 640, true)
+  wait(1s)
+  expect not tab.overflows_horizontally(css("html"))
+  warning = tab.bounding_box(css(".toast", showing: "That link doesn't name a dish"))
+  expect is_inside(warning, screen_of(width, 640))
+  for label in menu_labels {
+    button = tab.bounding_box(label)
+    expect is_inside(button, screen_of(width, 640)) and not button.overlaps(warning)
+    expect button.width >= 44.0 and button.height >= 38.0
+  }
+
+  tab.tap("How to play")
+  expect is_inside(tab.bounding_box(role(:dialog)), screen_of(width, 640))
+  expect not tab.overflows_horizontally(role(:dialog))
+}
+
+test "on a phone, a reason and the question before a new dish are on the screen" {
+  set_time_limit(120s)
+  tab = open_on_screen("/?dish=4242", 360, 640, true)
+  diner.split_a_loop(tab)
+  for distance in [750.0, -80.0] { tab.scroll_by(css("html"), 0.0, distance) }
+  wait(1s)
+  tab.tap(diner.square("1-9"))
+  reason = tab.bounding_box(css(".reason", showing: "1–9 is ruled out. Tests 1 and 2 show"))
+  expect is_inside(reason, screen_of(360, 640)) and not tab.overflows_horizontally(css("html"))
+  wait(1s)
+  tab.tap("New dish")
+  expect is_inside(tab.bounding_box(role(:dialog)), screen_of(360, 640))
+}
