@@ -1,5 +1,5 @@
 // The page fits every screen from 320 pixels up, and its warnings and reasons show whole.
-import test_tabs { BoundingBox, css, role, wait }
+import test_tabs { BoundingBox, BrowserTab, css, role, wait }
 import ./diner { is_inside, open_on_screen }
 
 with test_tabs
@@ -41,4 +41,63 @@ test "on a phone, a reason and the question before a new dish are on the screen"
   wait(1s)
   tab.tap("New dish")
   expect is_inside(tab.bounding_box(role(:dialog)), screen_of(360, 640))
+}
+
+// The smallest phone, the narrowest screen of each layout in the style sheets, and phones on their
+// sides.
+const screens = [
+  (320, 568), (353, 640), (401, 640), (417, 640), (545, 640), (568, 320), (833, 390), (833, 640),
+  (1200, 608), (1280, 720),
+]
+
+// The notebook has each kind of row, and a warning is still up.
+fn open_busy_page(has_touch: Bool) -> BrowserTab {
+  tab = open_on_screen("/?dish=4242", 417, 800, has_touch)
+  tab.set_reduced_motion(true)
+  for key in ["j", "f", "n", "escape"] { tab.press(key) }
+  diner.ask(tab, "13-15")
+  tab.click("Put away test 1")
+  tab.visit("/?dish=4242.")
+  tab
+}
+
+fn expect_all_to_fit(tab: BrowserTab) {
+  for (width, height) in screens {
+    tab.resize(width, height)
+    expect not tab.overflows_horizontally(css("html, .masthead, .pad, .moves, dialog, .toast"))
+    for button in tab.bounding_boxes(css("button")) {
+      expect button.x >= 0.0 and button.x + button.width <= F64(width)
+    }
+
+    for box in tab.bounding_boxes(css("dialog, .toast")) {
+      expect is_inside(box, screen_of(width, height))
+    }
+  }
+}
+
+test "on every screen, with touch or without, each button, dialog and warning fits" {
+  set_time_limit(240s)
+  tab = open_busy_page(each(true, false))
+  for (opener, closer) in [("New dish", "Keep it"), ("How to play", "Play")] {
+    tab.click(opener)
+    expect_all_to_fit(tab)
+    tab.click(closer)
+  }
+
+  diner.name(tab, diner.noodles_of_dish_4242)
+  expect_all_to_fit(tab)
+}
+
+test "on every screen, a reason shows whole from the napkin's top and foot, clear of a warning" {
+  set_time_limit(240s)
+  tab = open_busy_page(each(true, false))
+  for (width, height) in screens {
+    tab.resize(width, height)
+    for pair in ["15–16", "1–2"] {
+      tab.press_in(diner.square(pair), "enter")
+      reason = tab.bounding_box(css(".reason", showing: "{pair} is ruled out."))
+      expect is_inside(reason, screen_of(width, height))
+      expect not reason.overlaps(tab.bounding_box(css(".toast")))
+    }
+  }
 }
