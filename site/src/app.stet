@@ -1,4 +1,5 @@
 // The page: the dish on one side, and the waiter's pad on the other.
+import browser
 import widgets/dialog
 import widgets/toasts
 import widgets/tooltips
@@ -9,8 +10,24 @@ import ./pad { Pad }
 import ./picture { Picture }
 import ./play
 
+// How many pixels at the foot of the window the toasts take up.
+var toast_room = 0.0
+
+fn measure_toasts(page: HTMLElement) {
+  list = page.query_selector(".toasts") else panic("the page has its list of toasts")
+  ResizeObserver(_ => {
+    box = list.get_bounding_client_rect()
+    @toast_room = if box.height == 0.0 { 0.0 } else { F64(Window.size().1) - box.top }
+  }).observe(list)
+}
+
 view Page() {
-  <main class="bistro" on.keydown={help.hear_key(event)}>
+  <main
+    class="bistro"
+    style.--toast-room="{@toast_room}px"
+    on.mount={measure_toasts(element)}
+    on.keydown={help.hear_key(event)}
+  >
     <Masthead/>
     <section class="place" aria-label="The dish">
       <div class="dish">

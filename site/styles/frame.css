@@ -21,6 +21,7 @@
 
 .menu {
   display: flex;
+  flex-wrap: wrap;
   align-items: center;
   gap: 0.15rem;
   margin-top: 0.5rem;

@@ -62,7 +62,7 @@
   padding: 0;
   border: 1px solid #c9d3de;
   border-radius: 0;
-  scroll-margin-bottom: 6rem;
+  scroll-margin-bottom: calc(6rem + var(--toast-room));
   touch-action: manipulation;
 }
 
@@ -129,10 +129,11 @@
   line-height: 1.35;
 }
 
-/* The chart may be taller than the screen, and a reason has to be seen from any square. */
+/* The chart may be taller than the screen, and a reason has to be seen from any square. It stays
+   above any toasts, since a warning doesn't go by itself. */
 .reason.told {
   position: sticky;
-  bottom: 0;
+  bottom: var(--toast-room);
   margin-inline: -0.5rem;
   padding-inline: 0.5rem;
 }
@@ -159,7 +160,7 @@
 /* On a middling screen, the napkin and the notebook scroll with the pad, under its padding. */
 @media (52rem < width < 75rem), (52rem < width) and (height < 38rem) {
   .reason.told {
-    bottom: -1.1rem;
+    bottom: calc(var(--toast-room) - 1.1rem);
   }
 
   .notebook {

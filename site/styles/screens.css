@@ -89,6 +89,36 @@
   }
 }
 
+/* A phone has no room for the whole menu in one row, at a size that a finger can hit. So its icons go
+   beside the title, and the portions have a row of their own. */
+@media (max-width: 26rem) {
+  .masthead {
+    display: grid;
+    grid-template-columns: minmax(0, 1fr) repeat(3, auto);
+    align-items: center;
+    gap: 0.15rem;
+  }
+
+  .masthead h1 {
+    font-size: 1.25rem;
+    line-height: 1.05;
+    text-wrap: balance;
+  }
+
+  .menu {
+    display: contents;
+  }
+
+  .menu .segmented {
+    grid-area: 2 / 1 / auto / -1;
+    width: 100%;
+  }
+
+  .menu .segmented button {
+    flex: 1;
+  }
+}
+
 /* Beside "Put away", a small phone has no room for "merge of test 12" on one line. */
 @media (max-width: 25rem) {
   :is(.entry, .miss) {
@@ -103,10 +133,6 @@
 
 /* The smallest phones give up the icons in the main buttons, and some spacing. */
 @media (max-width: 22rem) {
-  .menu .segmented button {
-    padding-inline: 0.3rem;
-  }
-
   .moves svg {
     display: none;
   }
