@@ -1,0 +1,160 @@
+#!/usr/bin/env python3
+"""The picture comes back by itself after the browser resets its graphics.
+
+A page test can't take a 2D canvas away, so this drives the built site over DevTools.
+"""
+import functools, http.server, json, os, shutil, subprocess, sys, tempfile, threading, time
+
+OPENING = "1-9 2-10 3-12 4-11 5-14 6-13 7-8 15-16"
+
+# This runs before the page, and keeps each canvas that the page paints on.
+WATCH_CANVASES = """
+  window.canvases = new Set();
+  window.restorations = 0;
+  const getContext = HTMLCanvasElement.prototype.getContext;
+  HTMLCanvasElement.prototype.getContext = function (...options) {
+    if (!canvases.has(this)) this.addEventListener("contextrestored", () => restorations++);
+    canvases.add(this);
+    return getContext.apply(this, options);
+  };
+"""
+
+
+class Site(http.server.SimpleHTTPRequestHandler):
+    def log_message(self, *_):
+        pass
+
+
+def wait_until(condition, complaint):
+    deadline = time.monotonic() + 30
+    while not condition():
+        if time.monotonic() > deadline:
+            sys.exit(f"failed: {complaint}")
+        time.sleep(0.2)
+
+
+class Tab:
+    """A Chromium whose canvases are on a GPU, which is drawn in software."""
+
+    def __init__(self, chromium, profile):
+        # Chromium takes DevTools commands on descriptor 3, and answers on 4.
+        self.process = subprocess.Popen(
+            ["sh", "-c", 'exec "$@" 3<&0 4>&1 >/dev/null 2>&1', "sh", chromium, "--headless",
+             "--no-sandbox", "--remote-debugging-pipe", f"--user-data-dir={profile}",
+             "--use-angle=swiftshader", "--enable-unsafe-swiftshader", "--ignore-gpu-blocklist"],
+            stdin=subprocess.PIPE, stdout=subprocess.PIPE, bufsize=0)
+        self.unread, self.calls, self.session = b"", 0, {}
+        target = self.call("Target.createTarget", url="about:blank")
+        self.session = self.call("Target.attachToTarget", flatten=True, **target)
+        self.call("Page.enable")
+        self.call("Page.addScriptToEvaluateOnNewDocument", source=WATCH_CANVASES)
+        self.call("Emulation.setDeviceMetricsOverride",
+                  width=1280, height=800, deviceScaleFactor=1, mobile=False)
+
+        # The fork is then at rest at once, so pictures can be compared exactly.
+        self.call("Emulation.setEmulatedMedia",
+                  features=[{"name": "prefers-reduced-motion", "value": "reduce"}])
+
+    def call(self, method, **params):
+        self.calls += 1
+        session = {} if method.startswith("Browser.") else self.session
+        message = {"id": self.calls, "method": method, "params": params, **session}
+        self.process.stdin.write(json.dumps(message).encode() + b"\0")
+        while True:
+            while b"\0" not in self.unread:
+                self.unread += self.process.stdout.read(1 << 20) or sys.exit("Chromium has gone")
+            reply, self.unread = self.unread.split(b"\0", 1)
+            reply = json.loads(reply)
+            if reply.get("id") == self.calls:
+                assert "result" in reply, reply
+                return reply["result"]
+
+    def run(self, script):
+        reply = self.call("Runtime.evaluate", expression=script, returnByValue=True, awaitPromise=True)
+        assert "exceptionDetails" not in reply, reply
+        return reply["result"].get("value")
+
+    def visit(self, address):
+        self.call("Page.navigate", url=address)
+        wait_until(lambda: self.run("window.canvases?.size > 0"), "the page didn't load")
+
+    def texts(self, selector):
+        return self.run(f"[...document.querySelectorAll('{selector}')].map(it => it.textContent)")
+
+    def button(self, label):
+        return f"""[...document.querySelectorAll("button")]
+            .find(it => (it.ariaLabel ?? it.textContent) == "{label}")"""
+
+    def press(self, *labels):
+        for label in labels:
+            self.run(f"{self.button(label)}.click()")
+
+    def join(self, pairs):
+        self.press(*(f"End {end}" for end in pairs.replace("-", " ").split()))
+
+    def click_with_mouse(self, label):
+        box = self.run(f"{self.button(label)}.getBoundingClientRect().toJSON()")
+        at = {"x": box["x"] + box["width"] / 2, "y": box["y"] + box["height"] / 2}
+        for step in ["mousePressed", "mouseReleased"]:
+            self.call("Input.dispatchMouseEvent", type=step, button="left", clickCount=1, **at)
+
+    def picture(self):
+        self.run("new Promise(done => requestAnimationFrame(() => requestAnimationFrame(done)))")
+        box = self.run("document.querySelector('canvas').getBoundingClientRect().toJSON()")
+        return self.call("Page.captureScreenshot", clip={**box, "scale": 1})["data"]
+
+    def still_picture(self):
+        pictures = [self.picture()]
+        wait_until(lambda: pictures.append(self.picture()) or pictures[-1] == pictures[-2],
+                   "the picture didn't come to rest")
+        return pictures[-1]
+
+
+def survives_a_crash(tab, subject):
+    before, restorations = tab.still_picture(), tab.run("restorations")
+    tab.call("Browser.crashGpuProcess")
+    wait_until(lambda: tab.run("restorations") > restorations, "the crash reset no canvas")
+    wait_until(lambda: tab.picture() == before, f"{subject} didn't come back after a reset")
+
+
+def two_resets(tab, site):
+    tab.visit(f"{site}/?dish=4242")
+    tab.join(OPENING)
+    tab.press("Ask the fork")
+    survives_a_crash(tab, "the dish")
+
+    # The picture is as it was, so each number is under its own button, as picture.tests shows.
+    tab.click_with_mouse("End 1")
+    tab.click_with_mouse("End 16")
+    assert {"1–16", "9–15"} <= set(tab.texts(".chip")), tab.texts(".chip")
+    tab.press("Name the noodles")
+    assert tab.texts(".remark h2") == ["No. Test 1 rules that out"]
+    assert "would have made 7 loops. The fork counted 2." in tab.texts(".remark p")[0]
+    survives_a_crash(tab, "the slate")
+    assert tab.texts(".turns") == ["2 turns, with 1 wrong naming"]
+
+
+def main():
+    chromium = (os.environ.get("CHROME") or os.environ.get("CHROME_PATH")
+                or shutil.which("chromium") or shutil.which("google-chrome"))
+    if not chromium:
+        with open(os.environ["SKIP_FILE"], "w") as reason:
+            reason.write("it needs Chromium")
+        return
+
+    server = http.server.ThreadingHTTPServer(
+        ("127.0.0.1", 0), functools.partial(Site, directory=os.environ["SITE"]))
+    threading.Thread(target=server.serve_forever, daemon=True).start()
+
+    # Chromium gives up on its GPU after three crashes, so each check has a browser of its own.
+    for check in [two_resets]:
+        with tempfile.TemporaryDirectory(ignore_cleanup_errors=True) as profile:
+            tab = Tab(chromium, profile)
+            try:
+                check(tab, f"http://127.0.0.1:{server.server_port}")
+            finally:
+                tab.process.terminate()
+                tab.process.wait()
+
+
+main()
