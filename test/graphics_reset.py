@@ -134,6 +134,43 @@ def two_resets(tab, site):
     assert tab.texts(".turns") == ["2 turns, with 1 wrong naming"]
 
 
+# A browser gives its canvases back one at a time, and needn't lose them all. A hidden tab has no
+# frame between the loss and the return, and nor does this.
+def survives_losing_any_canvas(tab, subject):
+    before = tab.still_picture()
+    for index in range(tab.run("canvases.size")):
+        tab.run(f"""{{
+          const canvas = [...canvases][{index}];
+          canvas.dispatchEvent(new Event("contextlost"));
+          canvas.getContext("2d").reset();
+          canvas.dispatchEvent(new Event("contextrestored"));
+        }}""")
+        wait_until(lambda: tab.picture() == before, f"{subject} changed with canvas {index} reset")
+
+        # A wiped layer only shows when the picture is next painted, as it is for a pin.
+        if tab.texts(".chip") and not tab.texts(".slate-cover"):
+            tab.press("Pin 1–2")
+            tab.picture()
+            tab.press("Pin 1–2")
+            wait_until(lambda: tab.picture() == before, f"{subject} lost canvas {index} for good")
+
+
+def every_picture(tab, site):
+    tab.visit(f"{site}/?dish=4242&portion=lunch")
+    tab.press("Join the rest", "Ask the fork")
+    survives_losing_any_canvas(tab, "the dish")
+    tab.press("Name the noodles")
+    survives_losing_any_canvas(tab, "the slate")
+    tab.press("Back to the dish")
+    tab.join("1-8 2-10 3-5 4-7")
+    tab.press("Name the noodles")
+    assert tab.texts(".remark h2") == ["Bravo! Solved in 2 turns"]
+    survives_losing_any_canvas(tab, "the rack")
+    survives_a_crash(tab, "the rack")
+    tab.press("Practice", "End 1")
+    survives_a_crash(tab, "the see-through dish, with an end in the hand,")
+
+
 def main():
     chromium = (os.environ.get("CHROME") or os.environ.get("CHROME_PATH")
                 or shutil.which("chromium") or shutil.which("google-chrome"))
@@ -147,7 +184,7 @@ def main():
     threading.Thread(target=server.serve_forever, daemon=True).start()
 
     # Chromium gives up on its GPU after three crashes, so each check has a browser of its own.
-    for check in [two_resets]:
+    for check in [every_picture, two_resets]:
         with tempfile.TemporaryDirectory(ignore_cleanup_errors=True) as profile:
             tab = Tab(chromium, profile)
             try:
