@@ -7,6 +7,9 @@ import functools, http.server, json, os, shutil, subprocess, sys, tempfile, thre
 
 OPENING = "1-9 2-10 3-12 4-11 5-14 6-13 7-8 15-16"
 
+# Only a canvas that's on a GPU is reset by a crash. This one is drawn in software, which is slow.
+WITH_GPU = ["--use-angle=swiftshader", "--enable-unsafe-swiftshader", "--ignore-gpu-blocklist"]
+
 # This runs before the page, and keeps each canvas that the page paints on.
 WATCH_CANVASES = """
   window.canvases = new Set();
@@ -19,6 +22,17 @@ WATCH_CANVASES = """
   };
 """
 
+# The most that any pixel's color differs between two screenshots, out of 255.
+DIFFERENCE = """async (...screenshots) => {
+  const [a, b] = await Promise.all(screenshots.map(async png => {
+    const image = await createImageBitmap(new Blob([Uint8Array.from(atob(png), it => it.charCodeAt())]));
+    const pen = new OffscreenCanvas(image.width, image.height).getContext("2d", {willReadFrequently: true});
+    pen.drawImage(image, 0, 0);
+    return pen.getImageData(0, 0, image.width, image.height).data;
+  }));
+  return a.reduce((most, level, i) => Math.max(most, Math.abs(level - b[i])), 0);
+}"""
+
 
 class Site(http.server.SimpleHTTPRequestHandler):
     def log_message(self, *_):
@@ -26,7 +40,7 @@ class Site(http.server.SimpleHTTPRequestHandler):
 
 
 def wait_until(condition, complaint):
-    deadline = time.monotonic() + 30
+    deadline = time.monotonic() + 90
     while not condition():
         if time.monotonic() > deadline:
             sys.exit(f"failed: {complaint}")
@@ -34,14 +48,11 @@ def wait_until(condition, complaint):
 
 
 class Tab:
-    """A Chromium whose canvases are on a GPU, which is drawn in software."""
-
-    def __init__(self, chromium, profile):
+    def __init__(self, chromium, profile, flags):
         # Chromium takes DevTools commands on descriptor 3, and answers on 4.
         self.process = subprocess.Popen(
             ["sh", "-c", 'exec "$@" 3<&0 4>&1 >/dev/null 2>&1', "sh", chromium, "--headless",
-             "--no-sandbox", "--remote-debugging-pipe", f"--user-data-dir={profile}",
-             "--use-angle=swiftshader", "--enable-unsafe-swiftshader", "--ignore-gpu-blocklist"],
+             "--no-sandbox", "--remote-debugging-pipe", f"--user-data-dir={profile}", *flags],
             stdin=subprocess.PIPE, stdout=subprocess.PIPE, bufsize=0)
         self.unread, self.calls, self.session = b"", 0, {}
         target = self.call("Target.createTarget", url="about:blank")
@@ -51,7 +62,7 @@ class Tab:
         self.call("Emulation.setDeviceMetricsOverride",
                   width=1280, height=800, deviceScaleFactor=1, mobile=False)
 
-        # The fork is then at rest at once, so pictures can be compared exactly.
+        # The fork is then at rest at once, so pictures can be compared.
         self.call("Emulation.setEmulatedMedia",
                   features=[{"name": "prefers-reduced-motion", "value": "reduce"}])
 
@@ -90,7 +101,8 @@ class Tab:
             self.run(f"{self.button(label)}.click()")
 
     def join(self, pairs):
-        self.press(*(f"End {end}" for end in pairs.replace("-", " ").split()))
+        ends = pairs.replace("-", " ").split()
+        self.run(";".join(f"{self.button(f'End {end}')}.click()" for end in ends))
 
     def click_with_mouse(self, label):
         box = self.run(f"{self.button(label)}.getBoundingClientRect().toJSON()")
@@ -101,7 +113,11 @@ class Tab:
     def picture(self):
         self.run("new Promise(done => requestAnimationFrame(() => requestAnimationFrame(done)))")
         box = self.run("document.querySelector('canvas').getBoundingClientRect().toJSON()")
-        return self.call("Page.captureScreenshot", clip={**box, "scale": 1})["data"]
+        return self.call("Page.captureScreenshot", clip={**box, "scale": 1}, optimizeForSpeed=True)["data"]
+
+    # Chromium rounds colors a little differently on a canvas that it has painted on before.
+    def shows(self, picture):
+        return self.run(f"({DIFFERENCE})('{picture}', '{self.picture()}')") <= 2
 
     def still_picture(self):
         pictures = [self.picture()]
@@ -114,7 +130,7 @@ def survives_a_crash(tab, subject):
     before, restorations = tab.still_picture(), tab.run("restorations")
     tab.call("Browser.crashGpuProcess")
     wait_until(lambda: tab.run("restorations") > restorations, "the crash reset no canvas")
-    wait_until(lambda: tab.picture() == before, f"{subject} didn't come back after a reset")
+    wait_until(lambda: tab.shows(before), f"{subject} didn't come back after a reset")
 
 
 def two_resets(tab, site):
@@ -145,14 +161,14 @@ def survives_losing_any_canvas(tab, subject):
           canvas.getContext("2d").reset();
           canvas.dispatchEvent(new Event("contextrestored"));
         }}""")
-        wait_until(lambda: tab.picture() == before, f"{subject} changed with canvas {index} reset")
+        wait_until(lambda: tab.shows(before), f"{subject} changed with canvas {index} reset")
 
         # A wiped layer only shows when the picture is next painted, as it is for a pin.
         if tab.texts(".chip") and not tab.texts(".slate-cover"):
             tab.press("Pin 1–2")
             tab.picture()
             tab.press("Pin 1–2")
-            wait_until(lambda: tab.picture() == before, f"{subject} lost canvas {index} for good")
+            wait_until(lambda: tab.shows(before), f"{subject} lost canvas {index} for good")
 
 
 def every_picture(tab, site):
@@ -166,9 +182,8 @@ def every_picture(tab, site):
     tab.press("Name the noodles")
     assert tab.texts(".remark h2") == ["Bravo! Solved in 2 turns"]
     survives_losing_any_canvas(tab, "the rack")
-    survives_a_crash(tab, "the rack")
     tab.press("Practice", "End 1")
-    survives_a_crash(tab, "the see-through dish, with an end in the hand,")
+    survives_losing_any_canvas(tab, "the see-through dish, with an end in the hand,")
 
 
 def main():
@@ -183,10 +198,9 @@ def main():
         ("127.0.0.1", 0), functools.partial(Site, directory=os.environ["SITE"]))
     threading.Thread(target=server.serve_forever, daemon=True).start()
 
-    # Chromium gives up on its GPU after three crashes, so each check has a browser of its own.
-    for check in [every_picture, two_resets]:
+    for check, flags in [(every_picture, ["--disable-gpu"]), (two_resets, WITH_GPU)]:
         with tempfile.TemporaryDirectory(ignore_cleanup_errors=True) as profile:
-            tab = Tab(chromium, profile)
+            tab = Tab(chromium, profile, flags)
             try:
                 check(tab, f"http://127.0.0.1:{server.server_port}")
             finally:

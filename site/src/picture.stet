@@ -23,8 +23,14 @@ pub view Picture() {
 live planned = lanes.plan(play.board)
 live resting_places = tips.resting_places(@planned, play.board.size(), hand.grip)
 
+// When the browser resets its graphics, it gives each canvas back in its own time, blank and with
+// its pen's scale forgotten.
+var is_easel_wiped = false
+
 fn animate(canvas: HTMLCanvasElement) {
-  var easel = Easel(canvas, pixels_needed())
+  easel = Easel(canvas)
+  easel.prime(pixels_needed())
+  for surface in easel.canvases() { surface.on_contextrestored(_ => @is_easel_wiped = true) }
   var moving_tips = List<Tip>(), colors = Dyes()
   var painted: Scene? = none
   var age = 0.0, shows_seen = 0
@@ -42,7 +48,12 @@ fn animate(canvas: HTMLCanvasElement) {
     move_tips(edit moving_tips, seconds)
     colors.follow(play.board.joins())
     scene = current_scene(moving_tips, colors, age)
-    if canvas.width != pixels_needed() { (easel, painted) = (Easel(canvas, pixels_needed()), none) }
+    if @is_easel_wiped or canvas.width != pixels_needed() {
+      easel.prime(pixels_needed())
+      @is_easel_wiped = false
+      painted = none
+    }
+
     if painted != scene { easel.paint(scene) }
     painted = scene
   }

@@ -48,28 +48,34 @@ pub data Scene {
 // own.
 pub type Easel { pen: Pen, plate: HTMLCanvasElement, sauce: HTMLCanvasElement }
 
-pub fn Easel.new(canvas: HTMLCanvasElement, pixels_across: Int) -> Easel {
+// It has to be primed before it can paint.
+pub fn Easel.new(canvas: HTMLCanvasElement) -> Easel {
   Easel {
-    pen: fit(canvas, pixels_across),
-    plate: layer(pixels_across, pen => plate.paint(pen)),
-    sauce: layer(pixels_across, pen => sauce.paint(pen)),
+    pen: pen_of(canvas),
+    plate: document.create_element("canvas"),
+    sauce: document.create_element("canvas"),
   }
 }
 
-fn layer(pixels_across: Int, paint: fn(Pen)) -> HTMLCanvasElement {
-  canvas = document.create_element("canvas")
-  paint(fit(canvas, pixels_across))
-  canvas
+pub fn Easel.canvases(self) -> List<HTMLCanvasElement> { [@pen.canvas, @plate, @sauce] }
+
+// Starts every canvas afresh, at this size.
+pub fn Easel.prime(self, pixels_across: Int) {
+  for canvas in @canvases() { fit(canvas, pixels_across) }
+  plate.paint(pen_of(@plate))
+  sauce.paint(pen_of(@sauce))
 }
 
-// Sizes a canvas, and returns a pen that draws on it in the picture's units.
-fn fit(canvas: HTMLCanvasElement, pixels_across: Int) -> Pen {
+fn pen_of(canvas: HTMLCanvasElement) -> Pen {
+  canvas.get_context("2d") else panic("a canvas has a 2D context")
+}
+
+// Sizes a canvas, and sets its pen to draw in the picture's units.
+fn fit(canvas: HTMLCanvasElement, pixels_across: Int) {
   scale = F64(pixels_across) / layout.width
   canvas.width = pixels_across
   canvas.height = (layout.height * scale).round()
-  pen = canvas.get_context("2d") else panic("a canvas has a 2D context")
-  pen.scale(scale, scale)
-  pen
+  pen_of(canvas).scale(scale, scale)
 }
 
 pub fn Easel.paint(self, scene: Scene) {
