@@ -1,0 +1,20 @@
+// A tooltip never takes a press from a button beneath it.
+import test_tabs { css, role, wait }
+import ./diner { open_on_screen }
+
+with test_tabs
+
+test "a click on a join goes through the tooltip of the join above" {
+  set_time_limit(120s)
+  (width, height) = each((1280, 800), (1920, 950))
+  tab = open_on_screen("/?dish=4242", width, height, false)
+  tab.click("Join the rest")
+  tab.hover("Pin 3–4")
+  wait(1s)
+  below = tab.bounding_box("Pin 11–12")
+  expect tab.bounding_box(role(:tooltip)).overlaps(below)
+  tab.point_at("Pin 11–12", below.width / 2.0, below.height / 2.0)
+  tab.pointer_down()
+  tab.pointer_up()
+  expect tab.texts(css(".chip[aria-pressed=true]")) == ["11–12"]
+}
