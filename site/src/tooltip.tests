@@ -1,5 +1,5 @@
 // A tooltip never takes a press from a button beneath it.
-import test_tabs { css, role, wait }
+import test_tabs { BoundingBox, BrowserTab, css, role, wait }
 import ./diner { open_on_screen }
 
 with test_tabs
@@ -17,4 +17,20 @@ test "a click on a join goes through the tooltip of the join above" {
   tab.pointer_down()
   tab.pointer_up()
   expect tab.texts(css(".chip[aria-pressed=true]")) == ["11–12"]
+}
+
+fn point_at_middle(tab: BrowserTab, box: BoundingBox) {
+  tab.point_at(css("html"), box.x + box.width / 2.0, box.y + box.height / 2.0)
+}
+
+test "whatever has a tooltip, the pointer reaches what lies beneath it" {
+  set_time_limit(120s)
+  tab = open_on_screen("/?dish=4242&portion=practice", 1280, 800, false)
+  tab.click("Join the rest")
+  for owner in tab.bounding_boxes(css("[data-tip]")) {
+    point_at_middle(tab, owner)
+    wait(600ms)
+    point_at_middle(tab, tab.bounding_box(role(:tooltip)))
+    expect tab.count(css(".floating-panel:hover")) == 0
+  }
 }
