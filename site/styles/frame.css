@@ -45,3 +45,8 @@
 .masthead em {
   color: var(--pasta);
 }
+
+/* A tooltip lies over other buttons, and mustn't take a press that's meant for them. */
+.tip {
+  pointer-events: none;
+}

@@ -77,11 +77,6 @@
   outline-offset: -2px;
 }
 
-/* A square's tooltip lies over its neighbors, and mustn't take a press that's meant for them. */
-.bistro:has(.chart:hover, .square:focus-visible) .floating-panel {
-  pointer-events: none;
-}
-
 .stamp {
   display: grid;
   place-items: center;
