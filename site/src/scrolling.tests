@@ -1,0 +1,67 @@
+// The notebook's list shows the test that the pad is talking about.
+import test_tabs { BrowserTab, css, wait }
+import ./diner { advice, headline, is_inside, open_on_screen, turns }
+
+with test_tabs
+
+const opening = "1-9 2-10 3-12 4-11 5-14 6-13 7-8 15-16"
+
+fn after_seven_tests(width: Int, height: Int, has_touch: Bool = false) -> BrowserTab {
+  tab = open_on_screen("/?dish=4242", width, height, has_touch)
+  tab.set_reduced_motion(true)
+  for pairs in [opening, "1-13", "1-6", "2-11", "3-7", "4-15", "5-9"] { diner.ask(tab, pairs) }
+  tab
+}
+
+fn list() -> Text { css(".notebook ol") }
+fn row(number: Int) -> Text { css(".test:has([aria-label='Put away test {number}'])") }
+
+fn shows_row(tab: BrowserTab, number: Int) -> Bool {
+  is_inside(tab.bounding_box(row(number)), tab.bounding_box(list()))
+}
+
+// How far the list's first row is below the top of its window.
+fn list_offset(tab: BrowserTab) -> F64 {
+  (tab.bounding_box(css(".test:first-child")).y - tab.bounding_box(list()).y).round()
+}
+
+fn scroll_list(tab: BrowserTab, distance: F64) {
+  tab.scroll_by(list(), 0.0, distance)
+  wait(400ms)
+}
+
+test "the list goes to the test that answers a wrong naming, and doesn't pull the player back" {
+  set_time_limit(180s)
+  tab = after_seven_tests(1280, 800)
+  expect tab.texts(css(".entry .count")).reversed()
+    == ["2 loops", "3 loops", "2 loops", "3 loops", "4 loops", "5 loops", "6 loops"]
+  expect turns(tab) == "6 turns" and not shows_row(tab, 1)
+  at_top = list_offset(tab)
+  diner.name(tab, opening)
+  expect headline(tab) == "No. Test 1 rules that out"
+  expect advice(tab).contains("would have made 8 loops. The fork counted 2.")
+  expect shows_row(tab, 1) and turns(tab) == "7 turns, with 1 wrong naming"
+  scroll_list(tab, -1000.0)
+  tab.click("Pin 1–9")
+  wait(1s)
+  expect list_offset(tab) == at_top
+}
+
+test "the list goes to a new test and to a repeat, and the page stays where it is" {
+  set_time_limit(180s)
+  (width, height, has_touch) = each((1280, 800, false), (360, 640, true))
+  tab = after_seven_tests(width, height, has_touch: has_touch)
+  scroll_list(tab, 1000.0)
+  for (pairs, number, said) in [
+    ("1-9", 8, "5 loops in test 8"),
+    (opening, 1, "2 loops in test 1"),
+  ] {
+    diner.join(tab, pairs)
+    tab.focus("Ask the fork")
+    plate = tab.bounding_box(css("canvas"))
+    if has_touch { tab.tap("Ask the fork") } else { tab.click("Ask the fork") }
+    wait(1s)
+    expect headline(tab) == said and turns(tab) == "7 turns" and shows_row(tab, number)
+    expect tab.bounding_box(css("canvas")) == plate and tab.is_focused("Ask the fork")
+  }
+}
