@@ -65,3 +65,39 @@ test "the list goes to a new test and to a repeat, and the page stays where it i
     expect tab.bounding_box(css("canvas")) == plate and tab.is_focused("Ask the fork")
   }
 }
+
+// The pad scrolls too on the second and third screens, and on the third it cuts off the list's
+// foot.
+test "wherever the list was, it shows the test that's cited, and moves only if it has to" {
+  set_time_limit(240s)
+  (width, height) = each((1280, 800), (1000, 700), (1280, 670))
+  tab = after_seven_tests(width, height)
+  for (number, key, distance, is_put_away) in [
+    (7, "f", 1000.0, false), (6, "n", 20.0, false), (6, "f", 0.0, false), (3, "f", -1000.0, false),
+    (2, "n", -1000.0, false), (5, "f", 1000.0, true), (7, "n", 30.0, false),
+  ] {
+    tab.click(css(".test:has([aria-label='Put away test {number}']) .entry"))
+    if is_put_away { tab.click("Put away test {number}") }
+    scroll_list(tab, distance)
+
+    // This takes the pad back to its top, where the player reads the answer.
+    tab.scroll_by(css(".remark"), 0.0, -2000.0)
+    tab.focus("Ask the fork")
+    wait(400ms)
+    was_in_view = not is_put_away and is_in_view(tab, number)
+    (offset, remark) = (list_offset(tab), tab.bounding_box(css(".remark")))
+    tab.press(key)
+    wait(400ms)
+    expect headline(tab).lower_ascii().contains("test {number}") and is_in_view(tab, number)
+    if was_in_view { expect list_offset(tab) == offset }
+    expect tab.bounding_box(css(".remark")).y == remark.y and tab.is_focused("Ask the fork")
+  }
+}
+
+// If the pad shows none of the list, the row only has to be there when the player scrolls to it.
+fn is_in_view(tab: BrowserTab, number: Int) -> Bool {
+  pad = tab.bounding_box(css(".pad"))
+  shows_row(tab, number)
+    and (is_inside(tab.bounding_box(row(number)), pad)
+      or not pad.overlaps(tab.bounding_box(list())))
+}
