@@ -4,6 +4,7 @@ import extra/undo
 import ./art/rings { Knot }
 import ./art/scene { Show }
 import ./hand
+import ./notebook
 import ./rules/board { Board }
 import ./rules/diary { Diary }
 import ./rules/forecast { Forecast, foretell }
@@ -202,6 +203,7 @@ pub fn ask() {
   }
 
   @remark = :answer(test, aside)
+  notebook.show_row(test)
   match @game.revealed() {
     none => begin(:counting(@game.tests[test].loops))
     some(noodles) => begin(:untangling(Knot { noodles, joins }))
@@ -236,6 +238,7 @@ pub fn name() {
     }
     :contradicts(test) => {
       @remark = :contradiction(guess, test, is_repeat, put_away_before.has(test))
+      notebook.show_row(test)
       begin(:untangling(Knot { noodles: guess, joins: @game.tests[test].joins }))
     }
     :wrong_but_possible => {
