@@ -1,0 +1,52 @@
+// The page says what a hint costs, before it's taken and after.
+import test_tabs { BrowserTab, css, role }
+import ./diner { advice, headline, open_dish_4242 }
+
+with test_tabs
+
+const lunch_test = "1-2 3-4 5-6 7-9"
+const lunch_noodles = "1-8 2-10 3-5 4-7"
+
+fn is_warned(tab: BrowserTab) -> Bool {
+  tab.has_text(css(".chef"), "A hint costs this dish its best result.")
+}
+
+fn blames_hint(tab: BrowserTab) -> Bool {
+  advice(tab).contains("This dish took a hint, so it can't set a best result.")
+}
+
+fn has_best(tab: BrowserTab) -> Bool { advice(tab).contains("Your best without hints is") }
+
+test "a hint's cost is told by its button, in the help, and when the dish is solved" {
+  set_time_limit(120s)
+  tab = open_dish_4242(portion: "lunch")
+  diner.ask(tab, lunch_test)
+  expect headline(tab) == "2 loops in test 1" and is_warned(tab)
+  tab.press("h")
+  expect headline(tab) == "The chef studies your tests" and not tab.is_visible(role(:dialog))
+  expect not is_warned(tab)
+  diner.name(tab, lunch_noodles)
+  for is_reloaded in [false, true] {
+    if is_reloaded { tab.reload() }
+    expect headline(tab) == "Bravo! Solved in 1 turn" and blames_hint(tab) and not has_best(tab)
+  }
+
+  tab.click("How to play")
+  expect tab.has_text(role(:dialog), "A dish that takes a hint can't set a best result.")
+}
+
+test "nothing is said of a hint that wasn't taken, or that would cost nothing" {
+  set_time_limit(120s)
+  tab = open_dish_4242(portion: "lunch")
+  diner.ask(tab, lunch_test)
+  diner.name(tab, lunch_noodles)
+  expect advice(tab).contains("Your best without hints is 1 turn.") and not blames_hint(tab)
+  tab.click("Another dish")
+  expect is_warned(tab)
+  tab.visit("/?dish=4242&portion=lunch")
+  diner.ask(tab, lunch_test)
+  expect tab.is_enabled("Hint") and not is_warned(tab)
+  tab.click("Practice")
+  diner.ask(tab, "")
+  expect tab.is_enabled("Hint") and not is_warned(tab)
+}
