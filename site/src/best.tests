@@ -1,5 +1,5 @@
 // The page says what a hint costs, before it's taken and after.
-import test_tabs { BrowserTab, css, role }
+import test_tabs { BrowserTab, css, open_tab, role }
 import ./diner { advice, headline, open_dish_4242 }
 
 with test_tabs
@@ -49,4 +49,41 @@ test "nothing is said of a hint that wasn't taken, or that would cost nothing" {
   tab.click("Practice")
   diner.ask(tab, "")
   expect tab.is_enabled("Hint") and not is_warned(tab)
+}
+
+// What the page said, and whether the dish set a best result.
+data Outcome { was_warned: Bool, is_hint_blamed: Bool, has_best: Bool }
+
+// Plays dish 4242 in a fresh browser.
+fn play_dish(portion: Str, is_second_helping: Bool, takes_hint: Bool) -> Outcome {
+  tab = open_tab("/?dish=4242&portion={portion}", browser: "takes a hint: {takes_hint}")
+  tab.set_frame_rate(5)
+  tab.set_reduced_motion(true)
+  if is_second_helping {
+    for key in ["j", "f"] { tab.press(key) }
+    tab.click("New dish")
+    if tab.is_visible("Send it back") { tab.click("Send it back") }
+    tab.visit("/?dish=4242&portion={portion}")
+  }
+
+  for key in ["j", "f", "escape"] { tab.press(key) }
+  was_warned = is_warned(tab)
+  if takes_hint { tab.click("Hint") }
+  expect is_warned(tab) == (was_warned and not takes_hint)
+  diner.name(tab, if portion == "lunch" { lunch_noodles } else { "1-5 2-3" })
+  expect headline(tab) == "Bravo! Solved in 1 turn"
+  outcome = Outcome { was_warned, is_hint_blamed: blames_hint(tab), has_best: has_best(tab) }
+  tab.close()
+  outcome
+}
+
+// This doesn't know the rule. It plays each meal both ways, to see what the hint really cost.
+test "a hint is warned of, and then blamed, just when the dish would have set a best without it" {
+  set_time_limit(180s)
+  (portion, is_second_helping) = (each("lunch", "practice"), each(false, true))
+  (without, hinted) =
+    (play_dish(portion, is_second_helping, false), play_dish(portion, is_second_helping, true))
+  did_cost = without.has_best and not hinted.has_best
+  expect hinted.was_warned == did_cost and hinted.is_hint_blamed == did_cost
+  expect not without.is_hint_blamed
 }
