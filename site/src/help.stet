@@ -103,7 +103,8 @@ pub view Help() {
     </p>
     <p>
       "When your joins are a third way, the pad foretells their count, and asking takes no turn. "
-      "Par is 8 turns for ten ends, and 22 for sixteen."
+      "Par is 8 turns for ten ends, and 22 for sixteen. "
+      "A dish that takes a hint can't set a best result."
     </p>
     <details class="wide-only">
       <summary>"Keys"</summary><shortcuts.Sheet commands={@commands}/>

@@ -15,12 +15,7 @@ pub view Pad() {
     if not play.game.is_solved {
       <Moves/>
       <Joins/>
-      <div class="chef">
-        <chef.Possibilities/>
-        <button class="ghost small" disabled={not play.can_hint} on.click={play.take_hint()}>
-          <Icon name={icons.chef_hat}/>"Hint"
-        </button>
-      </div>
+      <div class="chef"><chef.Possibilities/><HintButton/></div>
     } else {
       <div class="moves">
         <button class="primary" on.click={menu.order_another()}>"Another dish"</button>
@@ -45,6 +40,20 @@ view Moves() {
       <Icon name={icons.utensils}/>"Name the noodles"
     </button>
   </div>
+}
+
+view HintButton() {
+  live has_cost = play.bar_to_best is none
+
+  <button
+    class="ghost small"
+    aria-describedby={if @has_cost { "hint-cost" } else { none }}
+    disabled={not play.can_hint}
+    on.click={play.take_hint()}
+  >
+    <Icon name={icons.chef_hat}/>"Hint"
+  </button>
+  if @has_cost { <small id="hint-cost">"A hint costs this dish its best result."</small> }
 }
 
 view Joins() {

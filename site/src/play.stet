@@ -45,6 +45,7 @@ pub live napkin = Napkin(@game.end_count(), @game.tests)
 pub live pencilled = @sitting.pencil
 pub live is_under_way = @sitting.is_under_way()
 pub live is_second_helping = @sitting.is_second_helping
+pub live bar_to_best = @sitting.bar_to_best()
 pub live hint_count = @sitting.hinted_turns.size
 pub live can_hint = not @game.tests.is_empty() and not @game.is_solved
 pub live can_undo = @history.can_undo() and not @game.is_solved

@@ -126,8 +126,10 @@ view Solved() {
   <p>
     "That took {words.effort(play.game, play.hint_count)}. "
     if play.dish.portion.par is some(par) { "{words.against_par(play.game.turns(), par)} " }
-    if play.is_second_helping {
-      "You've had this dish before, so it can't set a best result. "
+    match play.bar_to_best {
+      some(:second_helping) => "You've had this dish before, so it can't set a best result. "
+      some(:hint) => "This dish took a hint, so it can't set a best result. "
+      some(:practice) | none => {}
     }
     if play.best is some(best) { "Your best without hints is {words.turns(best)}. " }
     if not play.game.tests.is_empty() { "Press any test below to see the loops that it made." }

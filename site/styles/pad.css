@@ -145,13 +145,23 @@
 }
 
 .chef {
-  display: flex;
+  display: grid;
+  grid-template-columns: minmax(0, 1fr) auto;
   align-items: center;
-  gap: 0.75rem;
+  gap: 0.2rem 0.75rem;
+}
+
+/* It's below the button, so that the button stays under the pointer when it goes. */
+#hint-cost {
+  grid-column: 1 / -1;
+  margin-bottom: -0.4rem;
+  color: var(--faint-ink);
+  font-size: 0.8rem;
+  line-height: 1.2;
+  text-align: end;
 }
 
 .possibilities {
-  flex: 1;
   font-variant-numeric: tabular-nums;
 }
 

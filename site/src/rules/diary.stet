@@ -106,8 +106,7 @@ pub fn Diary.keep(edit self, sitting: Meal) {
 
   @latest = portion
   @meals[portion.name] = sitting
-  had_help = game.is_see_through or sitting.is_second_helping or not sitting.hinted_turns.is_empty()
-  if game.is_solved and not had_help {
+  if game.is_solved and sitting.bar_to_best() is none {
     @fewest_turns[portion.name] = min(game.turns(), @best(portion) else game.turns())
   }
 }

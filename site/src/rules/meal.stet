@@ -66,11 +66,24 @@ pub fn Meal.is_under_way(self) -> Bool {
   @game.turns() > 0 and not @game.is_solved and not @game.is_see_through
 }
 
+// What keeps a meal from setting a best result, however few turns it takes.
+pub type Bar = second_helping | practice | hint
+
+// A hint is only named if nothing else is in the way.
+pub fn Meal.bar_to_best(self) -> Bar? {
+  if @is_second_helping { return :second_helping }
+  if @game.is_see_through { return :practice }
+  if @hinted_turns.is_empty() { none } else { :hint }
+}
+
 // A hint only changes after a turn, since a free test rules out no dish. So a second look at the
 // same one isn't counted.
 pub fn Meal.take_hint(edit self) {
   claim @hinted_turns.has(@game.turns()) and @hinted_turns.starts_with(old @hinted_turns)
   claim self == Meal { ..old self, hinted_turns: @hinted_turns }
+
+  // A hint takes the blame if the meal could have set a best result, and otherwise changes nothing.
+  claim @bar_to_best() == (old @bar_to_best() else :hint)
 
   if not @hinted_turns.has(@game.turns()) { @hinted_turns.push(@game.turns()) }
 }
