@@ -70,7 +70,7 @@ test "the list goes to a new test and to a repeat, and the page stays where it i
 // foot.
 test "wherever the list was, it shows the test that's cited, and moves only if it has to" {
   set_time_limit(240s)
-  (width, height) = each((1280, 800), (1000, 700), (1280, 670))
+  (width, height) = each((1280, 800), (1000, 700), (1200, 660))
   tab = after_seven_tests(width, height)
   for (number, key, distance, is_put_away) in [
     (7, "f", 1000.0, false), (6, "n", 20.0, false), (6, "f", 0.0, false), (3, "f", -1000.0, false),
