@@ -53,7 +53,9 @@ view HintButton() {
   >
     <Icon name={icons.chef_hat}/>"Hint"
   </button>
-  if @has_cost { <small id="hint-cost">"A hint costs this dish its best result."</small> }
+  if @has_cost {
+    <small id="hint-cost">"A hint costs this dish its best result."</small>
+  }
 }
 
 view Joins() {
