@@ -6,6 +6,7 @@ It's a web page that draws on a 2D canvas, written in Stet. Stet's pages are exp
 
     stet run --watch    # serves it at http://127.0.0.1:8080, and needs Node 22.15 or later
     stet test           # runs the tests, of which the page's need Chromium
+    stet test --scripts # also resets Chromium's graphics under the page, and needs Python 3
     stet prove          # proves the claims
     stet release        # writes the site to site/dist, to be served at the top of a site
 
@@ -29,6 +30,14 @@ On a large screen it lies beside the plate, and otherwise it's on the pad. The a
 
 When your joins are a third way that isn't in the notebook, the pad foretells their count, and asking is a **free test**, which takes no turn. **Par** is 8 turns for ten ends and 22 for sixteen.
 
+### The notebook's list
+
+After you ask, or a test answers your wrong naming, the list scrolls just far enough to show that test's whole row. It stays still if the row already shows, and at every other time. Only the list moves. So where the list is below the screen, as on a phone, you scroll down to it yourself. In a large window under about 650 pixels high, the pad's edge can still cut off the list's last row.
+
+### Hints and best results
+
+A dish that takes a hint can't set a best result, and the help says so. While a hint would cost a dish that chance, words below the Hint button say so, from before the first test. They're gone after a hint, in practice and on a second helping. If a hint is all that barred a dish, "Bravo!" says so. Neither looks at your turns, so both also show for a dish that's already too slow to beat your best.
+
 ### Putting tests away
 
 "Put away" takes a test off the notebook's list, and the others keep their numbers. Below the list, the notebook says how many are put away, and "Bring back" returns them all. Asking a test's joins again brings back that test alone. Solving the dish brings back every test, and none can be put away after that. Wrong namings can't be put away.
@@ -44,7 +53,7 @@ What's put away is saved with the meal, isn't touched by Undo, and isn't a hint.
 - Wrong namings are listed below the tests. The napkin learns nothing from them, or from the right one.
 - A naming that contradicts several tests is shown the test of those very pairs if there is one, and otherwise the latest. That choice is made among the tests on the list, or among the rest if none of those contradicts it. One that contradicts none is only told that it's wrong.
 - The count of possible dishes, and the hints, are worked out from your tests and wrong namings alone.
-- A dish that took a hint doesn't count toward your best result. Nor does a second helping, which is a dish that you've played before and order again by its link. A challenge owns up to both.
+- A second helping, which is a dish that you've played before and order again by its link, doesn't count toward your best result. A challenge owns up to that, and to hints.
 - The browser keeps one meal of each size, and its tabs share them. If a tab has fallen behind another, its next move only brings it up to date.
 - A new dish only replaces the one on the table, and asks first if that would lose tests. So a link to another portion turns to that portion before it asks.
 - A link that's cut short can name another dish, and the page can't tell.
@@ -86,6 +95,7 @@ Putting tests away:
 Best results and joins:
 
 - **Only a first helping that's solved without a hint, and isn't practice, sets a best result.** The result is its wrong namings plus its tests that weren't free, and counts for its own portion alone. A better result always replaces the best, and a worse one never does.
+- Taking a hint is named as what bars a best result if nothing barred it before, and never in place of another reason. That the page's words follow this is only tested.
 - A dish is a second helping just when an earlier meal of it was saved with a turn, a hint or a solution.
 - Making a join never moves a pinned one, or any join that doesn't touch those two ends. "Join the rest" moves no join, and "Loosen" leaves the pinned ones.
 
@@ -104,6 +114,11 @@ A saved game is checked as it's read. If its noodles don't pair every end, an an
 
 ### Only tested
 
+- **That the page fits the screen from 320 pixels up,** with touch or without, and that its buttons, dialogs, warnings and reasons show whole. A reason stays above any warning that's up. That's tried at the narrowest size of each layout, with touch emulated, and on no real phone.
+- **That pressing a number or a button that you can see works that one, the first time.** No tooltip takes a press.
+- That the picture comes back by itself after the browser resets its graphics. test/graphics_reset.py crashes Chromium's GPU under the dish and the slate. It also fakes the loss of each canvas alone, under those, the rack and a practice dish.
+- That the list shows the test that the pad cites, and that nothing else moves.
+- That a hint is warned of, and blamed, just when the same meal would have set a first best result without it.
 - The explanations of splits, merges and twists, on every swap of eight ends and on random ones of sixteen.
 - That the napkin follows its three rules and no others, against a slow model that asks the fork about every third way. That's tried after any three tests of six ends, and in random games of every size.
 - That joins can be followed by eye. On every plate of six or ten ends, and random ones of sixteen, they only touch where they have to cross, and no pinch touches another join. With sixteen, three joins can still cross at one spot, and then their colors tell them apart. Practice noodles only meet where they have to cross, two at a time.
