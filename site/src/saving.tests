@@ -91,7 +91,7 @@ test "a reload straight after a hint doesn't let the dish set a best result" {
   tab.reload()
   tab.click("Name the noodles")
   expect advice(tab)
-    == "That took 1 test, 0 wrong namings and 1 hint. That's 21 under par. Press any test below to see the loops that it made."
+    == "That took 1 test, 0 wrong namings and 1 hint. That's 21 under par. This dish took a hint, so it can't set a best result. Press any test below to see the loops that it made."
 }
 
 test "no move in a tab that missed another's test loses that test" {
