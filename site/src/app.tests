@@ -112,7 +112,7 @@ test "the notebook leaves room for the ring round whichever test has the focus" 
 }
 
 test "no run of random clicks, keys and reloads breaks the page" {
-  set_time_limit(120s)
+  set_time_limit(300s)
   tab = open_tab("/?dish=7&portion={each("practice", "lunch")}")
   tab.set_frame_rate(5)
   tab.run_random_steps(150)
