@@ -55,7 +55,8 @@ What's put away is saved with the meal, isn't touched by Undo, and isn't a hint.
 - The count of possible dishes, and the hints, are worked out from your tests and wrong namings alone.
 - A second helping, which is a dish that you've played before and order again by its link, doesn't count toward your best result. A challenge owns up to that, and to hints.
 - The browser keeps one meal of each size, and its tabs share them. If a tab has fallen behind another, its next move only brings it up to date.
-- A new dish only replaces the one on the table, and asks first if that would lose tests. So a link to another portion turns to that portion before it asks.
+- A new dish only replaces the one on the table, so a link to another portion turns to that portion first. It asks just when an unsolved dish of ten or sixteen ends has taken a turn.
+- "Name them!" stays on the pad after the joins change, and naming them then takes a turn.
 - A link that's cut short can name another dish, and the page can't tell.
 - A best result can't be reset.
 - The noodles are in the browser's storage, and follow from a shared link's number, so nothing stops a determined cheat. Nor does one browser know which dishes you've had in another.
@@ -126,7 +127,7 @@ A saved game is checked as it's read. If its noodles don't pair every end, an an
 - That the page works out its napkin, forecasts, explanations and count of dishes from every test, listed or not. That what's put away outlasts Undo and a reload, and that its buttons work by mouse, keyboard and an emulated finger.
 - The count of possible dishes and the hints, against trying every dish of six, eight or ten ends. For sixteen they're compared with trying the dishes near a good test, and the count with a formula. The count on the page is checked against the notebook after every frame of a short game.
 - That the shuffle is even, that links work, and that the page says when one names no dish.
-- That a new dish asks before it loses tests, and asks about the ones in view.
+- That a new dish asks when it should, and asks about the tests in view.
 - That each dish and each move is saved, and that a tab which missed another's save doesn't undo it. Browsers have no lock on their storage, so two saves within a few milliseconds can still lose one.
 - That hidden dishes look alike on the page. Two that share no noodle, but give the same answers, are compared after tests, hints, wrong namings and a reload, by all their words and at over 250 spots of the picture.
 - All else that the page does with the rules. The tests read back its words, and read the numbers on the plate, the rack, the slate and the fork's count from the canvas's pixels. That reader knows the digits of Liberation Sans, and may misread them on a machine that paints in Avenir Next or Trebuchet MS. The small words on the canvas have only been checked by eye.
