@@ -1,12 +1,12 @@
-import test_tabs { css, open_blank_tab, open_tab, wait }
+import test_tabs { css, wait }
 import ./art/layout
 import ./art/point { Point }
-import ./diner
+import ./diner { open_page }
 
 with test_tabs
 
 test "the page opens on a plate with a heap of red sauce" {
-  tab = open_tab("/")
+  tab = open_page("/", frame_rate: 60)
   wait(100ms)
   box = tab.bounding_box(css("canvas"))
   sauce = tab.color_at(css("canvas"), box.width * 0.3, box.height * 0.5)
@@ -14,7 +14,7 @@ test "the page opens on a plate with a heap of red sauce" {
 }
 
 test "on a phone, the dish and its buttons fit on one screen" {
-  tab = diner.open_dish_7()
+  tab = open_page("/?dish=7")
   tab.resize(360, 700)
   diner.ask(tab, "")
   diner.ask(tab, "5-11")
@@ -26,7 +26,7 @@ test "on a phone, the dish and its buttons fit on one screen" {
 
 test "at any width from the smallest phone's, nothing sticks out and no pair is split" {
   set_time_limit(120s)
-  tab = diner.open_dish_7()
+  tab = open_page("/?dish=7")
   diner.ask(tab, "")
   diner.ask(tab, "13-15")
   for width in [320, 336, 352, 353, 390, 832, 833, 1280] {
@@ -40,7 +40,7 @@ test "at any width from the smallest phone's, nothing sticks out and no pair is 
 test "at 1280 by 800, the whole napkin and the whole plate are in view, and clear of each other" {
   set_time_limit(120s)
   (portion, pair_count) = each(("practice", 15), ("lunch", 45), ("dinner", 120))
-  tab = diner.open_dish_4242(portion: portion)
+  tab = open_page("/?dish=4242&portion={portion}")
   tab.resize(1280, 800)
   (canvas, squares) = (tab.bounding_box(css("canvas")), tab.bounding_boxes(css(".square")))
   for box in squares + [canvas, tab.bounding_box(css(".reason"))] {
@@ -59,11 +59,7 @@ test "at 1280 by 800, the whole napkin and the whole plate are in view, and clea
 
 test "on the smallest phone, a finger can press any pair, and its reason is in view" {
   set_time_limit(120s)
-  tab = open_blank_tab()
-  tab.add_touch_screen()
-  tab.resize(320, 568)
-  tab.visit("/?dish=4242")
-  tab.set_frame_rate(5)
+  tab = open_page("/?dish=4242", screen: (320, 568), has_touch: true)
   diner.ask(tab, "")
   squares = tab.bounding_boxes(css(".square"))
   expect squares.count(it => min(it.width, it.height) >= 30.0 and it.x + it.width <= 320.0) == 120
@@ -78,7 +74,7 @@ test "on the smallest phone, a finger can press any pair, and its reason is in v
 
 test "at any width, the napkin's marks leave the numbers on the joins clear" {
   set_time_limit(120s)
-  tab = diner.open_dish_4242()
+  tab = open_page("/?dish=4242")
   diner.split_a_loop(tab)
   for pairs in ["1-6", "14-15"] { diner.ask(tab, pairs) }
   for width in [320, 360, 390, 833, 1280] {
@@ -95,7 +91,7 @@ const ring_width = 4.0
 
 test "the notebook leaves room for the ring round whichever test has the focus" {
   set_time_limit(120s)
-  tab = diner.open_dish_7()
+  tab = open_page("/?dish=7")
   diner.ask(tab, "")
   diner.ask(tab, "5-11")
   for width in [360, 1280, 1920] {
@@ -113,13 +109,12 @@ test "the notebook leaves room for the ring round whichever test has the focus" 
 
 test "no run of random clicks, keys and reloads breaks the page" {
   set_time_limit(300s)
-  tab = open_tab("/?dish=7&portion={each("practice", "lunch")}")
-  tab.set_frame_rate(5)
+  tab = open_page("/?dish=7&portion={each("practice", "lunch")}")
   tab.run_random_steps(150)
 }
 
 test "with reduced motion, the noodles are on the rack at once" {
-  tab = diner.open_dish_7()
+  tab = open_page("/?dish=7")
   tab.set_reduced_motion(true)
   diner.name(tab, diner.noodles_of_dish_7)
   wait(400ms)

@@ -1,6 +1,6 @@
 // The page says what a hint costs, before it's taken and after.
-import test_tabs { BrowserTab, css, open_tab, role }
-import ./diner { advice, headline, open_dish_4242 }
+import test_tabs { BrowserTab, css, role }
+import ./diner { advice, headline, open_page }
 
 with test_tabs
 
@@ -19,7 +19,7 @@ fn has_best(tab: BrowserTab) -> Bool { advice(tab).contains("Your best without h
 
 test "a hint's cost is told by its button, in the help, and when the dish is solved" {
   set_time_limit(120s)
-  tab = open_dish_4242(portion: "lunch")
+  tab = open_page("/?dish=4242&portion=lunch")
   diner.ask(tab, lunch_test)
   expect headline(tab) == "2 loops in test 1" and is_warned(tab)
   tab.press("h")
@@ -37,7 +37,7 @@ test "a hint's cost is told by its button, in the help, and when the dish is sol
 
 test "nothing is said of a hint that wasn't taken, or that would cost nothing" {
   set_time_limit(120s)
-  tab = open_dish_4242(portion: "lunch")
+  tab = open_page("/?dish=4242&portion=lunch")
   diner.ask(tab, lunch_test)
   diner.name(tab, lunch_noodles)
   expect advice(tab).contains("Your best without hints is 1 turn.") and not blames_hint(tab)
@@ -56,8 +56,7 @@ data Outcome { was_warned: Bool, is_hint_blamed: Bool, has_best: Bool }
 
 // Plays dish 4242 in a fresh browser.
 fn play_dish(portion: Str, is_second_helping: Bool, takes_hint: Bool) -> Outcome {
-  tab = open_tab("/?dish=4242&portion={portion}", browser: "takes a hint: {takes_hint}")
-  tab.set_frame_rate(5)
+  tab = open_page("/?dish=4242&portion={portion}", browser: "takes a hint: {takes_hint}")
   tab.set_reduced_motion(true)
   if is_second_helping {
     for key in ["j", "f"] { tab.press(key) }

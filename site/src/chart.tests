@@ -1,5 +1,5 @@
 import test_tabs { BrowserTab, css }
-import ./diner { charted, headline, open_dish_4242, press_pair, split_a_loop, square, turns }
+import ./diner { charted, headline, open_page, press_pair, square, turns }
 
 with test_tabs
 
@@ -7,7 +7,7 @@ fn open_count(tab: BrowserTab) -> Int { charted(tab, "open").words().list().size
 
 test "a split rules out four pairs, each of which names its two tests" {
   set_time_limit(120s)
-  tab = open_dish_4242()
+  tab = open_page("/?dish=4242")
   diner.ask(tab, "1-9 2-10 3-12 4-11 5-14 6-13")
   expect headline(tab) == "2 loops in test 1" and open_count(tab) == 120
   diner.ask(tab, "1-13")
@@ -26,7 +26,7 @@ test "a split rules out four pairs, each of which names its two tests" {
 
 test "the napkin compares any two tests" {
   set_time_limit(120s)
-  tab = open_dish_4242(portion: "lunch")
+  tab = open_page("/?dish=4242&portion=lunch")
   diner.ask(tab, "7-9")
   diner.ask(tab, "1-8 3-5")
   expect headline(tab) == "4 loops in test 2" and open_count(tab) == 45
@@ -41,7 +41,7 @@ test "the napkin compares any two tests" {
 
 test "an end's last pair is sure, and sure pairs still have to be named" {
   set_time_limit(120s)
-  tab = open_dish_4242(portion: "practice")
+  tab = open_page("/?dish=4242&portion=practice")
   for joins in ["", "1-3", "1-4", "2-5"] {
     diner.join(tab, joins)
     expect diner.advice(tab).contains("will make 2 loops") == (joins == "1-4")
@@ -62,7 +62,7 @@ test "an end's last pair is sure, and sure pairs still have to be named" {
 
 test "a loop for every noodle makes each sure, and reading the napkin isn't a hint" {
   set_time_limit(120s)
-  tab = open_dish_4242()
+  tab = open_page("/?dish=4242")
   diner.ask(tab, diner.noodles_of_dish_4242)
   expect charted(tab, "sure") == diner.noodles_of_dish_4242 and open_count(tab) == 0
   expect press_pair(tab, "3-7")
@@ -74,7 +74,7 @@ test "a loop for every noodle makes each sure, and reading the napkin isn't a hi
 
 test "the arrows move about the chart and stop at its edges, and Tab leaves it" {
   set_time_limit(120s)
-  tab = open_dish_4242()
+  tab = open_page("/?dish=4242")
   diner.ask(tab, "")
   tab.focus("Hint")
   moves = [
@@ -97,7 +97,7 @@ test "the arrows move about the chart and stop at its edges, and Tab leaves it" 
 
 test "a square's tooltip names its pair, and doesn't block the square below" {
   set_time_limit(120s)
-  tab = open_dish_4242()
+  tab = open_page("/?dish=4242")
   tab.resize(1280, 800)
   tab.hover(square("4-11"))
   test_tabs.wait(1s)

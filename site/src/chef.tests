@@ -1,5 +1,5 @@
-import test_tabs { BrowserTab, css, open_tab, wait }
-import ./diner { advice, noodles_of_dish_7, open_dish_7 }
+import test_tabs { BrowserTab, css, wait }
+import ./diner { advice, noodles_of_dish_7, open_page }
 
 with test_tabs
 
@@ -9,7 +9,7 @@ fn possible(tab: BrowserTab) -> Text {
 }
 
 test "the count of possible dishes falls with each test, and with a wrong naming that fits" {
-  tab = open_dish_7()
+  tab = open_page("/?dish=7")
   expect possible(tab) == "2,027,025 dishes are possible"
   diner.ask(tab, "")
   expect possible(tab) == "645,120 dishes are possible"
@@ -22,7 +22,7 @@ test "the count of possible dishes falls with each test, and with a wrong naming
 
 test "a dish of ten ends is never given the count for one of sixteen" {
   set_time_limit(120s)
-  tab = open_dish_7()
+  tab = open_page("/?dish=7")
   tab.click("10 ends")
   diner.ask(tab, "")
   tab.click("16 ends")
@@ -52,7 +52,7 @@ fn is_count_true(tab: BrowserTab) -> Bool {
 
 test "at every moment, any count that's shown is the one for the tests in the notebook" {
   set_time_limit(120s)
-  tab = open_dish_7()
+  tab = open_page("/?dish=7")
   always(
     () => is_count_true(tab),
     () => {
@@ -71,7 +71,7 @@ test "at every moment, any count that's shown is the one for the tests in the no
 }
 
 test "a hint needs a test, says only what follows from the tests, and is counted once" {
-  tab = open_dish_7()
+  tab = open_page("/?dish=7")
   expect tab.is_disabled("Hint")
 
   // This is one swap from the noodles, so it makes seven loops, as 56 dishes would. Each of its
@@ -93,8 +93,7 @@ test "a hint needs a test, says only what follows from the tests, and is counted
 }
 
 test "a hint tells what's certain apart from what's only likely" {
-  tab = open_tab("/?dish=7&portion=lunch")
-  tab.set_frame_rate(5)
+  tab = open_page("/?dish=7&portion=lunch")
 
   // The noodles are 1-4 2-9 3-8 5-6 7-10, and the first test swaps 1-4 with 2-9. The second swaps
   // 1-4 with 3-8. Four loops twice also allows 1-2 3-9 4-8, or 1-3 2-8 4-9, in their place.

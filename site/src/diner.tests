@@ -1,5 +1,5 @@
 // What the page tests do and read, in a player's terms.
-import test_tabs { BoundingBox, BrowserTab, TestColor, css, open_blank_tab, open_tab }
+import test_tabs { BoundingBox, BrowserTab, TestColor, css, open_blank_tab }
 import ./art/layout
 import ./art/point { Point }
 
@@ -9,30 +9,30 @@ pub const noodles_of_dish_7 = "1-11 2-4 3-15 5-12 6-8 7-9 10-14 13-16"
 // This has none of dish 7's noodles, and gives the same answers in secret.tests.
 pub const noodles_of_dish_116 = "1-6 2-10 3-7 4-16 5-14 8-11 9-15 12-13"
 
-pub fn open_dish_7() -> BrowserTab {
-  tab = open_tab("/?dish=7")
-
-  // The tests' clock waits for each frame to be painted.
-  tab.set_frame_rate(5)
-  tab
-}
-
 // The napkin's cases play dish 4242, whose noodles are 1-8 2-10 3-5 4-7 6-9 for lunch, and
 // 1-5 2-3 4-6 in practice.
 pub const noodles_of_dish_4242 = "1-13 2-11 3-7 4-15 5-9 6-12 8-14 10-16"
 
-pub fn open_dish_4242(portion: Str = "dinner") -> BrowserTab {
-  tab = open_tab("/?dish=4242&portion={portion}")
-  tab.set_frame_rate(5)
-  tab
-}
+// Where the page keeps its games in the browser's storage.
+pub const save_key = "noodle-loops"
 
-pub fn open_on_screen(address: Str, width: Int, height: Int, has_touch: Bool) -> BrowserTab {
-  tab = open_blank_tab()
+// Opens the page in a new tab, which finds `saved` in its storage. A screen is a width and a
+// height. The tests' clock waits for each frame to be painted, so a low frame rate keeps them
+// quick.
+pub fn open_page(
+  address: Str,
+  screen: (Int, Int)? = none,
+  has_touch: Bool = false,
+  browser: Str = "tab",
+  saved: Str? = none,
+  frame_rate: Int = 5,
+) -> BrowserTab {
+  tab = open_blank_tab(browser: browser)
   if has_touch { tab.add_touch_screen() }
-  tab.resize(width, height)
+  if screen is some((width, height)) { tab.resize(width, height) }
+  if saved is not none { tab.store(:local, save_key, saved) }
   tab.visit(address)
-  tab.set_frame_rate(5)
+  tab.set_frame_rate(frame_rate)
   tab
 }
 
@@ -83,12 +83,9 @@ pub fn name(tab: BrowserTab, pairs: Str) {
 // Another tab takes these steps while this one is frozen, so this one never hears of them. Whatever
 // it does next, it does at the same time as the other, for all it knows.
 pub fn miss(tab: BrowserTab, steps: fn(BrowserTab)) {
-  other = open_blank_tab(browser: "other")
-  other.store(:local, "noodle-loops", tab.stored(:local, "noodle-loops"))
-  other.visit("/")
-  other.set_frame_rate(5)
+  other = open_page("/", browser: "other", saved: tab.stored(:local, save_key))
   steps(other)
-  tab.store(:local, "noodle-loops", other.stored(:local, "noodle-loops"), is_heard: false)
+  tab.store(:local, save_key, other.stored(:local, save_key), is_heard: false)
   other.close()
 }
 

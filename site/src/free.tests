@@ -1,6 +1,6 @@
 // Tests whose count was foretold, and par.
-import test_tabs { css, open_blank_tab }
-import ./diner { advice, headline, noodles_of_dish_4242, open_dish_4242, split_a_loop, turns }
+import test_tabs { css }
+import ./diner { advice, headline, noodles_of_dish_4242, open_page, split_a_loop, turns }
 
 with test_tabs
 
@@ -9,7 +9,7 @@ const two_loops_foretold =
 
 test "a foretold test takes no turn, in the notebook, the best result or the challenge" {
   set_time_limit(120s)
-  tab = open_dish_4242()
+  tab = open_page("/?dish=4242")
   split_a_loop(tab)
   expect tab.count(css(".forecast")) == 0
   diner.join(tab, "1-6")
@@ -30,7 +30,7 @@ test "a foretold test takes no turn, in the notebook, the best result or the cha
 
 test "a count is foretold beside a hint or a wrong naming, and a free test brings no new hint" {
   set_time_limit(120s)
-  tab = open_dish_4242()
+  tab = open_page("/?dish=4242")
   split_a_loop(tab)
   diner.name(tab, "1-6")
   expect headline(tab).starts_with("No.") and tab.texts(css(".forecast")) == [two_loops_foretold]
@@ -47,7 +47,7 @@ test "a count is foretold beside a hint or a wrong naming, and a free test bring
 }
 
 test "par shows during play, except in practice" {
-  tab = open_dish_4242()
+  tab = open_page("/?dish=4242")
   expect tab.texts(css(".par")) == ["Par 22"]
   tab.click("10 ends")
   expect tab.texts(css(".par")) == ["Par 8"]
@@ -59,7 +59,7 @@ test "a solved dish is said to be under par, over it or level with it" {
   set_time_limit(120s)
   (taken, said) =
     each((7, "That's 1 under par."), (8, "You matched par."), (9, "That's 1 over par."))
-  tab = open_dish_4242(portion: "lunch")
+  tab = open_page("/?dish=4242&portion=lunch")
   for turn in 1..=taken { diner.name(tab, "1-{turn + 1}") }
   diner.name(tab, "1-8 2-10 3-5 4-7")
   expect headline(tab) == "Bravo! Solved in {taken} turns" and advice(tab).contains(said)
@@ -80,10 +80,7 @@ const old_save = `{"latest":"dinner","meals":{"dinner":{"dish":{"portion":"dinne
 
 test "a game from before there were free tests has its napkin filled, and keeps its turns and best" {
   set_time_limit(120s)
-  tab = open_blank_tab()
-  tab.store(:local, "noodle-loops", old_save.replace(`_turns":{}`, `_turns":{"dinner":2}`))
-  tab.visit("/")
-  tab.set_frame_rate(5)
+  tab = open_page("/", saved: old_save.replace(`_turns":{}`, `_turns":{"dinner":2}`))
   expect turns(tab) == "3 turns" and tab.count(css(".entry")) == 3 and tab.count(css(".free")) == 0
   expect diner.charted(tab, "ruled out") == "1-6 1-9 6-13 9-13"
   tab.click("Ask the fork")

@@ -1,11 +1,11 @@
-import test_tabs { css, open_blank_tab, open_tab, wait }
-import ./diner { join, joins, paint_at }
+import test_tabs { css, wait }
+import ./diner { join, joins, open_page, paint_at }
 import ./rules/samples { paired }
 
 with test_tabs
 
 test "two presses join two ends, and a second press on one end puts it down" {
-  tab = open_tab("/")
+  tab = open_page("/")
   join(tab, "3-3 12-5")
   expect joins(tab) == "5-12"
   tab.click("End 1")
@@ -16,7 +16,7 @@ test "two presses join two ends, and a second press on one end puts it down" {
 }
 
 test "the keyboard joins ends too, even straight after a drag" {
-  tab = open_tab("/")
+  tab = open_page("/")
   tab.drag("End 2", "End 9")
   tab.press_in("End 1", "enter")
   tab.press_in("End 16", "space")
@@ -24,16 +24,14 @@ test "the keyboard joins ends too, even straight after a drag" {
 }
 
 test "a drag joins two ends, and leaves nothing in the hand" {
-  tab = open_tab("/")
+  tab = open_page("/")
   tab.click("End 7")
   tab.drag("End 2", "End 9")
   expect joins(tab) == "2-9" and tab.count(css("[aria-pressed=true].noodle-end")) == 0
 }
 
 test "an end that's dropped on the sauce, or whose drag is interrupted, goes back" {
-  tab = open_blank_tab()
-  tab.add_touch_screen()
-  tab.visit("/")
+  tab = open_page("/", has_touch: true)
   join(tab, "1-2")
   tab.drag("End 1", css("canvas"))
   tab.finger_down("End 1", 20.0, 20.0)
@@ -50,7 +48,7 @@ test "an end that's dropped on the sauce, or whose drag is interrupted, goes bac
 }
 
 test "the rest can be joined at once, swapped two at a time, and loosened" {
-  tab = open_tab("/")
+  tab = open_page("/")
   join(tab, "2-15")
   tab.click("Join the rest")
   expect joins(tab) == "1-3 2-15 4-5 6-7 8-9 10-11 12-13 14-16"
@@ -61,7 +59,7 @@ test "the rest can be joined at once, swapped two at a time, and loosened" {
 }
 
 test "a join is drawn over the sauce, until it's loosened" {
-  tab = open_tab("/")
+  tab = open_page("/", frame_rate: 60)
   pinch = layout.on_join(2, 7, 16, 0.5)
   join(tab, "3-8")
   wait(1s)
@@ -72,7 +70,7 @@ test "a join is drawn over the sauce, until it's loosened" {
 }
 
 test "each join is painted in a color of its own, which both of its tags wear" {
-  tab = diner.open_dish_7()
+  tab = open_page("/?dish=7")
   knotted = "1-13 2-10 3-12 4-11 5-14 6-9 7-8 15-16"
   join(tab, knotted)
   wait(2s)
@@ -87,7 +85,7 @@ test "each join is painted in a color of its own, which both of its tags wear" {
 }
 
 test "a drag lights the end that it's over, and Escape abandons it" {
-  tab = diner.open_dish_7()
+  tab = open_page("/?dish=7")
   beside_the_number = layout.tag_at(7, 16) + Point { x: -24.0 }
   tab.hover("End 1")
   tab.pointer_down()

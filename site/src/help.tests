@@ -1,10 +1,10 @@
 import test_tabs { css, role }
-import ./diner { headline, joins, open_dish_7 }
+import ./diner { headline, joins, open_page }
 
 with test_tabs
 
 test "each key does what the help says" {
-  tab = open_dish_7()
+  tab = open_page("/?dish=7")
   for key in ["f", "n", "h"] { tab.press(key) }
   expect headline(tab) == "Which ends share a noodle?"
   tab.press("j")
@@ -21,14 +21,14 @@ test "each key does what the help says" {
 }
 
 test "no key changes a dish that's been solved" {
-  tab = open_dish_7()
+  tab = open_page("/?dish=7")
   diner.name(tab, diner.noodles_of_dish_7)
   for key in ["f", "ctrl+z", "j", "n", "h", "escape"] { tab.press(key) }
   expect headline(tab) == "Bravo! Solved in 0 turns" and tab.count(css(".entry")) == 0
 }
 
 test "the help keeps keys from the game, and leads to a practice dish" {
-  tab = open_dish_7()
+  tab = open_page("/?dish=7")
   tab.click("How does it work?")
   expect tab.has_text(role(:dialog), "The napkin isn't a hint")
   expect tab.has_text(role(:dialog), "“Put away” takes a test off the list")

@@ -1,13 +1,13 @@
-import test_tabs { css, open_tab, wait }
+import test_tabs { css, wait }
 import ./art/point { along_points }
 import ./art/tangle
-import ./diner { advice, headline, joins, noodles_of_dish_7, open_dish_7, paint_at, picture }
+import ./diner { advice, headline, joins, noodles_of_dish_7, open_page, paint_at, picture }
 import ./rules/samples { paired }
 
 with test_tabs
 
 test "a reload keeps the dish, its tests, the joins and the pins" {
-  tab = open_dish_7()
+  tab = open_page("/?dish=7")
   diner.ask(tab, "")
   diner.join(tab, "5-12")
   tab.click("Pin 5–12")
@@ -20,7 +20,7 @@ test "a reload keeps the dish, its tests, the joins and the pins" {
 }
 
 test "each portion keeps its own meal, and an end in the hand isn't carried over" {
-  tab = open_dish_7()
+  tab = open_page("/?dish=7")
   diner.ask(tab, "")
   tab.click("End 16")
   tab.click("10 ends")
@@ -34,7 +34,7 @@ test "each portion keeps its own meal, and an end in the hand isn't carried over
 }
 
 test "a new dish asks before it throws tests away" {
-  tab = open_dish_7()
+  tab = open_page("/?dish=7")
   diner.ask(tab, "")
   tab.click("New dish")
   tab.click("Keep it")
@@ -47,7 +47,7 @@ test "a new dish asks before it throws tests away" {
 }
 
 test "a link takes up its own dish again, asks before it replaces another, and may be nonsense" {
-  tab = open_dish_7()
+  tab = open_page("/?dish=7")
   diner.ask(tab, "")
   tab.visit("/?dish=7")
   expect tab.count(css(".entry")) == 1 and not tab.is_visible("Keep it")
@@ -59,7 +59,7 @@ test "a link takes up its own dish again, asks before it replaces another, and m
 
 test "a link to another portion shows the meal that it asks to throw away" {
   set_time_limit(120s)
-  tab = open_dish_7()
+  tab = open_page("/?dish=7")
   diner.ask(tab, "")
   tab.click("10 ends")
   tab.visit("/?dish=8&portion=dinner")
@@ -69,8 +69,8 @@ test "a link to another portion shows the meal that it asks to throw away" {
 
 test "two tabs take turns at the same dish, and neither loses the other's test" {
   set_time_limit(120s)
-  first = open_dish_7()
-  second = open_tab("/")
+  first = open_page("/?dish=7")
+  second = open_page("/")
   diner.ask(first, "")
   second.click("End 1")
   diner.ask(first, "5-12")
@@ -80,7 +80,7 @@ test "two tabs take turns at the same dish, and neither loses the other's test" 
 
 test "the best result is remembered from one dish to the next" {
   set_time_limit(120s)
-  tab = open_dish_7()
+  tab = open_page("/?dish=7")
   diner.ask(tab, "")
   diner.name(tab, noodles_of_dish_7)
   tab.click("Another dish")
@@ -99,7 +99,7 @@ test "the best result is remembered from one dish to the next" {
 
 test "a dish that was solved with a hint, and is ordered again, sets no best result" {
   set_time_limit(120s)
-  tab = open_dish_7()
+  tab = open_page("/?dish=7")
   diner.ask(tab, noodles_of_dish_7)
   tab.click("Hint")
   tab.click("Name the noodles")
@@ -114,10 +114,10 @@ test "a dish that was solved with a hint, and is ordered again, sets no best res
 }
 
 test "saved text that can't be read gives way to a fresh dish" {
-  tab = open_dish_7()
+  tab = open_page("/?dish=7")
   diner.ask(tab, "")
-  saved = tab.stored(:local, "noodle-loops") else panic("nothing was saved")
-  tab.store(:local, "noodle-loops", saved.replace(`"loops":1`, `"loops":5`), is_heard: false)
+  saved = tab.stored(:local, diner.save_key) else panic("nothing was saved")
+  tab.store(:local, diner.save_key, saved.replace(`"loops":1`, `"loops":5`), is_heard: false)
   tab.reload()
   expect headline(tab) == "Which ends share a noodle?" and tab.count(css(".noodle-end")) == 16
 }
@@ -126,18 +126,18 @@ const lost_save = "Your saved games couldn't be read, so this is a fresh start."
 const broken_link = "That link doesn't name a dish, so this one isn't the one that was shared."
 
 test "the player is told, once, when what they had saved is set aside" {
-  tab = open_dish_7()
+  tab = open_page("/?dish=7")
   expect not tab.is_visible(lost_save)
-  tab.store(:local, "noodle-loops", `{"latest":"din`, is_heard: false)
+  tab.store(:local, diner.save_key, `{"latest":"din`, is_heard: false)
   tab.reload()
   expect tab.is_visible(lost_save)
-  expect tab.stored(:local, "noodle-loops.unread") == `{"latest":"din`
+  expect tab.stored(:local, "{diner.save_key}.unread") == `{"latest":"din`
   tab.reload()
   expect not tab.is_visible(lost_save)
 }
 
 test "a link that was pasted with a full stop isn't taken for the challenge" {
-  expect open_tab("/?dish=7&portion=dinner.").is_visible(broken_link)
+  expect open_page("/?dish=7&portion=dinner.").is_visible(broken_link)
 }
 
 test "a link either serves the dish that it names, or says that it can't" {
@@ -151,7 +151,7 @@ test "a link either serves the dish that it names, or says that it can't" {
     "dish=1000000007&portion=lunch",
     "portion=lunch",
   )
-  tab = open_tab("/?{query}")
+  tab = open_page("/?{query}")
   is_warned = tab.is_visible(broken_link)
   tab.click("Share this dish")
   expect is_warned != (tab.copied()?.ends_with("/?dish=7&portion=lunch") == true)
@@ -160,7 +160,7 @@ test "a link either serves the dish that it names, or says that it can't" {
 }
 
 test "a practice dish shows its noodles, and the fork pulls its loops apart" {
-  tab = open_tab("/?dish=7&portion=practice")
+  tab = open_page("/?dish=7&portion=practice", frame_rate: 60)
   wait(200ms)
   for noodle in paired("1-6 2-5 3-4").pairs() {
     expect paint_at(tab, along_points(tangle.route(noodle, 6), 0.5)) != :sauce
@@ -172,7 +172,7 @@ test "a practice dish shows its noodles, and the fork pulls its loops apart" {
 }
 
 test "dishes whose noodles are hidden look alike" {
-  tab = open_dish_7()
+  tab = open_page("/?dish=7")
   spots =
     paired(noodles_of_dish_7).pairs().map(noodle => along_points(tangle.route(noodle, 16), 0.5))
   wait(1s)
@@ -183,7 +183,7 @@ test "dishes whose noodles are hidden look alike" {
 }
 
 test "a friend who follows the challenge gets the same noodles, and none of the tests" {
-  tab = open_tab("/?dish=7&portion=practice")
+  tab = open_page("/?dish=7&portion=practice")
   diner.ask(tab, "")
   tab.click("Hint")
   diner.name(tab, "1-6 2-5")
@@ -193,14 +193,14 @@ test "a friend who follows the challenge gets the same noodles, and none of the 
     "I named these 3 noodles in 1 turn, with 1 hint. Can you beat that? http"
   )
 
-  friend = open_tab("/{copied.cut_last('/').1 else ""}", browser: "friend")
+  friend = open_page("/{copied.cut_last('/').1 else ""}", browser: "friend")
   expect friend.count(css(".entry")) == 0
   diner.name(friend, "1-6 2-5")
   expect headline(friend) == "Bravo! Solved in 0 turns"
 }
 
 test "a challenge boasts only of a dish that's solved, and owns up only to hints that were taken" {
-  tab = open_dish_7()
+  tab = open_page("/?dish=7")
   diner.ask(tab, noodles_of_dish_7)
   tab.click("Share this dish")
   expect tab.copied()?.starts_with("Can you work out these 8 noodles? http") == true
@@ -212,7 +212,7 @@ test "a challenge boasts only of a dish that's solved, and owns up only to hints
 }
 
 test "each new dish is another one" {
-  tab = open_dish_7()
+  tab = open_page("/?dish=7")
   var links = Set<Text>()
   for _ in 0..4 {
     tab.click("Share this dish")

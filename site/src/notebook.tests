@@ -1,6 +1,6 @@
 // Putting tests away, and bringing them back.
-import test_tabs { BrowserTab, css, open_blank_tab, wait }
-import ./diner { advice, charted, headline, joins, open_dish_4242, turns }
+import test_tabs { BrowserTab, css, wait }
+import ./diner { advice, charted, headline, joins, open_page, turns }
 
 with test_tabs
 
@@ -8,7 +8,7 @@ const third_joins = "1-8 2-10 3-4 5-6 7-9"
 
 // These make 2, 4 and 3 loops.
 fn after_three_tests() -> BrowserTab {
-  tab = open_dish_4242(portion: "lunch")
+  tab = open_page("/?dish=4242&portion=lunch")
   for pairs in ["1-2 3-4 5-6 7-9", "1-8 3-5", "3-4"] { diner.ask(tab, pairs) }
   tab
 }
@@ -139,15 +139,8 @@ const old_save = `{"latest":"lunch","meals":{"lunch":{"dish":{"portion":"lunch",
   + `"hinted_turns":[],"is_second_helping":false,"pencil":{"marks":[]}}},"fewest_turns":{},`
   + `"tasted":[{"portion":"lunch","number":4242}]}`
 
-fn open_old_save(tab: BrowserTab) {
-  tab.store(:local, "noodle-loops", old_save)
-  tab.visit("/")
-  tab.set_frame_rate(5)
-}
-
 test "a game from before tests could be put away lists them all" {
-  tab = open_blank_tab()
-  open_old_save(tab)
+  tab = open_page("/", saved: old_save)
   expect listed(tab) == "3 2 1" and away(tab) == "" and turns(tab) == "3 turns"
 }
 
@@ -171,10 +164,7 @@ test "the keyboard puts tests away and brings them back, and keeps its place" {
 
 test "on the smallest phone, a finger puts a test away and brings it back" {
   set_time_limit(120s)
-  tab = open_blank_tab()
-  tab.add_touch_screen()
-  tab.resize(320, 568)
-  open_old_save(tab)
+  tab = open_page("/", screen: (320, 568), has_touch: true, saved: old_save)
   for (label, left) in [("Put away test 2", "3 1"), ("Bring back", "3 2 1")] {
     box = tab.bounding_box(label)
     expect min(box.width, box.height) >= 30.0 and box.x + box.width <= 320.0
@@ -186,7 +176,7 @@ test "on the smallest phone, a finger puts a test away and brings it back" {
 
 test "at any width, the notebook's rows fit with their buttons, and a wrong naming has none" {
   set_time_limit(120s)
-  tab = open_dish_4242()
+  tab = open_page("/?dish=4242")
   for pairs in ["", "13-15", "11-13"] { diner.ask(tab, pairs) }
   tab.click("Name the noodles")
   put_away(tab, [1])

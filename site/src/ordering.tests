@@ -1,6 +1,6 @@
 // A new dish only throws away tests that the player could see when they agreed to it.
-import test_tabs { BrowserTab, css, open_tab }
-import ./diner { miss, open_dish_7 }
+import test_tabs { BrowserTab, css }
+import ./diner { miss, open_page }
 
 with test_tabs
 
@@ -9,8 +9,7 @@ fn notebook(tab: BrowserTab) -> List<Text> { tab.texts(css(".entry")) }
 test "whatever portion is on the table, a link asks over the very tests that it would lose" {
   set_time_limit(120s)
   (portion, label) = each(("lunch", "10 ends"), ("dinner", "16 ends"))
-  tab = open_tab("/?dish=7&portion={portion}")
-  tab.set_frame_rate(5)
+  tab = open_page("/?dish=7&portion={portion}")
   diner.ask(tab, "")
   at_stake = notebook(tab)
   tab.click(each("Practice", "10 ends", "16 ends"))
@@ -23,7 +22,7 @@ test "whatever portion is on the table, a link asks over the very tests that it 
 
 // Another tab changes the dish while this one's question is open, and tests the new one twice.
 fn agree_too_late(other_dish: Int) -> BrowserTab {
-  tab = open_dish_7()
+  tab = open_page("/?dish=7")
   diner.ask(tab, "")
   tab.visit("/?dish=8")
   miss(tab, other => {
@@ -53,9 +52,9 @@ test "a yes doesn't start the linked dish over, if another tab has begun it mean
 
 test "a new dish asks about the tests on the table, even if the browser's storage was cleared" {
   set_time_limit(120s)
-  tab = open_dish_7()
+  tab = open_page("/?dish=7")
   diner.ask(tab, "")
-  tab.store(:local, "noodle-loops", none)
+  tab.store(:local, diner.save_key, none)
   tab.click("New dish")
   expect tab.is_visible("Send it back") and notebook(tab).size == 1
 }

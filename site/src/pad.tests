@@ -1,11 +1,11 @@
 import test_tabs { css, wait }
 import ./art/layout
-import ./diner { headline, join, joins, noodles_of_dish_7, open_dish_7, paint_at, picture }
+import ./diner { headline, join, joins, noodles_of_dish_7, open_page, paint_at, picture }
 
 with test_tabs
 
 test "a pinned join turns green, and stays put until its pin is taken out" {
-  tab = open_dish_7()
+  tab = open_page("/?dish=7")
   join(tab, "3-8 1-2")
   tab.click("Pin 3–8")
   join(tab, "1-8")
@@ -22,7 +22,7 @@ test "a pinned join turns green, and stays put until its pin is taken out" {
 }
 
 test "Undo takes back each change to the joins, but no test" {
-  tab = open_dish_7()
+  tab = open_page("/?dish=7")
   expect tab.is_disabled("Undo")
   diner.ask(tab, "1-9")
   join(tab, "1-2 1-2")
@@ -35,7 +35,7 @@ test "Undo takes back each change to the joins, but no test" {
 }
 
 test "pressing a test puts its joins back, and Undo restores a pin that it took out" {
-  tab = open_dish_7()
+  tab = open_page("/?dish=7")
   diner.ask(tab, "")
   diner.ask(tab, "5-12")
   tab.click("Pin 5–12")
@@ -56,7 +56,7 @@ test "pressing a test puts its joins back, and Undo restores a pin that it took 
 
 test "in practice too, going back to a test says which pin came out, if any did" {
   set_time_limit(120s)
-  tab = diner.open_dish_4242(portion: "practice")
+  tab = open_page("/?dish=4242&portion=practice")
   diner.ask_all_three_ways(tab)
   for label in ["Name the noodles", "Pin 1–4", "Pin 5–6"] { tab.click(label) }
   tab.click(css("li:nth-child(3) .entry"))
@@ -68,7 +68,7 @@ test "in practice too, going back to a test says which pin came out, if any did"
 }
 
 test "once the dish is solved, pressing a test shows its real loops" {
-  tab = open_dish_7()
+  tab = open_page("/?dish=7")
   diner.ask(tab, "1-2 5-12 6-11")
   diner.name(tab, noodles_of_dish_7)
   tab.click(css(".entry"))

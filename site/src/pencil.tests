@@ -1,5 +1,5 @@
 import test_tabs { BrowserTab, css }
-import ./diner { charted, open_dish_4242, press_pair, square, turns }
+import ./diner { charted, open_page, press_pair, square, turns }
 
 with test_tabs
 
@@ -10,7 +10,7 @@ fn marks(tab: BrowserTab) -> (Text, Text) {
 
 test "an open pair goes through no, yes and blank, and a settled one takes no pencil" {
   set_time_limit(120s)
-  tab = open_dish_4242()
+  tab = open_page("/?dish=4242")
   diner.ask(tab, "")
   expect press_pair(tab, "2-9") == "2–9 is open, pencilled no."
     and tab.texts(square("2-9")) == ["no"]
@@ -23,7 +23,7 @@ test "an open pair goes through no, yes and blank, and a settled one takes no pe
 
 test "pencil settles nothing, outlasts a reload, and goes when the napkin settles its pair" {
   set_time_limit(120s)
-  tab = open_dish_4242()
+  tab = open_page("/?dish=4242")
   tab.double_click(square("1-2"))
   for pair in ["3-4", "1-13"] { tab.click(square(pair)) }
   tab.reload()
@@ -42,7 +42,7 @@ test "pencil settles nothing, outlasts a reload, and goes when the napkin settle
 
 test "the pad names every wrong mark, whether a no on a sure pair or a yes on one that's ruled out" {
   set_time_limit(120s)
-  tab = open_dish_4242(portion: "practice")
+  tab = open_page("/?dish=4242&portion=practice")
   for pair in ["4-6", "3-4", "1-5"] { tab.click(square(pair)) }
   for pair in ["2-3", "2-6"] { tab.double_click(square(pair)) }
   diner.ask(tab, "1-5")
@@ -51,7 +51,7 @@ test "the pad names every wrong mark, whether a no on a sure pair or a yes on on
 
 test "Undo leaves pencil alone, and each portion has its own" {
   set_time_limit(120s)
-  tab = open_dish_4242()
+  tab = open_page("/?dish=4242")
   diner.join(tab, "1-9")
   tab.click(square("3-4"))
   tab.click("Undo")

@@ -1,8 +1,8 @@
 // These read back the numbers that are painted on the canvas, which takes hundreds of pixels each.
-import test_tabs { BrowserTab, css, open_tab, wait }
+import test_tabs { BrowserTab, css, wait }
 import ./art/layout
 import ./art/point { Point }
-import ./diner { headline, noodles_of_dish_7, open_dish_7 }
+import ./diner { headline, noodles_of_dish_7, open_page }
 import ./figures { number_at }
 
 with test_tabs
@@ -21,7 +21,7 @@ fn button_at(tab: BrowserTab, number: Int) -> Point {
 test "each tag on the plate has the number of the end that a press on it picks up" {
   set_time_limit(120s)
   (portion, end_count) = each(("dinner", 16), ("practice", 6))
-  tab = open_tab("/?dish=7&portion={portion}")
+  tab = open_page("/?dish=7&portion={portion}", frame_rate: 60)
   wait(200ms)
   numbers = List.filled_by(end_count, end => end + 1)
   expect numbers.map(it => number_at(tab, button_at(tab, it), tag_font))
@@ -36,7 +36,7 @@ fn painted_count(tab: BrowserTab) -> Text {
 
 test "the fork paints each count from 1 to 8, and an earlier test's own when it's asked again" {
   set_time_limit(120s)
-  tab = open_dish_7()
+  tab = open_page("/?dish=7")
 
   // Each of these closes one more noodle into a loop by itself.
   for i, noodle in ["", "1-11", "2-4", "3-15", "5-12", "6-8", "7-9", "10-14"] {
@@ -57,7 +57,7 @@ fn on_hook(tab: BrowserTab, hook: Int) -> Text {
 
 test "each noodle on the rack is tagged with its own two ends" {
   set_time_limit(120s)
-  tab = open_dish_7()
+  tab = open_page("/?dish=7")
   diner.name(tab, noodles_of_dish_7)
   wait(14s)
   expect List.filled_by(8, hook => on_hook(tab, hook)).join(" ") == noodles_of_dish_7
@@ -65,9 +65,7 @@ test "each noodle on the rack is tagged with its own two ends" {
 
 test "the ends keep their numbers on the plate while it draws back" {
   set_time_limit(120s)
-  tab = open_tab("/?dish=7&portion=practice")
-  tab.resize(1920, 1200)
-  tab.set_frame_rate(5)
+  tab = open_page("/?dish=7&portion=practice", screen: (1920, 1200))
   diner.name(tab, "1-6 2-5")
 
   // The plate has got to the back of the table, and the fork has taken 1–6.
@@ -92,7 +90,7 @@ fn round_ring(tab: BrowserTab, middle: Point, radius: F64, end_count: Int) -> Te
 
 test "the slate's rings are tagged with the ends of their loops, in order" {
   set_time_limit(120s)
-  tab = open_dish_7()
+  tab = open_page("/?dish=7")
   diner.ask(tab, "5-12 2-4 6-11")
   diner.name(tab, "1-16 2-3 4-5 6-7 8-9 10-11 12-13 14-15")
   wait(3s)

@@ -1,12 +1,12 @@
 import test_tabs { css, wait }
 import ./art/layout
 import ./art/point { Point }
-import ./diner { advice, headline, noodles_of_dish_7, open_dish_7, paint_at }
+import ./diner { advice, headline, noodles_of_dish_7, open_page, paint_at }
 
 with test_tabs
 
 test "the fork can't be asked while any end is loose" {
-  tab = open_dish_7()
+  tab = open_page("/?dish=7")
   diner.join(tab, "1-2 3-4 5-6 7-8 9-10 11-12 13-14")
   expect tab.is_disabled("Ask the fork")
   diner.join(tab, "15-16")
@@ -14,7 +14,7 @@ test "the fork can't be asked while any end is loose" {
 }
 
 test "each answer is written down with its joins, the latest on top" {
-  tab = open_dish_7()
+  tab = open_page("/?dish=7")
   diner.ask(tab, "")
   expect headline(tab) == "1 loop in test 1"
   diner.ask(tab, "5-12 2-4")
@@ -26,7 +26,7 @@ test "each answer is written down with its joins, the latest on top" {
 }
 
 test "asking the same thing twice is free" {
-  tab = open_dish_7()
+  tab = open_page("/?dish=7")
   diner.ask(tab, "")
   diner.ask(tab, "5-12")
   diner.ask(tab, "5-6")
@@ -35,13 +35,13 @@ test "asking the same thing twice is free" {
 }
 
 test "the right joins make a loop for each noodle" {
-  tab = open_dish_7()
+  tab = open_page("/?dish=7")
   diner.ask(tab, noodles_of_dish_7)
   expect headline(tab) == "8 loops in test 1" and advice(tab).contains("Name them")
 }
 
 test "the fork shows its count over the sauce, and then leaves it as it was" {
-  tab = open_dish_7()
+  tab = open_page("/?dish=7")
   spot = layout.center + Point { x: -130.0 }
   diner.ask(tab, "")
   wait(1s)
@@ -51,7 +51,7 @@ test "the fork shows its count over the sauce, and then leaves it as it was" {
 }
 
 test "a change of two joins is explained as a twist, a split or a merge" {
-  tab = open_dish_7()
+  tab = open_page("/?dish=7")
   diner.ask(tab, "")
   diner.ask(tab, "5-11")
   expect advice(tab)
@@ -67,7 +67,7 @@ test "a change of two joins is explained as a twist, a split or a merge" {
 }
 
 test "the fork draws a ring for each loop that it counted" {
-  tab = open_dish_7()
+  tab = open_page("/?dish=7")
   diner.ask(tab, "5-12 2-4 6-11 1-3")
   wait(1400ms)
 

@@ -1,7 +1,7 @@
 import test_tabs { css, wait }
 import ./art/layout
 import ./art/point { Point }
-import ./diner { advice, headline, noodles_of_dish_7, open_dish_7, paint_at, picture }
+import ./diner { advice, headline, noodles_of_dish_7, open_page, paint_at, picture }
 
 with test_tabs
 
@@ -9,7 +9,7 @@ with test_tabs
 const near_miss = "1-16 2-3 4-5 6-7 8-9 10-11 12-13 14-15"
 
 test "a wrong naming is answered with the test that it contradicts" {
-  tab = open_dish_7()
+  tab = open_page("/?dish=7")
   diner.ask(tab, "")
   diner.ask(tab, "5-12 2-4")
   diner.ask(tab, "1-2")
@@ -23,7 +23,7 @@ test "a wrong naming is answered with the test that it contradicts" {
 }
 
 test "the slate draws the named pairs as noodles, and the test's pairs as joins" {
-  tab = open_dish_7()
+  tab = open_page("/?dish=7")
   diner.ask(tab, "5-12 2-4 6-11")
   diner.name(tab, near_miss)
   wait(3s)
@@ -37,7 +37,7 @@ test "the slate draws the named pairs as noodles, and the test's pairs as joins"
 }
 
 test "the slate is put away by its button, by Escape, or by a change to the joins" {
-  tab = open_dish_7()
+  tab = open_page("/?dish=7")
   diner.ask(tab, "")
   diner.name(tab, "")
   expect picture(tab).starts_with("A slate with 8 loops") and not tab.is_visible("End 1")
@@ -53,7 +53,7 @@ test "the slate is put away by its button, by Escape, or by a change to the join
 }
 
 test "a wrong naming that fits every test is told so, and gives nothing more away" {
-  tab = open_dish_7()
+  tab = open_page("/?dish=7")
   diner.name(tab, "")
   expect advice(tab).contains("no tests to go on")
   diner.ask(tab, "")
@@ -65,7 +65,7 @@ test "a wrong naming that fits every test is told so, and gives nothing more awa
 
 test "a free test can rule out a naming, which is listed once, and is free to repeat" {
   set_time_limit(120s)
-  tab = diner.open_dish_4242(portion: "practice")
+  tab = open_page("/?dish=4242&portion=practice")
   diner.ask_all_three_ways(tab)
   for is_repeat in [false, true] {
     tab.click("Name the noodles")
@@ -77,7 +77,7 @@ test "a free test can rule out a naming, which is listed once, and is free to re
 }
 
 test "wrong namings that fit every test are listed too, the latest first, and are free to repeat" {
-  tab = diner.open_dish_4242(portion: "practice")
+  tab = open_page("/?dish=4242&portion=practice")
   for (joins, is_repeat) in [("", false), ("1-3", false), ("1-2", true)] {
     diner.name(tab, joins)
     expect advice(tab).contains("it's free") == is_repeat
@@ -87,14 +87,14 @@ test "wrong namings that fit every test are listed too, the latest first, and ar
 }
 
 test "the right naming solves the dish, and takes no turn" {
-  tab = open_dish_7()
+  tab = open_page("/?dish=7")
   diner.ask(tab, "")
   diner.name(tab, noodles_of_dish_7)
   expect headline(tab) == "Bravo! Solved in 1 turn" and not tab.is_visible("End 1")
 }
 
 test "the fork lifts the noodles one at a time, until all eight hang on the rack" {
-  tab = open_dish_7()
+  tab = open_page("/?dish=7")
   diner.name(tab, noodles_of_dish_7)
   expect picture(tab) == "The noodles hang on a rack: 1–11, 2–4, 3–15, 5–12, 6–8, 7–9, 10–14, 13–16"
   hooks = List.filled_by(8, i => Point { x: 80.0 + 120.0 * F64(i), y: 46.0 })

@@ -1,6 +1,6 @@
 // What a reload keeps, and what tabs that share a meal do to each other.
-import test_tabs { BrowserTab, css, open_blank_tab, open_tab }
-import ./diner { advice, headline, joins, miss, noodles_of_dish_7, open_dish_7 }
+import test_tabs { BrowserTab, css }
+import ./diner { advice, headline, joins, miss, noodles_of_dish_7, open_page }
 
 with test_tabs
 
@@ -31,7 +31,7 @@ fn check_saved(tab: BrowserTab, move: fn()) {
 
 test "each kind of move is saved as it's made" {
   set_time_limit(120s)
-  tab = open_dish_7()
+  tab = open_page("/?dish=7")
   check_saved(tab, () => diner.join(tab, "1-9"))
   check_saved(tab, () => tab.click("Pin 1–9"))
   check_saved(tab, () => tab.click(diner.square("3-9")))
@@ -51,7 +51,7 @@ fn challenge(tab: BrowserTab) -> Text {
 }
 
 test "the first dish is still there after it's been shared and the page reloaded" {
-  tab = open_tab("/")
+  tab = open_page("/")
   sent = challenge(tab)
   tab.reload()
   expect challenge(tab) == sent
@@ -62,10 +62,8 @@ type Arrival = first_visit | unreadable_save | link | new_dish | other_portion
 test "however a dish came to the table, it's kept before any move is made" {
   set_time_limit(120s)
   arrival = each(Arrival.all)
-  tab = open_blank_tab()
-  if arrival == :unreadable_save { tab.store(:local, "noodle-loops", "soup") }
-  tab.visit(if arrival == :link { "/?dish=7" } else { "/" })
-  tab.set_frame_rate(5)
+  saved: Str? = if arrival == :unreadable_save { "soup" } else { none }
+  tab = open_page(if arrival == :link { "/?dish=7" } else { "/" }, saved: saved)
   if arrival == :new_dish { tab.click("New dish") }
   if arrival == :other_portion { tab.click("10 ends") }
 
@@ -77,7 +75,7 @@ test "however a dish came to the table, it's kept before any move is made" {
 }
 
 test "an Undo is saved" {
-  tab = open_dish_7()
+  tab = open_page("/?dish=7")
   diner.join(tab, "1-9 2-3")
   tab.click("Undo")
   tab.reload()
@@ -85,7 +83,7 @@ test "an Undo is saved" {
 }
 
 test "a reload straight after a hint doesn't let the dish set a best result" {
-  tab = open_dish_7()
+  tab = open_page("/?dish=7")
   diner.ask(tab, noodles_of_dish_7)
   tab.click("Hint")
   tab.reload()
@@ -96,7 +94,7 @@ test "a reload straight after a hint doesn't let the dish set a best result" {
 
 test "no move in a tab that missed another's test loses that test" {
   set_time_limit(120s)
-  tab = open_dish_7()
+  tab = open_page("/?dish=7")
   diner.ask(tab, "")
   diner.join(tab, "2-4")
   miss(tab, other => diner.ask(other, "5-12"))
@@ -118,7 +116,7 @@ test "no move in a tab that missed another's test loses that test" {
 
 test "a tab that missed another's putting away loses nothing by bringing tests back" {
   set_time_limit(120s)
-  tab = open_dish_7()
+  tab = open_page("/?dish=7")
   diner.ask(tab, "")
   tab.click("Put away test 1")
   miss(tab, other => {
@@ -135,7 +133,7 @@ test "a tab that missed another's putting away loses nothing by bringing tests b
 
 test "a hint that was taken in another tab still bars a best result" {
   set_time_limit(120s)
-  tab = open_dish_7()
+  tab = open_page("/?dish=7")
   diner.ask(tab, noodles_of_dish_7)
   miss(tab, other => other.click("Hint"))
 
@@ -148,7 +146,7 @@ test "a hint that was taken in another tab still bars a best result" {
 
 test "a tab that missed the change to another dish doesn't bring the old one back" {
   set_time_limit(120s)
-  tab = open_dish_7()
+  tab = open_page("/?dish=7")
   diner.join(tab, noodles_of_dish_7)
   miss(tab, other => other.click("New dish"))
   tab.click("Ask the fork")
@@ -158,7 +156,7 @@ test "a tab that missed the change to another dish doesn't bring the old one bac
 
 test "a tab that missed another's test asks before a new dish, and finds it under its portion" {
   set_time_limit(120s)
-  tab = open_dish_7()
+  tab = open_page("/?dish=7")
   miss(tab, other => diner.ask(other, ""))
   tab.click("New dish")
   tab.click("Keep it")
@@ -174,7 +172,7 @@ test "a tab that missed another's test asks before a new dish, and finds it unde
 
 test "a dish that's sent back is replaced, though another tab moved while the question was open" {
   set_time_limit(120s)
-  tab = open_dish_7()
+  tab = open_page("/?dish=7")
   diner.ask(tab, "")
   tab.click("New dish")
   miss(tab, other => diner.ask(other, "5-12"))
@@ -184,7 +182,7 @@ test "a dish that's sent back is replaced, though another tab moved while the qu
 }
 
 test "the game goes on when the browser can save nothing more, and says so" {
-  tab = open_dish_7()
+  tab = open_page("/?dish=7")
   tab.set_storage_full(true)
   diner.ask(tab, "")
   diner.ask(tab, "5-12")

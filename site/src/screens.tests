@@ -1,6 +1,6 @@
 // The page fits every screen from 320 pixels up, and its warnings and reasons show whole.
 import test_tabs { BoundingBox, BrowserTab, css, role, wait }
-import ./diner { is_inside, open_on_screen }
+import ./diner { is_inside, open_page }
 
 with test_tabs
 
@@ -13,7 +13,7 @@ fn screen_of(width: Int, height: Int) -> BoundingBox {
 test "on a phone, a bad link's warning, the whole menu and the help are on the screen" {
   set_time_limit(120s)
   width = each(320, 344, 360, 375, 390)
-  tab = open_on_screen("/?dish=4242.", width, 640, true)
+  tab = open_page("/?dish=4242.", screen: (width, 640), has_touch: true)
   wait(1s)
   expect not tab.overflows_horizontally(css("html"))
   warning = tab.bounding_box(css(".toast", showing: "That link doesn't name a dish"))
@@ -31,7 +31,7 @@ test "on a phone, a bad link's warning, the whole menu and the help are on the s
 
 test "on a phone, a reason and the question before a new dish are on the screen" {
   set_time_limit(120s)
-  tab = open_on_screen("/?dish=4242", 360, 640, true)
+  tab = open_page("/?dish=4242", screen: (360, 640), has_touch: true)
   diner.split_a_loop(tab)
   for distance in [750.0, -80.0] { tab.scroll_by(css("html"), 0.0, distance) }
   wait(1s)
@@ -52,7 +52,7 @@ const screens = [
 
 // The notebook has each kind of row, and a warning is still up.
 fn open_busy_page(has_touch: Bool) -> BrowserTab {
-  tab = open_on_screen("/?dish=4242", 417, 800, has_touch)
+  tab = open_page("/?dish=4242", screen: (417, 800), has_touch: has_touch)
   tab.set_reduced_motion(true)
   for key in ["j", "f", "n", "escape"] { tab.press(key) }
   diner.ask(tab, "13-15")

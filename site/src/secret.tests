@@ -1,9 +1,9 @@
 // Two dishes that have given the same answers mustn't differ in anything else that a player sees.
-import test_tabs { BrowserTab, TestColor, css, open_tab, wait }
+import test_tabs { BrowserTab, TestColor, css, wait }
 import ./art/layout
 import ./art/point { Point, along_points }
 import ./art/tangle
-import ./diner { advice, headline, noodles_of_dish_116, noodles_of_dish_7 }
+import ./diner { advice, headline, noodles_of_dish_116, noodles_of_dish_7, open_page }
 import ./rules/samples { paired }
 
 with test_tabs
@@ -12,8 +12,7 @@ with test_tabs
 data Twins { tabs: List<BrowserTab>, spots: List<Point> }
 
 fn Twins.new() -> Twins {
-  tabs = [7, 116].map(number => open_tab("/?dish={number}", browser: "dish {number}"))
-  for tab in tabs { tab.set_frame_rate(5) }
+  tabs = [7, 116].map(number => open_page("/?dish={number}", browser: "dish {number}"))
   Twins { tabs, spots: telling_spots() }
 }
 

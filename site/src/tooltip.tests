@@ -1,13 +1,13 @@
 // A tooltip never takes a press from a button beneath it.
 import test_tabs { BoundingBox, BrowserTab, css, role, wait }
-import ./diner { open_on_screen }
+import ./diner { open_page }
 
 with test_tabs
 
 test "a click on a join goes through the tooltip of the join above" {
   set_time_limit(120s)
   (width, height) = each((1280, 800), (1920, 950))
-  tab = open_on_screen("/?dish=4242", width, height, false)
+  tab = open_page("/?dish=4242", screen: (width, height))
   tab.click("Join the rest")
   tab.hover("Pin 3–4")
   wait(1s)
@@ -25,7 +25,7 @@ fn point_at_middle(tab: BrowserTab, box: BoundingBox) {
 
 test "whatever has a tooltip, the pointer reaches what lies beneath it" {
   set_time_limit(120s)
-  tab = open_on_screen("/?dish=4242&portion=practice", 1280, 800, false)
+  tab = open_page("/?dish=4242&portion=practice", screen: (1280, 800))
   tab.click("Join the rest")
   for owner in tab.bounding_boxes(css("[data-tip]")) {
     point_at_middle(tab, owner)
