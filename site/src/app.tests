@@ -1,6 +1,7 @@
 import test_tabs { css, wait }
 import ./art/layout
 import ./art/point { Point }
+import ./canvas { Canvas, paint_at }
 import ./diner { open_page }
 
 with test_tabs
@@ -8,8 +9,7 @@ with test_tabs
 test "the page opens on a plate with a heap of red sauce" {
   tab = open_page("/", frame_rate: 60)
   wait(100ms)
-  box = tab.bounding_box(css("canvas"))
-  sauce = tab.color_at(css("canvas"), box.width * 0.3, box.height * 0.5)
+  sauce = Canvas(tab).color_at(Point { x: 0.3 * layout.width, y: 0.5 * layout.height })
   expect sauce.a == 255 and sauce.r > 2 * sauce.g
 }
 
@@ -42,18 +42,17 @@ test "at 1280 by 800, the whole napkin and the whole plate are in view, and clea
   (portion, pair_count) = each(("practice", 15), ("lunch", 45), ("dinner", 120))
   tab = open_page("/?dish=4242&portion={portion}")
   tab.resize(1280, 800)
-  (canvas, squares) = (tab.bounding_box(css("canvas")), tab.bounding_boxes(css(".square")))
-  for box in squares + [canvas, tab.bounding_box(css(".reason"))] {
+  squares = tab.bounding_boxes(css(".square"))
+  for box in squares + [tab.bounding_box(css("canvas")), tab.bounding_box(css(".reason"))] {
     expect box.x >= 0.0 and box.x + box.width <= tab.bounding_box(css(".pad")).x
     expect box.y >= 0.0 and box.y + box.height <= 800.0
   }
 
-  scale = canvas.width / layout.width
-  middle = Point { x: canvas.x, y: canvas.y } + layout.center * scale
+  canvas = Canvas(tab)
   expect squares.size == pair_count
   for box in squares {
-    nearest_corner = Point { x: box.x + box.width, y: box.y }
-    expect box.width >= 24.0 and (nearest_corner - middle).length() > layout.plate_radius * scale
+    nearest_corner = canvas.point_under(Point { x: box.x + box.width, y: box.y })
+    expect box.width >= 24.0 and (nearest_corner - layout.center).length() > layout.plate_radius
   }
 }
 
@@ -118,5 +117,5 @@ test "with reduced motion, the noodles are on the rack at once" {
   tab.set_reduced_motion(true)
   diner.name(tab, diner.noodles_of_dish_7)
   wait(400ms)
-  expect diner.paint_at(tab, Point { x: 920.0, y: 46.0 }) == :noodle
+  expect paint_at(tab, Point { x: 920.0, y: 46.0 }) == :noodle
 }

@@ -1,7 +1,5 @@
 // What the page tests do and read, in a player's terms.
-import test_tabs { BoundingBox, BrowserTab, TestColor, css, open_blank_tab }
-import ./art/layout
-import ./art/point { Point }
+import test_tabs { BoundingBox, BrowserTab, css, open_blank_tab }
 
 // The tests play dish 7, and their answers are worked out by hand from its noodles.
 pub const noodles_of_dish_7 = "1-11 2-4 3-15 5-12 6-8 7-9 10-14 13-16"
@@ -112,21 +110,4 @@ pub fn square(pair: Str) -> Text { css(".square[aria-label^='{pair.replace("-", 
 pub fn press_pair(tab: BrowserTab, pair: Str) -> Text {
   tab.click(square(pair))
   tab.texts(css(".reason")).join("")
-}
-
-pub type Paint = sauce | cream | noodle | green | other
-
-pub fn color_at(tab: BrowserTab, point: Point) -> TestColor {
-  scale = tab.bounding_box(css("canvas")).width / layout.width
-  tab.color_at(css("canvas"), point.x * scale, point.y * scale)
-}
-
-// What's painted at a point of the picture.
-pub fn paint_at(tab: BrowserTab, point: Point) -> Paint {
-  color = color_at(tab, point)
-  if color.a < 255 { return :other }
-  if color.r > 120 and color.r > 2 * color.g { return :sauce }
-  if color.g > 170 and color.g > color.r + 20 { return :green }
-  if color.r > 230 and color.g > 170 and color.b < 170 { return :noodle }
-  if color.r > 245 and color.g > 225 { :cream } else { :other }
 }

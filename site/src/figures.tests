@@ -1,8 +1,8 @@
 // Reads a number off the canvas's pixels, as a player does. It knows what digits look like, and
 // nothing of the code that paints them.
-import test_tabs { BrowserTab, css }
-import ./art/layout
+import test_tabs { BrowserTab }
 import ./art/point { Point }
+import ./canvas { Canvas }
 
 const digit_width = 9
 const digit_height = 13
@@ -56,11 +56,10 @@ pub fn number_at(tab: BrowserTab, at: Point, font_size: F64) -> Text {
 }
 
 fn scan(tab: BrowserTab, at: Point, font_size: F64) -> Ink {
-  scale = tab.bounding_box(css("canvas")).width / layout.width
+  canvas = Canvas(tab)
   step = font_size / F64(steps_per_em)
   List.filled_by(23, x => List.filled_by(15, y => {
-    spot = (at + Point { x: F64(x - 11), y: F64(y - 7) } * step) * scale
-    color = tab.color_at(css("canvas"), spot.x, spot.y)
+    color = canvas.color_at(at + Point { x: F64(x - 11), y: F64(y - 7) } * step)
     color.r > 150 and color.g > 160 and color.b > 150
   }))
 }

@@ -1,5 +1,6 @@
 import test_tabs { css, wait }
-import ./diner { join, joins, open_page, paint_at }
+import ./canvas { Canvas, paint_at }
+import ./diner { join, joins, open_page }
 import ./rules/samples { paired }
 
 with test_tabs
@@ -76,7 +77,7 @@ test "each join is painted in a color of its own, which both of its tags wear" {
   wait(2s)
   collars = List.filled_by(16, end => {
     outward = Point.polar(layout.tag_radius + 5.0, layout.end_angle(end, 16))
-    diner.color_at(tab, layout.tag_at(end, 16) + outward)
+    Canvas(tab).color_at(layout.tag_at(end, 16) + outward)
   })
 
   for end, color in collars {

@@ -1,7 +1,8 @@
 import test_tabs { css, wait }
 import ./art/point { along_points }
 import ./art/tangle
-import ./diner { advice, headline, joins, noodles_of_dish_7, open_page, paint_at, picture }
+import ./canvas { Canvas, paint_at }
+import ./diner { advice, headline, joins, noodles_of_dish_7, open_page, picture }
 import ./rules/samples { paired }
 
 with test_tabs
@@ -176,10 +177,10 @@ test "dishes whose noodles are hidden look alike" {
   spots =
     paired(noodles_of_dish_7).pairs().map(noodle => along_points(tangle.route(noodle, 16), 0.5))
   wait(1s)
-  over_dish_7 = spots.map(spot => diner.color_at(tab, spot))
+  over_dish_7 = spots.map(spot => Canvas(tab).color_at(spot))
   tab.visit("/?dish=8")
   wait(1s)
-  expect spots.map(spot => diner.color_at(tab, spot)) == over_dish_7
+  expect spots.map(spot => Canvas(tab).color_at(spot)) == over_dish_7
 }
 
 test "a friend who follows the challenge gets the same noodles, and none of the tests" {

@@ -1,6 +1,7 @@
 import test_tabs { css, wait }
 import ./art/layout
-import ./diner { headline, join, joins, noodles_of_dish_7, open_page, paint_at, picture }
+import ./canvas { paint_at }
+import ./diner { headline, join, joins, noodles_of_dish_7, open_page, picture }
 
 with test_tabs
 

@@ -2,6 +2,7 @@
 import test_tabs { BrowserTab, css, wait }
 import ./art/layout
 import ./art/point { Point }
+import ./canvas { Canvas }
 import ./diner { headline, noodles_of_dish_7, open_page }
 import ./figures { number_at }
 
@@ -11,11 +12,8 @@ const tag_font = 38.0
 
 // The middle of the button that a press on this end goes to, in the picture's units.
 fn button_at(tab: BrowserTab, number: Int) -> Point {
-  (canvas, button) = (tab.bounding_box(css("canvas")), tab.bounding_box("End {number}"))
-  Point {
-    x: button.x + button.width / 2.0 - canvas.x,
-    y: button.y + button.height / 2.0 - canvas.y,
-  } * (layout.width / canvas.width)
+  box = tab.bounding_box("End {number}")
+  Canvas(tab).point_under(Point { x: box.x + box.width / 2.0, y: box.y + box.height / 2.0 })
 }
 
 test "each tag on the plate has the number of the end that a press on it picks up" {

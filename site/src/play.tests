@@ -1,7 +1,8 @@
 import test_tabs { css, wait }
 import ./art/layout
 import ./art/point { Point }
-import ./diner { advice, headline, noodles_of_dish_7, open_page, paint_at }
+import ./canvas { paint_at }
+import ./diner { advice, headline, noodles_of_dish_7, open_page }
 
 with test_tabs
 

@@ -1,7 +1,8 @@
 import test_tabs { css, wait }
 import ./art/layout
 import ./art/point { Point }
-import ./diner { advice, headline, noodles_of_dish_7, open_page, paint_at, picture }
+import ./canvas { paint_at }
+import ./diner { advice, headline, noodles_of_dish_7, open_page, picture }
 
 with test_tabs
 

@@ -3,6 +3,7 @@ import test_tabs { BrowserTab, TestColor, css, wait }
 import ./art/layout
 import ./art/point { Point, along_points }
 import ./art/tangle
+import ./canvas { Canvas }
 import ./diner { advice, headline, noodles_of_dish_116, noodles_of_dish_7, open_page }
 import ./rules/samples { paired }
 
@@ -37,8 +38,8 @@ fn Twins.both(self, steps: fn(BrowserTab)) {
 }
 
 fn Twins.colors(self, tab: BrowserTab) -> List<TestColor> {
-  scale = tab.bounding_box(css("canvas")).width / layout.width
-  @spots.map(spot => tab.color_at(css("canvas"), spot.x * scale, spot.y * scale))
+  canvas = Canvas(tab)
+  @spots.map(spot => canvas.color_at(spot))
 }
 
 // Takes the same steps in both, and compares them while the fork or the slate is in view.
