@@ -5,7 +5,9 @@ A page test can't take a 2D canvas away, so this drives the built site over DevT
 """
 import functools, http.server, json, os, shutil, subprocess, sys, tempfile, threading, time
 
+# A script can't import these from site/src/rules/dishes.tests.
 OPENING = "1-9 2-10 3-12 4-11 5-14 6-13 7-8 15-16"
+LUNCH_NOODLES = "1-8 2-10 3-5 4-7 6-9"
 
 # Only a canvas that's on a GPU is reset by a crash. This one is drawn in software, which is slow.
 WITH_GPU = ["--use-angle=swiftshader", "--enable-unsafe-swiftshader", "--ignore-gpu-blocklist"]
@@ -178,7 +180,7 @@ def every_picture(tab, site):
     tab.press("Name the noodles")
     survives_losing_any_canvas(tab, "the slate")
     tab.press("Back to the dish")
-    tab.join("1-8 2-10 3-5 4-7")
+    tab.join(LUNCH_NOODLES)
     tab.press("Name the noodles")
     assert tab.texts(".remark h2") == ["Bravo! Solved in 2 turns"]
     survives_losing_any_canvas(tab, "the rack")

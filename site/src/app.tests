@@ -3,6 +3,7 @@ import ./art/layout
 import ./art/point { Point }
 import ./canvas { Canvas, paint_at }
 import ./diner { open_page }
+import ./rules/dishes { noodles_of_dish_7 }
 
 with test_tabs
 
@@ -115,7 +116,7 @@ test "no run of random clicks, keys and reloads breaks the page" {
 test "with reduced motion, the noodles are on the rack at once" {
   tab = open_page("/?dish=7")
   tab.set_reduced_motion(true)
-  diner.name(tab, diner.noodles_of_dish_7)
+  diner.name(tab, noodles_of_dish_7)
   wait(400ms)
   expect paint_at(tab, Point { x: 920.0, y: 46.0 }) == :noodle
 }

@@ -1,11 +1,9 @@
 // The page says what a hint costs, before it's taken and after.
 import test_tabs { BrowserTab, css, role }
 import ./diner { advice, headline, open_page }
+import ./rules/dishes { first_test, noodles_of_lunch_4242, noodles_of_practice_4242 }
 
 with test_tabs
-
-const lunch_test = "1-2 3-4 5-6 7-9"
-const lunch_noodles = "1-8 2-10 3-5 4-7"
 
 fn is_warned(tab: BrowserTab) -> Bool {
   tab.has_text(css(".chef"), "A hint costs this dish its best result.")
@@ -20,12 +18,12 @@ fn has_best(tab: BrowserTab) -> Bool { advice(tab).contains("Your best without h
 test "a hint's cost is told by its button, in the help, and when the dish is solved" {
   set_time_limit(120s)
   tab = open_page("/?dish=4242&portion=lunch")
-  diner.ask(tab, lunch_test)
+  diner.ask(tab, first_test)
   expect headline(tab) == "2 loops in test 1" and is_warned(tab)
   tab.press("h")
   expect headline(tab) == "The chef studies your tests" and not tab.is_visible(role(:dialog))
   expect not is_warned(tab)
-  diner.name(tab, lunch_noodles)
+  diner.name(tab, noodles_of_lunch_4242)
   for is_reloaded in [false, true] {
     if is_reloaded { tab.reload() }
     expect headline(tab) == "Bravo! Solved in 1 turn" and blames_hint(tab) and not has_best(tab)
@@ -38,13 +36,13 @@ test "a hint's cost is told by its button, in the help, and when the dish is sol
 test "nothing is said of a hint that wasn't taken, or that would cost nothing" {
   set_time_limit(120s)
   tab = open_page("/?dish=4242&portion=lunch")
-  diner.ask(tab, lunch_test)
-  diner.name(tab, lunch_noodles)
+  diner.ask(tab, first_test)
+  diner.name(tab, noodles_of_lunch_4242)
   expect advice(tab).contains("Your best without hints is 1 turn.") and not blames_hint(tab)
   tab.click("Another dish")
   expect is_warned(tab)
   tab.visit("/?dish=4242&portion=lunch")
-  diner.ask(tab, lunch_test)
+  diner.ask(tab, first_test)
   expect tab.is_enabled("Hint") and not is_warned(tab)
   tab.click("Practice")
   diner.ask(tab, "")
@@ -69,7 +67,7 @@ fn play_dish(portion: Str, is_second_helping: Bool, takes_hint: Bool) -> Outcome
   was_warned = is_warned(tab)
   if takes_hint { tab.click("Hint") }
   expect is_warned(tab) == (was_warned and not takes_hint)
-  diner.name(tab, if portion == "lunch" { lunch_noodles } else { "1-5 2-3" })
+  diner.name(tab, if portion == "lunch" { noodles_of_lunch_4242 } else { noodles_of_practice_4242 })
   expect headline(tab) == "Bravo! Solved in 1 turn"
   outcome = Outcome { was_warned, is_hint_blamed: blames_hint(tab), has_best: has_best(tab) }
   tab.close()

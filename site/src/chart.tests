@@ -1,5 +1,8 @@
 import test_tabs { BrowserTab, css }
 import ./diner { charted, headline, open_page, press_pair, square, turns }
+import ./rules/dishes {
+  first_test, noodles_of_dish_4242, noodles_of_practice_4242, opening, second_test, third_test,
+}
 
 with test_tabs
 
@@ -8,7 +11,7 @@ fn open_count(tab: BrowserTab) -> Int { charted(tab, "open").words().list().size
 test "a split rules out four pairs, each of which names its two tests" {
   set_time_limit(120s)
   tab = open_page("/?dish=4242")
-  diner.ask(tab, "1-9 2-10 3-12 4-11 5-14 6-13")
+  diner.ask(tab, opening)
   expect headline(tab) == "2 loops in test 1" and open_count(tab) == 120
   diner.ask(tab, "1-13")
   expect charted(tab, "ruled out") == "1-6 1-9 6-13 9-13" and open_count(tab) == 116
@@ -27,10 +30,10 @@ test "a split rules out four pairs, each of which names its two tests" {
 test "the napkin compares any two tests" {
   set_time_limit(120s)
   tab = open_page("/?dish=4242&portion=lunch")
-  diner.ask(tab, "7-9")
-  diner.ask(tab, "1-8 3-5")
+  diner.ask(tab, first_test)
+  diner.ask(tab, second_test)
   expect headline(tab) == "4 loops in test 2" and open_count(tab) == 45
-  diner.ask(tab, "3-4")
+  diner.ask(tab, third_test)
   expect charted(tab, "ruled out") == "1-2 1-10 2-8 3-4 3-6 4-5 5-6 8-10"
   expect open_count(tab) == 37 and turns(tab) == "3 turns"
   expect press_pair(tab, "2-8").contains("Tests 1 and 3 show that joining 1–8 and 2–10 instead")
@@ -55,7 +58,7 @@ test "an end's last pair is sure, and sure pairs still have to be named" {
     .starts_with("5–6 is ruled out. It was joined in test 1, which made just 1 loop.")
   expect press_pair(tab, "2-3") == "2–3 is sure. Every other pair at end 2 is ruled out."
   diner.ask(tab, "1-6 2-3")
-  expect charted(tab, "sure") == "1-5 2-3 4-6" and open_count(tab) == 0
+  expect charted(tab, "sure") == noodles_of_practice_4242 and open_count(tab) == 0
   expect tab.count(css(".square .sure")) == 3 and tab.texts(css(".chip:has(.sure)")) == ["2–3"]
   expect headline(tab) == "2 loops in test 5" and tab.is_enabled("Name the noodles")
 }
@@ -63,8 +66,8 @@ test "an end's last pair is sure, and sure pairs still have to be named" {
 test "a loop for every noodle makes each sure, and reading the napkin isn't a hint" {
   set_time_limit(120s)
   tab = open_page("/?dish=4242")
-  diner.ask(tab, diner.noodles_of_dish_4242)
-  expect charted(tab, "sure") == diner.noodles_of_dish_4242 and open_count(tab) == 0
+  diner.ask(tab, noodles_of_dish_4242)
+  expect charted(tab, "sure") == noodles_of_dish_4242 and open_count(tab) == 0
   expect press_pair(tab, "3-7")
     == "3–7 is sure. It was joined in test 1, which made a loop for every noodle."
   expect press_pair(tab, "3-4") == "3–4 is ruled out. It shares an end with 3–7, which is sure."

@@ -1,5 +1,6 @@
 import test_tabs { BrowserTab, css, wait }
-import ./diner { advice, noodles_of_dish_7, open_page }
+import ./diner { advice, open_page }
+import ./rules/dishes { near_miss, noodles_of_dish_7, noodles_of_lunch_7 }
 
 with test_tabs
 
@@ -13,7 +14,7 @@ test "the count of possible dishes falls with each test, and with a wrong naming
   expect possible(tab) == "2,027,025 dishes are possible"
   diner.ask(tab, "")
   expect possible(tab) == "645,120 dishes are possible"
-  diner.name(tab, "1-16 2-3 4-5 6-7 8-9 10-11 12-13 14-15")
+  diner.name(tab, near_miss)
   expect possible(tab) == "645,119 dishes are possible"
   diner.ask(tab, noodles_of_dish_7)
   expect possible(tab) == "1 dish is possible"
@@ -95,9 +96,9 @@ test "a hint needs a test, says only what follows from the tests, and is counted
 test "a hint tells what's certain apart from what's only likely" {
   tab = open_page("/?dish=7&portion=lunch")
 
-  // The noodles are 1-4 2-9 3-8 5-6 7-10, and the first test swaps 1-4 with 2-9. The second swaps
-  // 1-4 with 3-8. Four loops twice also allows 1-2 3-9 4-8, or 1-3 2-8 4-9, in their place.
-  diner.ask(tab, "1-2 4-9 3-8 5-6 7-10")
+  // The first test swaps the noodle 1-4 with 2-9, and the second swaps it with 3-8. Four loops
+  // twice also allows 1-2 3-9 4-8, or 1-3 2-8 4-9, in their place.
+  diner.ask(tab, "{noodles_of_lunch_7} 1-2")
   diner.ask(tab, "1-4 1-3")
   tab.click("Hint")
   wait(1s)

@@ -1,15 +1,6 @@
 // What the page tests do and read, in a player's terms.
 import test_tabs { BoundingBox, BrowserTab, css, open_blank_tab }
-
-// The tests play dish 7, and their answers are worked out by hand from its noodles.
-pub const noodles_of_dish_7 = "1-11 2-4 3-15 5-12 6-8 7-9 10-14 13-16"
-
-// This has none of dish 7's noodles, and gives the same answers in secret.tests.
-pub const noodles_of_dish_116 = "1-6 2-10 3-7 4-16 5-14 8-11 9-15 12-13"
-
-// The napkin's cases play dish 4242, whose noodles are 1-8 2-10 3-5 4-7 6-9 for lunch, and
-// 1-5 2-3 4-6 in practice.
-pub const noodles_of_dish_4242 = "1-13 2-11 3-7 4-15 5-9 6-12 8-14 10-16"
+import ./rules/dishes { opening }
 
 // Where the page keeps its games in the browser's storage.
 pub const save_key = "noodle-loops"
@@ -44,7 +35,7 @@ pub fn is_inside(box: BoundingBox, frame: BoundingBox) -> Bool {
 
 // On dish 4242, these make 2 loops and then 3.
 pub fn split_a_loop(tab: BrowserTab) {
-  ask(tab, "1-9 2-10 3-12 4-11 5-14 6-13")
+  ask(tab, opening)
   ask(tab, "1-13")
 }
 

@@ -1,6 +1,7 @@
 // Tests whose count was foretold, and par.
 import test_tabs { css }
-import ./diner { advice, headline, noodles_of_dish_4242, open_page, split_a_loop, turns }
+import ./diner { advice, headline, open_page, split_a_loop, turns }
+import ./rules/dishes { noodles_of_dish_4242, noodles_of_lunch_4242 }
 
 with test_tabs
 
@@ -61,7 +62,7 @@ test "a solved dish is said to be under par, over it or level with it" {
     each((7, "That's 1 under par."), (8, "You matched par."), (9, "That's 1 over par."))
   tab = open_page("/?dish=4242&portion=lunch")
   for turn in 1..=taken { diner.name(tab, "1-{turn + 1}") }
-  diner.name(tab, "1-8 2-10 3-5 4-7")
+  diner.name(tab, noodles_of_lunch_4242)
   expect headline(tab) == "Bravo! Solved in {taken} turns" and advice(tab).contains(said)
 }
 

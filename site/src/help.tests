@@ -1,5 +1,6 @@
 import test_tabs { css, role }
 import ./diner { headline, joins, open_page }
+import ./rules/dishes { noodles_of_dish_7 }
 
 with test_tabs
 
@@ -22,7 +23,7 @@ test "each key does what the help says" {
 
 test "no key changes a dish that's been solved" {
   tab = open_page("/?dish=7")
-  diner.name(tab, diner.noodles_of_dish_7)
+  diner.name(tab, noodles_of_dish_7)
   for key in ["f", "ctrl+z", "j", "n", "h", "escape"] { tab.press(key) }
   expect headline(tab) == "Bravo! Solved in 0 turns" and tab.count(css(".entry")) == 0
 }

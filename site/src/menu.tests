@@ -2,7 +2,8 @@ import test_tabs { css, wait }
 import ./art/point { along_points }
 import ./art/tangle
 import ./canvas { Canvas, paint_at }
-import ./diner { advice, headline, joins, noodles_of_dish_7, open_page, picture }
+import ./diner { advice, headline, joins, open_page, picture }
+import ./rules/dishes { noodles_of_dish_116, noodles_of_dish_7, noodles_of_practice_7 }
 import ./rules/samples { paired }
 
 with test_tabs
@@ -88,13 +89,13 @@ test "the best result is remembered from one dish to the next" {
   tab.visit("/?dish=116")
   diner.ask(tab, "")
   diner.ask(tab, "5-12")
-  diner.name(tab, diner.noodles_of_dish_116)
+  diner.name(tab, noodles_of_dish_116)
   expect headline(tab) == "Bravo! Solved in 2 turns"
   expect advice(tab).contains("Your best without hints is 1 turn.")
 
   // That's the best for sixteen ends alone, and a practice dish has none.
   tab.visit("/?dish=7&portion=practice")
-  diner.name(tab, "1-6 2-5")
+  diner.name(tab, noodles_of_practice_7)
   expect advice(tab) == "That took 0 tests, 0 wrong namings and 0 hints."
 }
 
@@ -163,7 +164,7 @@ test "a link either serves the dish that it names, or says that it can't" {
 test "a practice dish shows its noodles, and the fork pulls its loops apart" {
   tab = open_page("/?dish=7&portion=practice", frame_rate: 60)
   wait(200ms)
-  for noodle in paired("1-6 2-5 3-4").pairs() {
+  for noodle in paired(noodles_of_practice_7).pairs() {
     expect paint_at(tab, along_points(tangle.route(noodle, 6), 0.5)) != :sauce
   }
 
@@ -187,7 +188,7 @@ test "a friend who follows the challenge gets the same noodles, and none of the 
   tab = open_page("/?dish=7&portion=practice")
   diner.ask(tab, "")
   tab.click("Hint")
-  diner.name(tab, "1-6 2-5")
+  diner.name(tab, noodles_of_practice_7)
   tab.click("Challenge a friend")
   copied = tab.copied() else panic("nothing was copied")
   expect copied.starts_with(
@@ -196,7 +197,7 @@ test "a friend who follows the challenge gets the same noodles, and none of the 
 
   friend = open_page("/{copied.cut_last('/').1 else ""}", browser: "friend")
   expect friend.count(css(".entry")) == 0
-  diner.name(friend, "1-6 2-5")
+  diner.name(friend, noodles_of_practice_7)
   expect headline(friend) == "Bravo! Solved in 0 turns"
 }
 

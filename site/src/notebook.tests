@@ -1,15 +1,13 @@
 // Putting tests away, and bringing them back.
 import test_tabs { BrowserTab, css, wait }
 import ./diner { advice, charted, headline, joins, open_page, turns }
+import ./rules/dishes { first_test, noodles_of_lunch_4242, second_test, third_test }
 
 with test_tabs
 
-const third_joins = "1-8 2-10 3-4 5-6 7-9"
-
-// These make 2, 4 and 3 loops.
 fn after_three_tests() -> BrowserTab {
   tab = open_page("/?dish=4242&portion=lunch")
-  for pairs in ["1-2 3-4 5-6 7-9", "1-8 3-5", "3-4"] { diner.ask(tab, pairs) }
+  for pairs in [first_test, second_test, third_test] { diner.ask(tab, pairs) }
   tab
 }
 
@@ -28,7 +26,7 @@ test "a test that's put away leaves the list and changes nothing else, also afte
     if is_reloaded { tab.reload() }
     wait(1s)
     expect listed(tab) == "3 2" and away(tab) == "1 test is put away."
-    expect joins(tab) == third_joins and turns(tab) == "3 turns"
+    expect joins(tab) == third_test and turns(tab) == "3 turns"
     expect tab.texts(css(".possibilities strong")) == ["16"]
     expect charted(tab, "ruled out") == "1-2 1-10 2-8 3-4 3-6 4-5 5-6 8-10"
     expect diner.press_pair(tab, "1-2").starts_with("1–2 is ruled out. Tests 1 and 3 show")
@@ -105,8 +103,8 @@ test "Undo leaves a test put away, which is no hint, and solving brings it back 
   diner.join(tab, "1-10")
   put_away(tab, [1])
   tab.click("Undo")
-  expect joins(tab) == third_joins and listed(tab) == "3 2" and tab.count(css(".put-away")) == 2
-  diner.name(tab, "3-5 4-7")
+  expect joins(tab) == third_test and listed(tab) == "3 2" and tab.count(css(".put-away")) == 2
+  diner.name(tab, noodles_of_lunch_4242)
   expect headline(tab) == "Bravo! Solved in 3 turns"
   expect advice(tab).contains("That's 5 under par. Your best without hints is 3 turns.")
   expect listed(tab) == "3 2 1" and tab.count(css(".put-away")) == 0
@@ -170,7 +168,7 @@ test "on the smallest phone, a finger puts a test away and brings it back" {
     expect min(box.width, box.height) >= 30.0 and box.x + box.width <= 320.0
     wait(1s)
     tab.tap(label)
-    expect listed(tab) == left and joins(tab) == third_joins
+    expect listed(tab) == left and joins(tab) == third_test
   }
 }
 

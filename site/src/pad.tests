@@ -1,7 +1,8 @@
 import test_tabs { css, wait }
 import ./art/layout
 import ./canvas { paint_at }
-import ./diner { headline, join, joins, noodles_of_dish_7, open_page, picture }
+import ./diner { headline, join, joins, open_page, picture }
+import ./rules/dishes { noodles_of_dish_7 }
 
 with test_tabs
 

@@ -3,8 +3,9 @@ import test_tabs { BrowserTab, css, wait }
 import ./art/layout
 import ./art/point { Point }
 import ./canvas { Canvas }
-import ./diner { headline, noodles_of_dish_7, open_page }
+import ./diner { headline, open_page }
 import ./figures { number_at }
+import ./rules/dishes { near_miss, noodles_of_dish_7, noodles_of_practice_7 }
 
 with test_tabs
 
@@ -64,7 +65,7 @@ test "each noodle on the rack is tagged with its own two ends" {
 test "the ends keep their numbers on the plate while it draws back" {
   set_time_limit(120s)
   tab = open_page("/?dish=7&portion=practice", screen: (1920, 1200))
-  diner.name(tab, "1-6 2-5")
+  diner.name(tab, noodles_of_practice_7)
 
   // The plate has got to the back of the table, and the fork has taken 1–6.
   wait(2600ms)
@@ -90,7 +91,7 @@ test "the slate's rings are tagged with the ends of their loops, in order" {
   set_time_limit(120s)
   tab = open_page("/?dish=7")
   diner.ask(tab, "5-12 2-4 6-11")
-  diner.name(tab, "1-16 2-3 4-5 6-7 8-9 10-11 12-13 14-15")
+  diner.name(tab, near_miss)
   wait(3s)
   expect round_ring(tab, layout.center + Point { x: -210.0 }, 192.0, 10)
     == "1 16 15 14 13 12 5 4 2 3"

@@ -2,7 +2,8 @@ import test_tabs { css, wait }
 import ./art/layout
 import ./art/point { Point }
 import ./canvas { paint_at }
-import ./diner { advice, headline, noodles_of_dish_7, open_page }
+import ./diner { advice, headline, open_page }
+import ./rules/dishes { noodles_of_dish_7 }
 
 with test_tabs
 

@@ -2,12 +2,10 @@ import test_tabs { css, wait }
 import ./art/layout
 import ./art/point { Point }
 import ./canvas { paint_at }
-import ./diner { advice, headline, noodles_of_dish_7, open_page, picture }
+import ./diner { advice, headline, open_page, picture }
+import ./rules/dishes { near_miss, noodles_of_dish_7 }
 
 with test_tabs
-
-// Like dish 7's noodles, these pairs make one loop with 1-2 3-4…, and two once 5 is joined to 12.
-const near_miss = "1-16 2-3 4-5 6-7 8-9 10-11 12-13 14-15"
 
 test "a wrong naming is answered with the test that it contradicts" {
   tab = open_page("/?dish=7")

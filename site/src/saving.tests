@@ -1,6 +1,7 @@
 // What a reload keeps, and what tabs that share a meal do to each other.
 import test_tabs { BrowserTab, css }
-import ./diner { advice, headline, joins, miss, noodles_of_dish_7, open_page }
+import ./diner { advice, headline, joins, miss, open_page }
+import ./rules/dishes { noodles_of_dish_7 }
 
 with test_tabs
 

@@ -1,6 +1,7 @@
 // The page fits every screen from 320 pixels up, and its warnings and reasons show whole.
 import test_tabs { BoundingBox, BrowserTab, css, role, wait }
 import ./diner { is_inside, open_page }
+import ./rules/dishes { noodles_of_dish_4242 }
 
 with test_tabs
 
@@ -84,7 +85,7 @@ test "on every screen, with touch or without, each button, dialog and warning fi
     tab.click(closer)
   }
 
-  diner.name(tab, diner.noodles_of_dish_4242)
+  diner.name(tab, noodles_of_dish_4242)
   expect_all_to_fit(tab)
 }
 

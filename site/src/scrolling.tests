@@ -1,10 +1,9 @@
 // The notebook's list shows the test that the pad is talking about.
 import test_tabs { BrowserTab, css, wait }
 import ./diner { advice, headline, is_inside, open_page, turns }
+import ./rules/dishes { opening }
 
 with test_tabs
-
-const opening = "1-9 2-10 3-12 4-11 5-14 6-13 7-8 15-16"
 
 fn after_seven_tests(width: Int, height: Int, has_touch: Bool = false) -> BrowserTab {
   tab = open_page("/?dish=4242", screen: (width, height), has_touch: has_touch)

@@ -4,7 +4,8 @@ import ./art/layout
 import ./art/point { Point, along_points }
 import ./art/tangle
 import ./canvas { Canvas }
-import ./diner { advice, headline, noodles_of_dish_116, noodles_of_dish_7, open_page }
+import ./diner { advice, headline, open_page }
+import ./rules/dishes { noodles_of_dish_116, noodles_of_dish_7 }
 import ./rules/samples { paired }
 
 with test_tabs

@@ -1,10 +1,11 @@
+import ./dishes { first_test, noodles_of_lunch_4242, second_test, third_test }
 import ./game { Game }
 import ./loops { count_loops }
 import ./samples { Step, all_pairings, ends_that_differ, paired, shuffled, tests_of, wander }
 
 test "a count is foretold from any two tests, and not only the last two" {
-  asked = ["1-2 3-4 5-6 7-9 8-10", "1-8 2-10 3-5 4-6 7-9", "1-8 2-10 3-4 5-6 7-9"].map(paired)
-  tests = tests_of(paired("1-8 2-10 3-5 4-7 6-9"), asked)
+  asked = [first_test, second_test, third_test].map(paired)
+  tests = tests_of(paired(noodles_of_lunch_4242), asked)
   expect foretell(tests[..2], asked[2]) is none
   expect foretell(tests, paired("1-10 2-8 3-4 5-6 7-9"))
     == Forecast { loops: 2, earlier: 0, later: 2 }

@@ -1,4 +1,5 @@
 import json
+import ./dishes { first_test, noodles_of_lunch_4242, second_test, third_test }
 import ./samples { all_pairings, paired, shuffled }
 
 fn small_game() -> Game { Game(paired("1-4 2-6 3-5")) }
@@ -92,12 +93,9 @@ test "a saved game is refused if a test is free that wasn't foretold" {
   expect json.try_decode<Game>(saved.replace(`"is_free":false`, `"is_free":true`)) is none
 }
 
-// These make 2, 4 and 3 loops.
 fn after_three_tests() -> Game {
-  var game = Game(paired("1-8 2-10 3-5 4-7 6-9"))
-  for joins in ["1-2 3-4 5-6 7-9 8-10", "1-8 2-10 3-5 4-6 7-9", "1-8 2-10 3-4 5-6 7-9"] {
-    _ = game.ask(paired(joins))
-  }
+  var game = Game(paired(noodles_of_lunch_4242))
+  for joins in [first_test, second_test, third_test] { _ = game.ask(paired(joins)) }
 
   game
 }
@@ -114,9 +112,9 @@ test "tests that are put away leave the list, and come back to their places" {
 test "a repeat brings back its own test, and solving brings back all for good" {
   var game = after_three_tests()
   for position in 0..3 { game.put_away(position) }
-  expect game.ask(paired("1-8 2-10 3-5 4-6 7-9")) == 1
+  expect game.ask(paired(second_test)) == 1
   expect game.listed() == [1] and game.turns() == 3
-  expect game.name(paired("1-8 2-10 3-5 4-7 6-9")) == :right
+  expect game.name(paired(noodles_of_lunch_4242)) == :right
   game.put_away(0)
   expect game.listed() == [2, 1, 0]
 }

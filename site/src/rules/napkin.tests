@@ -1,15 +1,6 @@
 import ./loops { count_loops }
 import ./pairing { Pairing }
-import ./samples { Step, all_pairings, paired, rejoined, shuffled, tests_of, wander }
-
-fn all_pairs(end_count: Int) -> List<Pair> {
-  var pairs = List<Pair>()
-  for low in 0..end_count {
-    for high in low + 1..end_count { pairs.push(Pair { low, high }) }
-  }
-
-  pairs
-}
+import ./samples { Step, all_pairings, all_pairs, paired, rejoined, shuffled, tests_of, wander }
 
 fn touches(pair: Pair, end: Int) -> Bool { pair.low == end or pair.high == end }
 fn clash(a: Pair, b: Pair) -> Bool { a != b and (touches(a, b.low) or touches(a, b.high)) }

@@ -1,6 +1,6 @@
 import ./game { Game }
 import ./loops { count_loops }
-import ./samples { all_pairings, paired, rejoined, shuffled }
+import ./samples { all_pairings, all_pairs, paired, rejoined, shuffled }
 
 fn odds_of(game: Game) -> Odds {
   var survey = Survey(Evidence {
@@ -25,15 +25,6 @@ fn played(noodles: Pairing, moves: [Move]) -> Game {
   }
 
   game
-}
-
-fn all_pairs(end_count: Int) -> List<Pair> {
-  var pairs = List<Pair>()
-  for low in 0..end_count {
-    for high in low + 1..end_count { pairs.push(Pair { low, high }) }
-  }
-
-  pairs
 }
 
 // Checks the count and the hint against the candidates that would have given the same answers.

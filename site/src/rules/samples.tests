@@ -30,6 +30,15 @@ pub fn rejoined(joins: Pairing, pair: Pair) -> Pairing {
   board.pairing() else panic("a swap leaves nothing loose")
 }
 
+pub fn all_pairs(end_count: Int) -> List<Pair> {
+  var pairs = List<Pair>()
+  for low in 0..end_count {
+    for high in low + 1..end_count { pairs.push(Pair { low, high }) }
+  }
+
+  pairs
+}
+
 pub fn all_pairings(noodle_count: Int) -> List<Pairing> {
   completions(List.filled(2 * noodle_count, -1))
 }
