@@ -69,6 +69,10 @@ pub fn name(tab: BrowserTab, pairs: Str) {
   tab.click("Name the noodles")
 }
 
+pub fn put_away(tab: BrowserTab, numbers: [Int]) {
+  for number in numbers { tab.click("Put away test {number}") }
+}
+
 // Another tab takes these steps while this one is frozen, so this one never hears of them. Whatever
 // it does next, it does at the same time as the other, for all it knows.
 pub fn miss(tab: BrowserTab, steps: fn(BrowserTab)) {
@@ -82,6 +86,10 @@ pub fn picture(tab: BrowserTab) -> Text { tab.name_of(css("canvas")) }
 pub fn turns(tab: BrowserTab) -> Text { tab.texts(css(".turns")).join("") }
 pub fn headline(tab: BrowserTab) -> Text { tab.texts(css(".remark h2")).join("") }
 pub fn advice(tab: BrowserTab) -> Text { tab.texts(css(".remark p")).join(" ") }
+
+// The numbers of the tests on the notebook's list, and what it says of those that aren't.
+pub fn listed(tab: BrowserTab) -> Text { tab.texts(css(".entry .ordinal")).join(" ") }
+pub fn away(tab: BrowserTab) -> Text { tab.texts(css(".notebook [role=status]")).join("") }
 
 // The pairs that the napkin calls "open", "ruled out" or "sure", in order.
 pub fn charted(tab: BrowserTab, standing: Str) -> Text {

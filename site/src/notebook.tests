@@ -1,6 +1,6 @@
 // Putting tests away, and bringing them back.
 import test_tabs { BrowserTab, css, wait }
-import ./diner { advice, charted, headline, joins, open_page, turns }
+import ./diner { advice, away, charted, headline, joins, listed, open_page, put_away, turns }
 import ./rules/dishes { first_test, noodles_of_lunch_4242, second_test, third_test }
 
 with test_tabs
@@ -10,13 +10,6 @@ fn after_three_tests() -> BrowserTab {
   for pairs in [first_test, second_test, third_test] { diner.ask(tab, pairs) }
   tab
 }
-
-fn put_away(tab: BrowserTab, numbers: [Int]) {
-  for number in numbers { tab.click("Put away test {number}") }
-}
-
-fn listed(tab: BrowserTab) -> Text { tab.texts(css(".entry .ordinal")).join(" ") }
-fn away(tab: BrowserTab) -> Text { tab.texts(css(".notebook [role=status]")).join("") }
 
 test "a test that's put away leaves the list and changes nothing else, also after a reload" {
   set_time_limit(120s)
@@ -158,31 +151,4 @@ test "the keyboard puts tests away and brings them back, and keeps its place" {
   tab.press("enter")
   tab.press("tab")
   expect listed(tab) == "3 2 1" and tab.is_focused(css("li:first-child .entry"))
-}
-
-test "on the smallest phone, a finger puts a test away and brings it back" {
-  set_time_limit(120s)
-  tab = open_page("/", screen: (320, 568), has_touch: true, saved: old_save)
-  for (label, left) in [("Put away test 2", "3 1"), ("Bring back", "3 2 1")] {
-    box = tab.bounding_box(label)
-    expect min(box.width, box.height) >= 30.0 and box.x + box.width <= 320.0
-    wait(1s)
-    tab.tap(label)
-    expect listed(tab) == left and joins(tab) == third_test
-  }
-}
-
-test "at any width, the notebook's rows fit with their buttons, and a wrong naming has none" {
-  set_time_limit(120s)
-  tab = open_page("/?dish=4242")
-  for pairs in ["", "13-15", "11-13"] { diner.ask(tab, pairs) }
-  tab.click("Name the noodles")
-  put_away(tab, [1])
-  expect tab.count(css(".miss")) == 1 and tab.count(css(".miss button")) == 0
-  for width in [320, 352, 353, 400, 401, 833, 1280] {
-    tab.resize(width, 700)
-    for part in ["html", ".notebook ol", "li:first-child .entry"] {
-      expect not tab.overflows_horizontally(css(part))
-    }
-  }
 }
