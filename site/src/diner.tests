@@ -82,6 +82,12 @@ pub fn miss(tab: BrowserTab, steps: fn(BrowserTab)) {
   other.close()
 }
 
+// Presses "Share this dish", and returns what that copies.
+pub fn challenge(tab: BrowserTab) -> Text {
+  tab.click("Share this dish")
+  tab.copied() else panic("nothing was copied")
+}
+
 pub fn picture(tab: BrowserTab) -> Text { tab.name_of(css("canvas")) }
 pub fn turns(tab: BrowserTab) -> Text { tab.texts(css(".turns")).join("") }
 pub fn headline(tab: BrowserTab) -> Text { tab.texts(css(".remark h2")).join("") }
@@ -90,6 +96,24 @@ pub fn advice(tab: BrowserTab) -> Text { tab.texts(css(".remark p")).join(" ") }
 // The numbers of the tests on the notebook's list, and what it says of those that aren't.
 pub fn listed(tab: BrowserTab) -> Text { tab.texts(css(".entry .ordinal")).join(" ") }
 pub fn away(tab: BrowserTab) -> Text { tab.texts(css(".notebook [role=status]")).join("") }
+
+// All that a reload should bring back. The last remark and the steps to undo aren't kept.
+pub fn kept(tab: BrowserTab) -> List<Text> {
+  [
+    ".segmented [aria-pressed=true]",
+    ".chip",
+    ".chip[aria-pressed=true]",
+    ".turns",
+    ".entry",
+    ".square .scribble",
+  ].map(selector => tab.texts(css(selector)).join(" "))
+}
+
+pub fn check_reload_keeps_all(tab: BrowserTab) {
+  before = kept(tab)
+  tab.reload()
+  expect kept(tab) == before
+}
 
 // The pairs that the napkin calls "open", "ruled out" or "sure", in order.
 pub fn charted(tab: BrowserTab, standing: Str) -> Text {

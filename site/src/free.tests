@@ -65,27 +65,3 @@ test "a solved dish is said to be under par, over it or level with it" {
   diner.name(tab, noodles_of_lunch_4242)
   expect headline(tab) == "Bravo! Solved in {taken} turns" and advice(tab).contains(said)
 }
-
-// The page wrote this before there were free tests. Its third test is the third way of the others.
-const old_save = `{"latest":"dinner","meals":{"dinner":{"dish":{"portion":"dinner","number":4242},`
-  + `"game":{"noodles":{"partners":[12,10,6,14,8,11,2,13,4,15,1,5,0,7,3,9]},`
-  + `"is_see_through":false,"tests":[`
-  + `{"joins":{"partners":[8,9,11,10,13,12,7,6,0,1,3,2,5,4,15,14]},"loops":2},`
-  + `{"joins":{"partners":[12,9,11,10,13,8,7,6,5,1,3,2,0,4,15,14]},"loops":3},`
-  + `{"joins":{"partners":[5,9,11,10,13,0,7,6,12,1,3,2,8,4,15,14]},"loops":2}],`
-  + `"wrong_names":[],"is_solved":false},`
-  + `"board":{"partners":[5,9,11,10,13,0,7,6,12,1,3,2,8,4,15,14],"pins":[false,false,false,`
-  + `false,false,false,false,false,false,false,false,false,false,false,false,false]},`
-  + `"hinted_turns":[],"is_second_helping":false}},"fewest_turns":{},`
-  + `"tasted":[{"portion":"dinner","number":4242}]}`
-
-test "a game from before there were free tests has its napkin filled, and keeps its turns and best" {
-  set_time_limit(120s)
-  tab = open_page("/", saved: old_save.replace(`_turns":{}`, `_turns":{"dinner":2}`))
-  expect turns(tab) == "3 turns" and tab.count(css(".entry")) == 3 and tab.count(css(".free")) == 0
-  expect diner.charted(tab, "ruled out") == "1-6 1-9 6-13 9-13"
-  tab.click("Ask the fork")
-  diner.name(tab, noodles_of_dish_4242)
-  expect headline(tab) == "Bravo! Solved in 3 turns"
-  expect advice(tab).contains("Your best without hints is 2 turns.")
-}

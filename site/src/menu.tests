@@ -8,19 +8,6 @@ import ./rules/samples { paired }
 
 with test_tabs
 
-test "a reload keeps the dish, its tests, the joins and the pins" {
-  tab = open_page("/?dish=7")
-  diner.ask(tab, "")
-  diner.join(tab, "5-12")
-  tab.click("Pin 5–12")
-  tab.reload()
-  expect headline(tab) == "1 loop in test 1"
-    and tab.texts(css(".chip[aria-pressed=true]")) == ["5–12"]
-  diner.name(tab, noodles_of_dish_7)
-  tab.reload()
-  expect headline(tab) == "Bravo! Solved in 1 turn" and picture(tab).starts_with("The noodles hang")
-}
-
 test "each portion keeps its own meal, and an end in the hand isn't carried over" {
   tab = open_page("/?dish=7")
   diner.ask(tab, "")
@@ -69,17 +56,6 @@ test "a link to another portion shows the meal that it asks to throw away" {
   expect tab.count(css(".noodle-end")) == 16 and tab.count(css(".entry")) == 1
 }
 
-test "two tabs take turns at the same dish, and neither loses the other's test" {
-  set_time_limit(120s)
-  first = open_page("/?dish=7")
-  second = open_page("/")
-  diner.ask(first, "")
-  second.click("End 1")
-  diner.ask(first, "5-12")
-  diner.ask(second, "2-4")
-  expect first.texts(css(".entry .count")) == ["3 loops", "2 loops", "1 loop"]
-}
-
 test "the best result is remembered from one dish to the next" {
   set_time_limit(120s)
   tab = open_page("/?dish=7")
@@ -115,28 +91,7 @@ test "a dish that was solved with a hint, and is ordered again, sets no best res
     == true
 }
 
-test "saved text that can't be read gives way to a fresh dish" {
-  tab = open_page("/?dish=7")
-  diner.ask(tab, "")
-  saved = tab.stored(:local, diner.save_key) else panic("nothing was saved")
-  tab.store(:local, diner.save_key, saved.replace(`"loops":1`, `"loops":5`), is_heard: false)
-  tab.reload()
-  expect headline(tab) == "Which ends share a noodle?" and tab.count(css(".noodle-end")) == 16
-}
-
-const lost_save = "Your saved games couldn't be read, so this is a fresh start."
 const broken_link = "That link doesn't name a dish, so this one isn't the one that was shared."
-
-test "the player is told, once, when what they had saved is set aside" {
-  tab = open_page("/?dish=7")
-  expect not tab.is_visible(lost_save)
-  tab.store(:local, diner.save_key, `{"latest":"din`, is_heard: false)
-  tab.reload()
-  expect tab.is_visible(lost_save)
-  expect tab.stored(:local, "{diner.save_key}.unread") == `{"latest":"din`
-  tab.reload()
-  expect not tab.is_visible(lost_save)
-}
 
 test "a link that was pasted with a full stop isn't taken for the challenge" {
   expect open_page("/?dish=7&portion=dinner.").is_visible(broken_link)

@@ -119,22 +119,6 @@ test "each meal has its own tests put away, and a new dish still asks first" {
   expect listed(tab) == "1" and away(tab) == ""
 }
 
-// The page wrote this before tests could be put away. Its untouched dinner is left out.
-const old_save = `{"latest":"lunch","meals":{"lunch":{"dish":{"portion":"lunch","number":4242},`
-  + `"game":{"noodles":{"partners":[7,9,4,6,2,8,3,0,5,1]},"is_see_through":false,"tests":[`
-  + `{"joins":{"partners":[1,0,3,2,5,4,8,9,6,7]},"loops":2,"is_free":false},`
-  + `{"joins":{"partners":[7,9,4,5,2,3,8,0,6,1]},"loops":4,"is_free":false},`
-  + `{"joins":{"partners":[7,9,3,2,5,4,8,0,6,1]},"loops":3,"is_free":false}],`
-  + `"wrong_names":[],"is_solved":false},"board":{"partners":[7,9,3,2,5,4,8,0,6,1],`
-  + `"pins":[false,false,false,false,false,false,false,false,false,false]},`
-  + `"hinted_turns":[],"is_second_helping":false,"pencil":{"marks":[]}}},"fewest_turns":{},`
-  + `"tasted":[{"portion":"lunch","number":4242}]}`
-
-test "a game from before tests could be put away lists them all" {
-  tab = open_page("/", saved: old_save)
-  expect listed(tab) == "3 2 1" and away(tab) == "" and turns(tab) == "3 turns"
-}
-
 test "the keyboard puts tests away and brings them back, and keeps its place" {
   set_time_limit(120s)
   tab = after_three_tests()

@@ -1,6 +1,6 @@
 // A new dish only throws away tests that the player could see when they agreed to it.
 import test_tabs { BrowserTab, css }
-import ./diner { miss, open_page }
+import ./diner { open_page }
 
 with test_tabs
 
@@ -18,36 +18,6 @@ test "whatever portion is on the table, a link asks over the very tests that it 
   tab.click("Keep it")
   tab.click(label)
   expect notebook(tab) == at_stake
-}
-
-// Another tab changes the dish while this one's question is open, and tests the new one twice.
-fn agree_too_late(other_dish: Int) -> BrowserTab {
-  tab = open_page("/?dish=7")
-  diner.ask(tab, "")
-  tab.visit("/?dish=8")
-  miss(tab, other => {
-    other.visit("/?dish={other_dish}")
-    other.click("Send it back")
-    diner.ask(other, "")
-    diner.ask(other, "1-3")
-  })
-
-  tab.click("Send it back")
-  tab
-}
-
-test "a yes about one dish doesn't throw away another that has taken its place" {
-  set_time_limit(120s)
-  tab = agree_too_late(9)
-  expect tab.is_visible("Send it back") and notebook(tab).size == 2
-  tab.click("Send it back")
-  expect notebook(tab).is_empty()
-}
-
-test "a yes doesn't start the linked dish over, if another tab has begun it meanwhile" {
-  set_time_limit(120s)
-  tab = agree_too_late(8)
-  expect not tab.is_visible("Send it back") and notebook(tab).size == 2
 }
 
 test "a new dish asks about the tests on the table, even if the browser's storage was cleared" {

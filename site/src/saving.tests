@@ -1,26 +1,24 @@
-// What a reload keeps, and what tabs that share a meal do to each other.
+// What a reload keeps, and what becomes of a save that's damaged, old or refused.
 import test_tabs { BrowserTab, css }
-import ./diner { advice, headline, joins, miss, open_page }
-import ./rules/dishes { noodles_of_dish_7 }
+import ./diner {
+  advice, away, challenge, check_reload_keeps_all, headline, joins, kept, listed, open_page,
+  picture, turns,
+}
+import ./rules/dishes { noodles_of_dish_4242, noodles_of_dish_7 }
 
 with test_tabs
 
-// All that a reload should bring back. The last remark and the steps to undo aren't kept.
-fn kept(tab: BrowserTab) -> List<Text> {
-  [
-    ".segmented [aria-pressed=true]",
-    ".chip",
-    ".chip[aria-pressed=true]",
-    ".turns",
-    ".entry",
-    ".square .scribble",
-  ].map(selector => tab.texts(css(selector)).join(" "))
-}
-
-fn check_reload_keeps_all(tab: BrowserTab) {
-  before = kept(tab)
+test "a reload keeps the dish, its tests, the joins and the pins" {
+  tab = open_page("/?dish=7")
+  diner.ask(tab, "")
+  diner.join(tab, "5-12")
+  tab.click("Pin 5–12")
   tab.reload()
-  expect kept(tab) == before
+  expect headline(tab) == "1 loop in test 1"
+    and tab.texts(css(".chip[aria-pressed=true]")) == ["5–12"]
+  diner.name(tab, noodles_of_dish_7)
+  tab.reload()
+  expect headline(tab) == "Bravo! Solved in 1 turn" and picture(tab).starts_with("The noodles hang")
 }
 
 fn check_saved(tab: BrowserTab, move: fn()) {
@@ -44,11 +42,6 @@ test "each kind of move is saved as it's made" {
   check_saved(tab, () => tab.click("Put away test 1"))
   check_saved(tab, () => tab.click("Bring back"))
   check_saved(tab, () => tab.click("10 ends"))
-}
-
-fn challenge(tab: BrowserTab) -> Text {
-  tab.click("Share this dish")
-  tab.copied() else panic("nothing was copied")
 }
 
 test "the first dish is still there after it's been shared and the page reloaded" {
@@ -93,95 +86,6 @@ test "a reload straight after a hint doesn't let the dish set a best result" {
     == "That took 1 test, 0 wrong namings and 1 hint. That's 21 under par. This dish took a hint, so it can't set a best result. Press any test below to see the loops that it made."
 }
 
-test "no move in a tab that missed another's test loses that test" {
-  set_time_limit(120s)
-  tab = open_page("/?dish=7")
-  diner.ask(tab, "")
-  diner.join(tab, "2-4")
-  miss(tab, other => diner.ask(other, "5-12"))
-  tab.click(
-    each(
-      "Ask the fork",
-      "Name the noodles",
-      "Hint",
-      "Undo",
-      "Loosen",
-      css(".entry"),
-      "Put away test 1",
-      diner.square("3-9"),
-    )
-  )
-  expect tab.texts(css(".entry .count")) == ["3 loops", "1 loop"]
-  check_reload_keeps_all(tab)
-}
-
-test "a tab that missed another's putting away loses nothing by bringing tests back" {
-  set_time_limit(120s)
-  tab = open_page("/?dish=7")
-  diner.ask(tab, "")
-  tab.click("Put away test 1")
-  miss(tab, other => {
-    diner.ask(other, "5-12")
-    other.click("Put away test 2")
-  })
-
-  // The first press only brings the tab up to date.
-  tab.click("Bring back")
-  expect tab.is_visible("2 tests are put away.")
-  tab.click("Bring back")
-  expect tab.texts(css(".entry .count")) == ["2 loops", "1 loop"]
-}
-
-test "a hint that was taken in another tab still bars a best result" {
-  set_time_limit(120s)
-  tab = open_page("/?dish=7")
-  diner.ask(tab, noodles_of_dish_7)
-  miss(tab, other => other.click("Hint"))
-
-  // The first press only brings the tab up to date.
-  tab.click("Name the noodles")
-  expect headline(tab) == "8 loops in test 1"
-  tab.click("Name the noodles")
-  expect advice(tab).contains("1 hint.") and not advice(tab).contains("Your best")
-}
-
-test "a tab that missed the change to another dish doesn't bring the old one back" {
-  set_time_limit(120s)
-  tab = open_page("/?dish=7")
-  diner.join(tab, noodles_of_dish_7)
-  miss(tab, other => other.click("New dish"))
-  tab.click("Ask the fork")
-  expect headline(tab) == "Which ends share a noodle?" and joins(tab) == ""
-  check_reload_keeps_all(tab)
-}
-
-test "a tab that missed another's test asks before a new dish, and finds it under its portion" {
-  set_time_limit(120s)
-  tab = open_page("/?dish=7")
-  miss(tab, other => diner.ask(other, ""))
-  tab.click("New dish")
-  tab.click("Keep it")
-  miss(tab, other => {
-    other.click("10 ends")
-    diner.ask(other, "")
-  })
-
-  tab.click("10 ends")
-  expect tab.count(css(".entry")) == 1
-  check_reload_keeps_all(tab)
-}
-
-test "a dish that's sent back is replaced, though another tab moved while the question was open" {
-  set_time_limit(120s)
-  tab = open_page("/?dish=7")
-  diner.ask(tab, "")
-  tab.click("New dish")
-  miss(tab, other => diner.ask(other, "5-12"))
-  tab.click("Send it back")
-  expect tab.count(css(".entry")) == 0
-  check_reload_keeps_all(tab)
-}
-
 test "the game goes on when the browser can save nothing more, and says so" {
   tab = open_page("/?dish=7")
   tab.set_storage_full(true)
@@ -189,4 +93,68 @@ test "the game goes on when the browser can save nothing more, and says so" {
   diner.ask(tab, "5-12")
   expect tab.texts(css(".entry .count")) == ["2 loops", "1 loop"]
   expect tab.is_visible("Your changes couldn't be saved on this device.")
+}
+
+test "saved text that can't be read gives way to a fresh dish" {
+  tab = open_page("/?dish=7")
+  diner.ask(tab, "")
+  saved = tab.stored(:local, diner.save_key) else panic("nothing was saved")
+  tab.store(:local, diner.save_key, saved.replace(`"loops":1`, `"loops":5`), is_heard: false)
+  tab.reload()
+  expect headline(tab) == "Which ends share a noodle?" and tab.count(css(".noodle-end")) == 16
+}
+
+const lost_save = "Your saved games couldn't be read, so this is a fresh start."
+
+test "the player is told, once, when what they had saved is set aside" {
+  tab = open_page("/?dish=7")
+  expect not tab.is_visible(lost_save)
+  tab.store(:local, diner.save_key, `{"latest":"din`, is_heard: false)
+  tab.reload()
+  expect tab.is_visible(lost_save)
+  expect tab.stored(:local, "{diner.save_key}.unread") == `{"latest":"din`
+  tab.reload()
+  expect not tab.is_visible(lost_save)
+}
+
+// The page wrote this before there were free tests. Its third test is the third way of the others.
+const save_before_free_tests =
+  `{"latest":"dinner","meals":{"dinner":{"dish":{"portion":"dinner","number":4242},`
+    + `"game":{"noodles":{"partners":[12,10,6,14,8,11,2,13,4,15,1,5,0,7,3,9]},`
+    + `"is_see_through":false,"tests":[`
+    + `{"joins":{"partners":[8,9,11,10,13,12,7,6,0,1,3,2,5,4,15,14]},"loops":2},`
+    + `{"joins":{"partners":[12,9,11,10,13,8,7,6,5,1,3,2,0,4,15,14]},"loops":3},`
+    + `{"joins":{"partners":[5,9,11,10,13,0,7,6,12,1,3,2,8,4,15,14]},"loops":2}],`
+    + `"wrong_names":[],"is_solved":false},`
+    + `"board":{"partners":[5,9,11,10,13,0,7,6,12,1,3,2,8,4,15,14],"pins":[false,false,false,`
+    + `false,false,false,false,false,false,false,false,false,false,false,false,false]},`
+    + `"hinted_turns":[],"is_second_helping":false}},"fewest_turns":{},`
+    + `"tasted":[{"portion":"dinner","number":4242}]}`
+
+test "a game from before there were free tests has its napkin filled, and keeps its turns and best" {
+  set_time_limit(120s)
+  tab = open_page("/", saved: save_before_free_tests.replace(`_turns":{}`, `_turns":{"dinner":2}`))
+  expect turns(tab) == "3 turns" and tab.count(css(".entry")) == 3 and tab.count(css(".free")) == 0
+  expect diner.charted(tab, "ruled out") == "1-6 1-9 6-13 9-13"
+  tab.click("Ask the fork")
+  diner.name(tab, noodles_of_dish_4242)
+  expect headline(tab) == "Bravo! Solved in 3 turns"
+  expect advice(tab).contains("Your best without hints is 2 turns.")
+}
+
+// The page wrote this before tests could be put away. Its untouched dinner is left out.
+const save_before_putting_away =
+  `{"latest":"lunch","meals":{"lunch":{"dish":{"portion":"lunch","number":4242},`
+    + `"game":{"noodles":{"partners":[7,9,4,6,2,8,3,0,5,1]},"is_see_through":false,"tests":[`
+    + `{"joins":{"partners":[1,0,3,2,5,4,8,9,6,7]},"loops":2,"is_free":false},`
+    + `{"joins":{"partners":[7,9,4,5,2,3,8,0,6,1]},"loops":4,"is_free":false},`
+    + `{"joins":{"partners":[7,9,3,2,5,4,8,0,6,1]},"loops":3,"is_free":false}],`
+    + `"wrong_names":[],"is_solved":false},"board":{"partners":[7,9,3,2,5,4,8,0,6,1],`
+    + `"pins":[false,false,false,false,false,false,false,false,false,false]},`
+    + `"hinted_turns":[],"is_second_helping":false,"pencil":{"marks":[]}}},"fewest_turns":{},`
+    + `"tasted":[{"portion":"lunch","number":4242}]}`
+
+test "a game from before tests could be put away lists them all" {
+  tab = open_page("/", saved: save_before_putting_away)
+  expect listed(tab) == "3 2 1" and away(tab) == "" and turns(tab) == "3 turns"
 }
