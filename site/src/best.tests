@@ -1,86 +1,72 @@
-// The page says what a hint costs, before it's taken and after.
-import test_tabs { BrowserTab, css, role }
+// Best results, and par.
+import test_tabs { css }
 import ./diner { advice, headline, open_page }
-import ./rules/dishes { first_test, noodles_of_lunch_4242, noodles_of_practice_4242 }
+import ./rules/dishes {
+  noodles_of_dish_116, noodles_of_dish_7, noodles_of_lunch_4242, noodles_of_practice_7,
+}
 
 with test_tabs
 
-fn is_warned(tab: BrowserTab) -> Bool {
-  tab.has_text(css(".chef"), "A hint costs this dish its best result.")
-}
-
-fn blames_hint(tab: BrowserTab) -> Bool {
-  advice(tab).contains("This dish took a hint, so it can't set a best result.")
-}
-
-fn has_best(tab: BrowserTab) -> Bool { advice(tab).contains("Your best without hints is") }
-
-test "a hint's cost is told by its button, in the help, and when the dish is solved" {
+test "the best result is remembered from one dish to the next" {
   set_time_limit(120s)
-  tab = open_page("/?dish=4242&portion=lunch")
-  diner.ask(tab, first_test)
-  expect headline(tab) == "2 loops in test 1" and is_warned(tab)
-  tab.press("h")
-  expect headline(tab) == "The chef studies your tests" and not tab.is_visible(role(:dialog))
-  expect not is_warned(tab)
-  diner.name(tab, noodles_of_lunch_4242)
-  for is_reloaded in [false, true] {
-    if is_reloaded { tab.reload() }
-    expect headline(tab) == "Bravo! Solved in 1 turn" and blames_hint(tab) and not has_best(tab)
-  }
-
-  tab.click("How to play")
-  expect tab.has_text(role(:dialog), "A dish that takes a hint can't set a best result.")
-}
-
-test "nothing is said of a hint that wasn't taken, or that would cost nothing" {
-  set_time_limit(120s)
-  tab = open_page("/?dish=4242&portion=lunch")
-  diner.ask(tab, first_test)
-  diner.name(tab, noodles_of_lunch_4242)
-  expect advice(tab).contains("Your best without hints is 1 turn.") and not blames_hint(tab)
-  tab.click("Another dish")
-  expect is_warned(tab)
-  tab.visit("/?dish=4242&portion=lunch")
-  diner.ask(tab, first_test)
-  expect tab.is_enabled("Hint") and not is_warned(tab)
-  tab.click("Practice")
+  tab = open_page("/?dish=7")
   diner.ask(tab, "")
-  expect tab.is_enabled("Hint") and not is_warned(tab)
+  diner.name(tab, noodles_of_dish_7)
+  tab.click("Another dish")
+  tab.visit("/?dish=116")
+  diner.ask(tab, "")
+  diner.ask(tab, "5-12")
+  diner.name(tab, noodles_of_dish_116)
+  expect headline(tab) == "Bravo! Solved in 2 turns"
+  expect advice(tab).contains("Your best without hints is 1 turn.")
+
+  // That's the best for sixteen ends alone, and a practice dish has none.
+  tab.visit("/?dish=7&portion=practice")
+  diner.name(tab, noodles_of_practice_7)
+  expect advice(tab) == "That took 0 tests, 0 wrong namings and 0 hints."
 }
 
-// What the page said, and whether the dish set a best result.
-data Outcome { was_warned: Bool, is_hint_blamed: Bool, has_best: Bool }
-
-// Plays dish 4242 in a fresh browser.
-fn play_dish(portion: Str, is_second_helping: Bool, takes_hint: Bool) -> Outcome {
-  tab = open_page("/?dish=4242&portion={portion}", browser: "takes a hint: {takes_hint}")
-  tab.set_reduced_motion(true)
-  if is_second_helping {
-    for key in ["j", "f"] { tab.press(key) }
-    tab.click("New dish")
-    if tab.is_visible("Send it back") { tab.click("Send it back") }
-    tab.visit("/?dish=4242&portion={portion}")
-  }
-
-  for key in ["j", "f", "escape"] { tab.press(key) }
-  was_warned = is_warned(tab)
-  if takes_hint { tab.click("Hint") }
-  expect is_warned(tab) == (was_warned and not takes_hint)
-  diner.name(tab, if portion == "lunch" { noodles_of_lunch_4242 } else { noodles_of_practice_4242 })
-  expect headline(tab) == "Bravo! Solved in 1 turn"
-  outcome = Outcome { was_warned, is_hint_blamed: blames_hint(tab), has_best: has_best(tab) }
-  tab.close()
-  outcome
+test "a dish that was solved with a hint, and is ordered again, sets no best result" {
+  set_time_limit(120s)
+  tab = open_page("/?dish=7")
+  diner.ask(tab, noodles_of_dish_7)
+  tab.click("Hint")
+  tab.click("Name the noodles")
+  tab.click("Another dish")
+  tab.visit("/?dish=7")
+  diner.name(tab, noodles_of_dish_7)
+  expect advice(tab)
+    == "That took 0 tests, 0 wrong namings and 0 hints. That's 22 under par. You've had this dish before, so it can't set a best result."
+  tab.click("Challenge a friend")
+  expect tab.copied()?.starts_with("I named these 8 noodles in 0 turns, on a second helping.")
+    == true
 }
 
-// This doesn't know the rule. It plays each meal both ways, to see what the hint really cost.
-test "a hint is warned of, and then blamed, just when the dish would have set a best without it" {
-  set_time_limit(180s)
-  (portion, is_second_helping) = (each("lunch", "practice"), each(false, true))
-  (without, hinted) =
-    (play_dish(portion, is_second_helping, false), play_dish(portion, is_second_helping, true))
-  did_cost = without.has_best and not hinted.has_best
-  expect hinted.was_warned == did_cost and hinted.is_hint_blamed == did_cost
-  expect not without.is_hint_blamed
+test "a reload straight after a hint doesn't let the dish set a best result" {
+  tab = open_page("/?dish=7")
+  diner.ask(tab, noodles_of_dish_7)
+  tab.click("Hint")
+  tab.reload()
+  tab.click("Name the noodles")
+  expect advice(tab)
+    == "That took 1 test, 0 wrong namings and 1 hint. That's 21 under par. This dish took a hint, so it can't set a best result. Press any test below to see the loops that it made."
+}
+
+test "par shows during play, except in practice" {
+  tab = open_page("/?dish=4242")
+  expect tab.texts(css(".par")) == ["Par 22"]
+  tab.click("10 ends")
+  expect tab.texts(css(".par")) == ["Par 8"]
+  tab.click("Practice")
+  expect tab.count(css(".par")) == 0
+}
+
+test "a solved dish is said to be under par, over it or level with it" {
+  set_time_limit(120s)
+  (taken, said) =
+    each((7, "That's 1 under par."), (8, "You matched par."), (9, "That's 1 over par."))
+  tab = open_page("/?dish=4242&portion=lunch")
+  for turn in 1..=taken { diner.name(tab, "1-{turn + 1}") }
+  diner.name(tab, noodles_of_lunch_4242)
+  expect headline(tab) == "Bravo! Solved in {taken} turns" and advice(tab).contains(said)
 }

@@ -1,6 +1,8 @@
 import test_tabs { BrowserTab, css }
 import ./diner { charted, headline, open_page, press_pair, square, turns }
-import ./rules/dishes { first_test, noodles_of_dish_4242, noodles_of_practice_4242, opening, second_test, third_test }
+import ./rules/dishes {
+  first_test, noodles_of_dish_4242, noodles_of_practice_4242, opening, second_test, third_test,
+}
 
 with test_tabs
 

@@ -1,7 +1,7 @@
-// Tests whose count was foretold, and par.
+// Tests whose count was foretold.
 import test_tabs { css }
 import ./diner { advice, headline, open_page, split_a_loop, turns }
-import ./rules/dishes { noodles_of_dish_4242, noodles_of_lunch_4242 }
+import ./rules/dishes { noodles_of_dish_4242 }
 
 with test_tabs
 
@@ -45,23 +45,4 @@ test "a count is foretold beside a hint or a wrong naming, and a free test bring
   expect advice(tab) == hint
   diner.name(tab, noodles_of_dish_4242)
   expect advice(tab).contains("and 1 hint.")
-}
-
-test "par shows during play, except in practice" {
-  tab = open_page("/?dish=4242")
-  expect tab.texts(css(".par")) == ["Par 22"]
-  tab.click("10 ends")
-  expect tab.texts(css(".par")) == ["Par 8"]
-  tab.click("Practice")
-  expect tab.count(css(".par")) == 0
-}
-
-test "a solved dish is said to be under par, over it or level with it" {
-  set_time_limit(120s)
-  (taken, said) =
-    each((7, "That's 1 under par."), (8, "You matched par."), (9, "That's 1 over par."))
-  tab = open_page("/?dish=4242&portion=lunch")
-  for turn in 1..=taken { diner.name(tab, "1-{turn + 1}") }
-  diner.name(tab, noodles_of_lunch_4242)
-  expect headline(tab) == "Bravo! Solved in {taken} turns" and advice(tab).contains(said)
 }

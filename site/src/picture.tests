@@ -1,11 +1,13 @@
 // These read back the numbers that are painted on the canvas, which takes hundreds of pixels each.
 import test_tabs { BrowserTab, css, wait }
 import ./art/layout
-import ./art/point { Point }
-import ./canvas { Canvas }
-import ./diner { headline, open_page }
+import ./art/point { Point, along_points }
+import ./art/tangle
+import ./canvas { Canvas, paint_at }
+import ./diner { headline, open_page, picture }
 import ./figures { number_at }
 import ./rules/dishes { near_miss, noodles_of_dish_7, noodles_of_practice_7 }
+import ./rules/samples { paired }
 
 with test_tabs
 
@@ -96,4 +98,16 @@ test "the slate's rings are tagged with the ends of their loops, in order" {
   expect round_ring(tab, layout.center + Point { x: -210.0 }, 192.0, 10)
     == "1 16 15 14 13 12 5 4 2 3"
   expect round_ring(tab, layout.center + Point { x: 270.0 }, 132.0, 6) == "6 7 8 9 10 11"
+}
+
+test "a practice dish shows its noodles, and the fork pulls its loops apart" {
+  tab = open_page("/?dish=7&portion=practice", frame_rate: 60)
+  wait(200ms)
+  for noodle in paired(noodles_of_practice_7).pairs() {
+    expect paint_at(tab, along_points(tangle.route(noodle, 6), 0.5)) != :sauce
+  }
+
+  diner.ask(tab, "")
+  expect headline(tab) == "2 loops in test 1"
+    and picture(tab) == "A slate with 2 loops: 1, 6, 5, 2; 3, 4"
 }

@@ -76,16 +76,6 @@ test "an Undo is saved" {
   expect joins(tab) == "1-9"
 }
 
-test "a reload straight after a hint doesn't let the dish set a best result" {
-  tab = open_page("/?dish=7")
-  diner.ask(tab, noodles_of_dish_7)
-  tab.click("Hint")
-  tab.reload()
-  tab.click("Name the noodles")
-  expect advice(tab)
-    == "That took 1 test, 0 wrong namings and 1 hint. That's 21 under par. This dish took a hint, so it can't set a best result. Press any test below to see the loops that it made."
-}
-
 test "the game goes on when the browser can save nothing more, and says so" {
   tab = open_page("/?dish=7")
   tab.set_storage_full(true)
