@@ -1,3 +1,4 @@
+// What the napkin shows, the reasons that it gives, and its keys.
 import test_tabs { BrowserTab, css }
 import ./diner { charted, headline, open_page, press_pair, square, turns }
 import ./rules/dishes {
@@ -96,14 +97,4 @@ test "the arrows move about the chart and stop at its edges, and Tab leaves it" 
   expect tab.is_focused(square("9-16"))
   tab.press("tab")
   expect tab.is_focused(css(".entry"))
-}
-
-test "a square's tooltip names its pair, and doesn't block the square below" {
-  set_time_limit(120s)
-  tab = open_page("/?dish=4242")
-  tab.resize(1280, 800)
-  tab.hover(square("4-11"))
-  test_tabs.wait(1s)
-  expect tab.texts(test_tabs.role(:tooltip)) == ["4–11"]
-  expect press_pair(tab, "4-12") == "4–12 is open, pencilled no."
 }

@@ -1,5 +1,5 @@
 // Tests whose count was foretold.
-import test_tabs { css }
+import test_tabs { css, wait }
 import ./diner { advice, headline, open_page, split_a_loop, turns }
 import ./rules/dishes { noodles_of_dish_4242 }
 
@@ -36,12 +36,12 @@ test "a count is foretold beside a hint or a wrong naming, and a free test bring
   diner.name(tab, "1-6")
   expect headline(tab).starts_with("No.") and tab.texts(css(".forecast")) == [two_loops_foretold]
   tab.click("Hint")
-  test_tabs.wait(1s)
+  wait(1s)
   [hint, forecast] = tab.texts(css(".remark p")) else panic("the pad says {advice(tab)}")
   expect forecast == two_loops_foretold
   tab.click("Ask the fork")
   tab.click("Hint")
-  test_tabs.wait(1s)
+  wait(1s)
   expect advice(tab) == hint
   diner.name(tab, noodles_of_dish_4242)
   expect advice(tab).contains("and 1 hint.")

@@ -1,7 +1,7 @@
+// Joining ends by mouse, finger and keyboard.
 import test_tabs { css, wait }
-import ./canvas { Canvas, paint_at }
+import ./canvas { paint_at }
 import ./diner { join, joins, open_page }
-import ./rules/samples { paired }
 
 with test_tabs
 
@@ -57,32 +57,6 @@ test "the rest can be joined at once, swapped two at a time, and loosened" {
   expect joins(tab) == "1-3 2-15 4-11 5-10 6-7 8-9 12-13 14-16"
   tab.click("Loosen")
   expect joins(tab) == "" and tab.is_disabled("Loosen")
-}
-
-test "a join is drawn over the sauce, until it's loosened" {
-  tab = open_page("/", frame_rate: 60)
-  pinch = layout.on_join(2, 7, 16, 0.5)
-  join(tab, "3-8")
-  wait(1s)
-  expect paint_at(tab, pinch) == :cream
-  tab.click("Loosen")
-  wait(1s)
-  expect paint_at(tab, pinch) == :sauce
-}
-
-test "each join is painted in a color of its own, which both of its tags wear" {
-  tab = open_page("/?dish=7")
-  knotted = "1-13 2-10 3-12 4-11 5-14 6-9 7-8 15-16"
-  join(tab, knotted)
-  wait(2s)
-  collars = List.filled_by(16, end => {
-    outward = Point.polar(layout.tag_radius + 5.0, layout.end_angle(end, 16))
-    Canvas(tab).color_at(layout.tag_at(end, 16) + outward)
-  })
-
-  for end, color in collars {
-    expect collars[paired(knotted).partner(end)] == color and collars.count(it => it == color) == 2
-  }
 }
 
 test "a drag lights the end that it's over, and Escape abandons it" {

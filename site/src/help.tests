@@ -1,3 +1,4 @@
+// The help, and the keyboard's shortcuts.
 import test_tabs { css, role }
 import ./diner { headline, joins, open_page }
 import ./rules/dishes { noodles_of_dish_7 }

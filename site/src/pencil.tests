@@ -1,3 +1,4 @@
+// The player's own marks on the napkin.
 import test_tabs { BrowserTab, css }
 import ./diner { charted, open_page, press_pair, square, turns }
 

@@ -1,6 +1,6 @@
 // A tooltip never takes a press from a button beneath it.
 import test_tabs { BoundingBox, BrowserTab, css, role, wait }
-import ./diner { open_page }
+import ./diner { open_page, press_pair, square }
 
 with test_tabs
 
@@ -17,6 +17,15 @@ test "a click on a join goes through the tooltip of the join above" {
   tab.pointer_down()
   tab.pointer_up()
   expect tab.texts(css(".chip[aria-pressed=true]")) == ["11–12"]
+}
+
+test "a square's tooltip names its pair, and doesn't block the square below" {
+  set_time_limit(120s)
+  tab = open_page("/?dish=4242", screen: (1280, 800))
+  tab.hover(square("4-11"))
+  wait(1s)
+  expect tab.texts(role(:tooltip)) == ["4–11"]
+  expect press_pair(tab, "4-12") == "4–12 is open, pencilled no."
 }
 
 fn point_at_middle(tab: BrowserTab, box: BoundingBox) {

@@ -1,3 +1,4 @@
+// Pins, Undo, and going back to a test's joins.
 import test_tabs { css, wait }
 import ./art/layout
 import ./canvas { paint_at }

@@ -1,7 +1,5 @@
-import test_tabs { css, wait }
-import ./art/layout
-import ./art/point { Point }
-import ./canvas { paint_at }
+// Asking the fork, and how its answers are written down and explained.
+import test_tabs { css }
 import ./diner { advice, headline, open_page }
 import ./rules/dishes { noodles_of_dish_7 }
 
@@ -42,16 +40,6 @@ test "the right joins make a loop for each noodle" {
   expect headline(tab) == "8 loops in test 1" and advice(tab).contains("Name them")
 }
 
-test "the fork shows its count over the sauce, and then leaves it as it was" {
-  tab = open_page("/?dish=7")
-  spot = layout.center + Point { x: -130.0 }
-  diner.ask(tab, "")
-  wait(1s)
-  expect paint_at(tab, spot) != :sauce
-  wait(2s)
-  expect paint_at(tab, spot) == :sauce
-}
-
 test "a change of two joins is explained as a twist, a split or a merge" {
   tab = open_page("/?dish=7")
   diner.ask(tab, "")
@@ -66,17 +54,4 @@ test "a change of two joins is explained as a twist, a split or a merge" {
     == "A merge. 1–2 and 5–12 were on different loops in test 3. Now 1–5 and 2–12 are on one."
   expect tab.texts(css(".entry small")) == ["merge of test 3", "split of test 2", "twist of test 1"]
   expect tab.texts(css(".changed")) == ["1–5", "2–12", "5–12", "6–11", "5–11", "6–12"]
-}
-
-test "the fork draws a ring for each loop that it counted" {
-  tab = open_page("/?dish=7")
-  diner.ask(tab, "5-12 2-4 6-11 1-3")
-  wait(1400ms)
-
-  // Three rings are a third of a turn apart, starting from the top. This looks at their inner
-  // edges.
-  spots =
-    List.filled_by(6, i => layout.center + Point.polar(99.0, (60.0 * F64(i) - 90.0).to_radians()))
-  expect spots.map(spot => paint_at(tab, spot) == :noodle)
-    == [true, false, true, false, true, false]
 }

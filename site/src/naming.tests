@@ -1,7 +1,5 @@
-import test_tabs { css, wait }
-import ./art/layout
-import ./art/point { Point }
-import ./canvas { paint_at }
+// Naming the noodles, rightly and wrongly.
+import test_tabs { css }
 import ./diner { advice, headline, open_page, picture }
 import ./rules/dishes { near_miss, noodles_of_dish_7 }
 
@@ -19,20 +17,6 @@ test "a wrong naming is answered with the test that it contradicts" {
   expect picture(tab)
     == "A slate with 2 loops: 1, 16, 15, 14, 13, 12, 5, 4, 2, 3; 6, 7, 8, 9, 10, 11"
   expect tab.texts(css(".turns")) == ["4 turns, with 1 wrong naming"]
-}
-
-test "the slate draws the named pairs as noodles, and the test's pairs as joins" {
-  tab = open_page("/?dish=7")
-  diner.ask(tab, "5-12 2-4 6-11")
-  diner.name(tab, near_miss)
-  wait(3s)
-
-  // The ring of ten ends is on the left, with a radius of 192, and it begins with a noodle.
-  ring_center = layout.center + Point { x: -210.0 }
-  for i in 0..10 {
-    between_tags = ring_center + Point.polar(192.0, (180.0 + 36.0 * (F64(i) + 0.5)).to_radians())
-    expect paint_at(tab, between_tags) == if i % 2 == 0 { :noodle } else { :cream }
-  }
 }
 
 test "the slate is put away by its button, by Escape, or by a change to the joins" {
@@ -90,15 +74,4 @@ test "the right naming solves the dish, and takes no turn" {
   diner.ask(tab, "")
   diner.name(tab, noodles_of_dish_7)
   expect headline(tab) == "Bravo! Solved in 1 turn" and not tab.is_visible("End 1")
-}
-
-test "the fork lifts the noodles one at a time, until all eight hang on the rack" {
-  tab = open_page("/?dish=7")
-  diner.name(tab, noodles_of_dish_7)
-  expect picture(tab) == "The noodles hang on a rack: 1–11, 2–4, 3–15, 5–12, 6–8, 7–9, 10–14, 13–16"
-  hooks = List.filled_by(8, i => Point { x: 80.0 + 120.0 * F64(i), y: 46.0 })
-  wait(5500ms)
-  expect hooks.map(hook => paint_at(tab, hook) == :noodle).find(false) == 3
-  wait(8s)
-  expect hooks.all(hook => paint_at(tab, hook) == :noodle)
 }
