@@ -1,8 +1,9 @@
 // Best results, and par.
 import test_tabs { css }
-import ./diner { advice, headline, open_page }
+import ./diner { advice, challenge, headline, open_page }
 import ./rules/dishes {
-  noodles_of_dish_116, noodles_of_dish_7, noodles_of_lunch_4242, noodles_of_practice_7,
+  first_test, noodles_of_dish_116, noodles_of_dish_7, noodles_of_lunch_4242, noodles_of_lunch_7,
+  noodles_of_practice_7, second_test,
 }
 
 with test_tabs
@@ -40,6 +41,33 @@ test "a dish that was solved with a hint, and is ordered again, sets no best res
   tab.click("Challenge a friend")
   expect tab.copied()?.starts_with("I named these 8 noodles in 0 turns, on a second helping.")
     == true
+}
+
+test "a hint leaves an older best alone, and isn't blamed on a second helping" {
+  set_time_limit(180s)
+  tab = open_page("/?dish=4242&portion=lunch")
+  for pairs in [first_test, second_test] { diner.ask(tab, pairs) }
+  diner.name(tab, noodles_of_lunch_4242)
+  expect advice(tab).contains("Your best without hints is 2 turns.")
+
+  tab.visit("/?dish=7&portion=lunch")
+  diner.ask(tab, noodles_of_lunch_7)
+  tab.click("Hint")
+  tab.click("Name the noodles")
+  expect headline(tab) == "Bravo! Solved in 1 turn"
+  expect advice(tab).contains(
+    "This dish took a hint, so it can't set a best result. Your best without hints is 2 turns."
+  )
+
+  tab.visit("/?dish=4242&portion=lunch")
+  diner.ask(tab, first_test)
+  tab.click("Hint")
+  diner.name(tab, noodles_of_lunch_4242)
+  expect advice(tab).contains(
+    "under par. You've had this dish before, so it can't set a best result. Your best without hints is 2 turns."
+  )
+  expect challenge(tab)
+    .starts_with("I named these 5 noodles in 1 turn, with 1 hint, on a second helping.")
 }
 
 test "a reload straight after a hint doesn't let the dish set a best result" {

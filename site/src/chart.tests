@@ -28,6 +28,25 @@ test "a split rules out four pairs, each of which names its two tests" {
   expect open_count(tab) == 15 and tab.has_text(css(".reason"), "Your tests fill this in.")
 }
 
+test "a twist rules out both of its ways, and the third is a split that's foretold" {
+  set_time_limit(120s)
+  tab = open_page("/?dish=4242")
+  for pairs in [opening, "1-6"] { diner.ask(tab, pairs) }
+  expect tab.texts(css(".entry .count")) == ["2 loops", "2 loops"]
+  for pair in ["1–6", "1–9", "6–13", "9–13"] {
+    expect press_pair(tab, pair).starts_with(
+      "{pair} is ruled out. Tests 1 and 2 show that joining 1–13 and 6–9 instead gains a loop."
+    )
+  }
+
+  diner.join(tab, "1-13")
+  expect headline(tab) == "You can tell without the fork"
+  expect diner.advice(tab).starts_with("These joins will make 3 loops.")
+  tab.click("Ask the fork")
+  expect headline(tab) == "3 loops in test 3" and turns(tab) == "2 turns"
+  expect tab.texts(css(".entry small")) == ["split of test 2", "twist of test 1"]
+}
+
 test "the napkin compares any two tests" {
   set_time_limit(120s)
   tab = open_page("/?dish=4242&portion=lunch")

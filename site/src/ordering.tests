@@ -1,7 +1,7 @@
 // Choosing a portion, and when a new dish asks before it replaces the one on the table.
-import test_tabs { BrowserTab, css }
-import ./diner { challenge, headline, joins, open_page }
-import ./rules/dishes { noodles_of_dish_7 }
+import test_tabs { BrowserTab, css, wait }
+import ./diner { advice, challenge, headline, joins, open_page, press_pair, turns }
+import ./rules/dishes { first_test, noodles_of_dish_7, noodles_of_lunch_4242 }
 
 with test_tabs
 
@@ -41,6 +41,48 @@ test "a new dish asks before it throws tests away" {
   diner.name(tab, noodles_of_dish_7)
   tab.reload()
   expect tab.texts(css(".turns")) == ["1 turn, with 1 wrong naming"]
+}
+
+test "a wrong naming alone is asked about, and makes the dish a second helping" {
+  set_time_limit(120s)
+  tab = open_page("/?dish=4242&portion=lunch")
+  diner.name(tab, first_test)
+  wait(1s)
+  expect turns(tab) == "1 turn, with 1 wrong naming" and tab.is_disabled("Hint")
+  expect tab.texts(css(".possibilities p")) == ["944 dishes are possible"]
+  tab.click("New dish")
+  tab.click("Send it back")
+  tab.visit("/?dish=4242&portion=lunch")
+  diner.name(tab, noodles_of_lunch_4242)
+  expect headline(tab) == "Bravo! Solved in 0 turns"
+  expect advice(tab).contains("You've had this dish before, so it can't set a best result.")
+}
+
+fn expect_fresh_dish_unasked(tab: BrowserTab) {
+  expect not tab.is_visible("Send it back") and turns(tab) == "0 turns"
+  expect joins(tab) == "" and tab.count(css(".square .scribble")) == 0
+}
+
+test "a new dish doesn't ask in practice, before the first turn, or after the dish is solved" {
+  set_time_limit(120s)
+  tab = open_page("/?dish=4242&portion=practice")
+  diner.ask(tab, "1-2 3-4 5-6")
+  tab.click("New dish")
+  expect_fresh_dish_unasked(tab)
+
+  tab.visit("/?dish=4242&portion=lunch")
+  diner.join(tab, "1-2")
+  expect press_pair(tab, "3-4") == "3–4 is open, pencilled no."
+  tab.click("New dish")
+  expect_fresh_dish_unasked(tab)
+
+  // Joins and pencil didn't make this a second helping.
+  tab.visit("/?dish=4242&portion=lunch")
+  diner.ask(tab, first_test)
+  diner.name(tab, noodles_of_lunch_4242)
+  expect advice(tab).contains("Your best without hints is 1 turn.")
+  tab.visit("/?dish=7&portion=lunch")
+  expect_fresh_dish_unasked(tab)
 }
 
 test "a link takes up its own dish again, asks before it replaces another, and may be nonsense" {

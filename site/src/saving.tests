@@ -4,7 +4,7 @@ import ./diner {
   advice, away, challenge, check_reload_keeps_all, headline, joins, kept, listed, open_page,
   picture, turns,
 }
-import ./rules/dishes { noodles_of_dish_4242, noodles_of_dish_7 }
+import ./rules/dishes { first_test, noodles_of_dish_4242, noodles_of_dish_7, second_test }
 
 with test_tabs
 
@@ -19,6 +19,23 @@ test "a reload keeps the dish, its tests, the joins and the pins" {
   diner.name(tab, noodles_of_dish_7)
   tab.reload()
   expect headline(tab) == "Bravo! Solved in 1 turn" and picture(tab).starts_with("The noodles hang")
+}
+
+test "a reload forgets the slate, the evidence, the steps to undo and the last remark" {
+  set_time_limit(120s)
+  tab = open_page("/?dish=4242&portion=lunch")
+  for pairs in [first_test, second_test] { diner.ask(tab, pairs) }
+  diner.name(tab, first_test)
+  expect headline(tab) == "No. Test 1 rules that out"
+  expect advice(tab).contains("would have made 5 loops. The fork counted 2.")
+  expect picture(tab).starts_with("A slate") and tab.texts(css(".evidence .ordinal")) == ["1"]
+  expect tab.is_enabled("Undo")
+
+  tab.reload()
+  expect joins(tab) == first_test and turns(tab) == "3 turns, with 1 wrong naming"
+  expect tab.texts(css(".miss .pairs span")).join(" ").replace("–", "-") == first_test
+  expect picture(tab).starts_with("A plate") and tab.count(css(".evidence")) == 0
+  expect tab.is_disabled("Undo") and headline(tab) == "4 loops in test 2"
 }
 
 fn check_saved(tab: BrowserTab, move: fn()) {
