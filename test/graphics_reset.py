@@ -3,7 +3,7 @@
 
 A page test can't take a 2D canvas away, so this drives the built site over DevTools.
 """
-import functools, http.server, json, os, shutil, subprocess, sys, tempfile, threading, time
+from chromium import run_check, wait_until
 
 # A script can't import these from site/src/rules/dishes.tests.
 OPENING = "1-9 2-10 3-12 4-11 5-14 6-13 7-8 15-16"
@@ -36,107 +36,39 @@ DIFFERENCE = """async (...screenshots) => {
 }"""
 
 
-class Site(http.server.SimpleHTTPRequestHandler):
-    def log_message(self, *_):
-        pass
+def watch(tab, address):
+    tab.run_before_the_page(WATCH_CANVASES)
+    tab.visit(address)
+    wait_until(lambda: tab.run("canvases.size > 0"), "the page painted on no canvas")
 
 
-def wait_until(condition, complaint):
-    deadline = time.monotonic() + 90
-    while not condition():
-        if time.monotonic() > deadline:
-            sys.exit(f"failed: {complaint}")
-        time.sleep(0.2)
+def picture(tab):
+    tab.run("new Promise(done => requestAnimationFrame(() => requestAnimationFrame(done)))")
+    box = tab.run("document.querySelector('canvas').getBoundingClientRect().toJSON()")
+    return tab.call("Page.captureScreenshot", clip={**box, "scale": 1}, optimizeForSpeed=True)["data"]
 
 
-class Tab:
-    def __init__(self, chromium, profile, flags):
-        # Chromium takes DevTools commands on descriptor 3, and answers on 4.
-        self.process = subprocess.Popen(
-            ["sh", "-c", 'exec "$@" 3<&0 4>&1 >/dev/null 2>&1', "sh", chromium, "--headless",
-             "--no-sandbox", "--remote-debugging-pipe", f"--user-data-dir={profile}", *flags],
-            stdin=subprocess.PIPE, stdout=subprocess.PIPE, bufsize=0)
-        self.unread, self.calls, self.session = b"", 0, {}
-        target = self.call("Target.createTarget", url="about:blank")
-        self.session = self.call("Target.attachToTarget", flatten=True, **target)
-        self.call("Page.enable")
-        self.call("Page.addScriptToEvaluateOnNewDocument", source=WATCH_CANVASES)
-        self.call("Emulation.setDeviceMetricsOverride",
-                  width=1280, height=800, deviceScaleFactor=1, mobile=False)
+# Chromium rounds colors a little differently on a canvas that it has painted on before.
+def shows(tab, earlier):
+    return tab.run(f"({DIFFERENCE})('{earlier}', '{picture(tab)}')") <= 2
 
-        # The fork is then at rest at once, so pictures can be compared.
-        self.call("Emulation.setEmulatedMedia",
-                  features=[{"name": "prefers-reduced-motion", "value": "reduce"}])
 
-    def call(self, method, **params):
-        self.calls += 1
-        session = {} if method.startswith("Browser.") else self.session
-        message = {"id": self.calls, "method": method, "params": params, **session}
-        self.process.stdin.write(json.dumps(message).encode() + b"\0")
-        while True:
-            while b"\0" not in self.unread:
-                self.unread += self.process.stdout.read(1 << 20) or sys.exit("Chromium has gone")
-            reply, self.unread = self.unread.split(b"\0", 1)
-            reply = json.loads(reply)
-            if reply.get("id") == self.calls:
-                assert "result" in reply, reply
-                return reply["result"]
-
-    def run(self, script):
-        reply = self.call("Runtime.evaluate", expression=script, returnByValue=True, awaitPromise=True)
-        assert "exceptionDetails" not in reply, reply
-        return reply["result"].get("value")
-
-    def visit(self, address):
-        self.call("Page.navigate", url=address)
-        wait_until(lambda: self.run("window.canvases?.size > 0"), "the page didn't load")
-
-    def texts(self, selector):
-        return self.run(f"[...document.querySelectorAll('{selector}')].map(it => it.textContent)")
-
-    def button(self, label):
-        return f"""[...document.querySelectorAll("button")]
-            .find(it => (it.ariaLabel ?? it.textContent) == "{label}")"""
-
-    def press(self, *labels):
-        for label in labels:
-            self.run(f"{self.button(label)}.click()")
-
-    def join(self, pairs):
-        ends = pairs.replace("-", " ").split()
-        self.run(";".join(f"{self.button(f'End {end}')}.click()" for end in ends))
-
-    def click_with_mouse(self, label):
-        box = self.run(f"{self.button(label)}.getBoundingClientRect().toJSON()")
-        at = {"x": box["x"] + box["width"] / 2, "y": box["y"] + box["height"] / 2}
-        for step in ["mousePressed", "mouseReleased"]:
-            self.call("Input.dispatchMouseEvent", type=step, button="left", clickCount=1, **at)
-
-    def picture(self):
-        self.run("new Promise(done => requestAnimationFrame(() => requestAnimationFrame(done)))")
-        box = self.run("document.querySelector('canvas').getBoundingClientRect().toJSON()")
-        return self.call("Page.captureScreenshot", clip={**box, "scale": 1}, optimizeForSpeed=True)["data"]
-
-    # Chromium rounds colors a little differently on a canvas that it has painted on before.
-    def shows(self, picture):
-        return self.run(f"({DIFFERENCE})('{picture}', '{self.picture()}')") <= 2
-
-    def still_picture(self):
-        pictures = [self.picture()]
-        wait_until(lambda: pictures.append(self.picture()) or pictures[-1] == pictures[-2],
-                   "the picture didn't come to rest")
-        return pictures[-1]
+def still_picture(tab):
+    pictures = [picture(tab)]
+    wait_until(lambda: pictures.append(picture(tab)) or pictures[-1] == pictures[-2],
+               "the picture didn't come to rest")
+    return pictures[-1]
 
 
 def survives_a_crash(tab, subject):
-    before, restorations = tab.still_picture(), tab.run("restorations")
+    before, restorations = still_picture(tab), tab.run("restorations")
     tab.call("Browser.crashGpuProcess")
     wait_until(lambda: tab.run("restorations") > restorations, "the crash reset no canvas")
-    wait_until(lambda: tab.shows(before), f"{subject} didn't come back after a reset")
+    wait_until(lambda: shows(tab, before), f"{subject} didn't come back after a reset")
 
 
 def two_resets(tab, site):
-    tab.visit(f"{site}/?dish=4242")
+    watch(tab, f"{site}/?dish=4242")
     tab.join(OPENING)
     tab.press("Ask the fork")
     survives_a_crash(tab, "the dish")
@@ -155,7 +87,7 @@ def two_resets(tab, site):
 # A browser gives its canvases back one at a time, and needn't lose them all. A hidden tab has no
 # frame between the loss and the return, and nor does this.
 def survives_losing_any_canvas(tab, subject):
-    before = tab.still_picture()
+    before = still_picture(tab)
     for index in range(tab.run("canvases.size")):
         tab.run(f"""{{
           const canvas = [...canvases][{index}];
@@ -163,18 +95,18 @@ def survives_losing_any_canvas(tab, subject):
           canvas.getContext("2d").reset();
           canvas.dispatchEvent(new Event("contextrestored"));
         }}""")
-        wait_until(lambda: tab.shows(before), f"{subject} changed with canvas {index} reset")
+        wait_until(lambda: shows(tab, before), f"{subject} changed with canvas {index} reset")
 
         # A wiped layer only shows when the picture is next painted, as it is for a pin.
         if tab.texts(".chip") and not tab.texts(".slate-cover"):
             tab.press("Pin 1–2")
-            tab.picture()
+            picture(tab)
             tab.press("Pin 1–2")
-            wait_until(lambda: tab.shows(before), f"{subject} lost canvas {index} for good")
+            wait_until(lambda: shows(tab, before), f"{subject} lost canvas {index} for good")
 
 
 def every_picture(tab, site):
-    tab.visit(f"{site}/?dish=4242&portion=lunch")
+    watch(tab, f"{site}/?dish=4242&portion=lunch")
     tab.press("Join the rest", "Ask the fork")
     survives_losing_any_canvas(tab, "the dish")
     tab.press("Name the noodles")
@@ -188,26 +120,5 @@ def every_picture(tab, site):
     survives_losing_any_canvas(tab, "the see-through dish, with an end in the hand,")
 
 
-def main():
-    chromium = (os.environ.get("CHROME") or os.environ.get("CHROME_PATH")
-                or shutil.which("chromium") or shutil.which("google-chrome"))
-    if not chromium:
-        with open(os.environ["SKIP_FILE"], "w") as reason:
-            reason.write("it needs Chromium")
-        return
-
-    server = http.server.ThreadingHTTPServer(
-        ("127.0.0.1", 0), functools.partial(Site, directory=os.environ["SITE"]))
-    threading.Thread(target=server.serve_forever, daemon=True).start()
-
-    for check, flags in [(every_picture, ["--disable-gpu"]), (two_resets, WITH_GPU)]:
-        with tempfile.TemporaryDirectory(ignore_cleanup_errors=True) as profile:
-            tab = Tab(chromium, profile, flags)
-            try:
-                check(tab, f"http://127.0.0.1:{server.server_port}")
-            finally:
-                tab.process.terminate()
-                tab.process.wait()
-
-
-main()
+run_check(every_picture, ["--disable-gpu"])
+run_check(two_resets, WITH_GPU)
