@@ -32,7 +32,11 @@ view Page() {
     <section class="place" aria-label="The dish">
       <div class="dish">
         <Picture/>
-        if play.is_slate_out { <SlateButton/> } else if not play.game.is_solved { <EndButtons/> }
+        if play.is_slate_out {
+          <SlateButton/>
+        } else if not play.game.is_solved {
+          <EndButtons end_count={play.board.size()} on.join={play.join(value.0, value.1)}/>
+        }
       </div>
     </section>
     <Pad/>

@@ -2,7 +2,6 @@
 import ./art/layout
 import ./art/point { Point }
 import ./art/tips { Grip }
-import ./play
 
 // A press only becomes a drag once the pointer has left the end that it went down on.
 data Press { end: Int, pointer_id: Int, dragged_to: Point? = none }
@@ -21,10 +20,12 @@ pub live grip: Grip? = if @press is some(press) and press.dragged_to is some(poi
 }
 
 // The end in the hand, and the one that it would be joined to if it were dropped now.
-pub live lit_ends: List<Int> = match @grip {
-  none => []
-  some(Grip { end, pointer: none }) => [end]
-  some(Grip { end, pointer: some(at) }) => [end, layout.end_near(at, play.board.size()) else end]
+pub fn lit_ends(end_count: Int) -> List<Int> {
+  match @grip {
+    none => []
+    some(Grip { end, pointer: none }) => [end]
+    some(Grip { end, pointer: some(at) }) => [end, layout.end_near(at, end_count) else end]
+  }
 }
 
 pub fn let_go() {
@@ -32,13 +33,16 @@ pub fn let_go() {
   @press = none
 }
 
-fn choose(end: Int, event: PointerEvent) {
+// Returns the two ends to join, if this is the second.
+fn choose(end: Int, event: PointerEvent) -> (Int, Int)? {
   is_from_keyboard = event.click_count == 0
-  if replace(edit @has_just_dragged, false) and not is_from_keyboard { return }
-  match @picked.take() {
-    none => @picked = end
-    some(first) => if first != end { play.join(first, end) }
+  if replace(edit @has_just_dragged, false) and not is_from_keyboard { return none }
+  first = @picked.take() else {
+    @picked = end
+    return none
   }
+
+  if first == end { none } else { (first, end) }
 }
 
 fn press_down(end: Int, event: PointerEvent) {
@@ -46,22 +50,23 @@ fn press_down(end: Int, event: PointerEvent) {
   if event.button == 0 { @press = Press { end, pointer_id: event.id } }
 }
 
-fn drag(event: PointerEvent) {
+fn drag(event: PointerEvent, end_count: Int) {
   current = own_press(event) else return
-  pointer = pointer_at(current.end, event)
-  is_home = layout.end_near(pointer, play.board.size()) == current.end
+  pointer = pointer_at(current.end, end_count, event)
+  is_home = layout.end_near(pointer, end_count) == current.end
   if is_home and current.dragged_to is none { return }
   @press = Press { ..current, dragged_to: pointer }
   @picked = none
   @has_just_dragged = true
 }
 
-fn release(event: PointerEvent) {
-  current = own_press(event) else return
+// Returns the two ends to join, if one was dropped on another.
+fn release(event: PointerEvent, end_count: Int) -> (Int, Int)? {
+  current = try own_press(event)
   @press = none
-  if current.dragged_to is none { return }
-  target = layout.end_near(pointer_at(current.end, event), play.board.size()) else return
-  if target != current.end { play.join(current.end, target) }
+  if current.dragged_to is none { return none }
+  target = try layout.end_near(pointer_at(current.end, end_count, event), end_count)
+  if target == current.end { none } else { (current.end, target) }
 }
 
 // A second finger's events are ignored.
@@ -70,15 +75,15 @@ fn own_press(event: PointerEvent) -> Press? {
 }
 
 // An event is measured from the corner of the end's button, which is centered on its tag.
-fn pointer_at(end: Int, event: PointerEvent) -> Point {
+fn pointer_at(end: Int, end_count: Int, event: PointerEvent) -> Point {
   share = Point { x: event.x / event.width - 0.5, y: event.y / event.height - 0.5 }
-  layout.tag_at(end, play.board.size()) + share * (2.0 * layout.reach)
+  layout.tag_at(end, end_count) + share * (2.0 * layout.reach)
 }
 
 // An unseen button lies over each tag, for the pointer, the keyboard and a screen reader.
-pub view EndButtons() {
-  for end in 0..play.board.size() {
-    tag = layout.tag_at(end, play.board.size())
+pub view EndButtons(end_count: Int, on.join: (Int, Int)) {
+  for end in 0..end_count {
+    tag = layout.tag_at(end, end_count)
     <button
       class="plain noodle-end"
       aria-label="End {end + 1}"
@@ -86,10 +91,10 @@ pub view EndButtons() {
       style.left="{100.0 * tag.x / layout.width}%"
       style.top="{100.0 * tag.y / layout.height}%"
       style.width="{200.0 * layout.reach / layout.width}%"
-      on.click={choose(end, event)}
+      on.click={if choose(end, event) is some(ends) { on.join(ends) }}
       on.pointerdown={press_down(end, event)}
-      on.pointermove={drag(event)}
-      on.pointerup={release(event)}
+      on.pointermove={drag(event, end_count)}
+      on.pointerup={if release(event, end_count) is some(ends) { on.join(ends) }}
       on.pointercancel={@press = none}
     ></button>
   }

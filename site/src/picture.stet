@@ -22,6 +22,7 @@ pub view Picture() {
 
 live planned = lanes.plan(play.board)
 live resting_places = tips.resting_places(@planned, play.board.size(), hand.grip)
+live lit_ends = hand.lit_ends(play.board.size())
 
 // When the browser resets its graphics, it gives each canvas back in its own time, blank and with
 // its pen's scale forgotten.
@@ -65,7 +66,7 @@ fn current_scene(moving_tips: [Tip], colors: Dyes, age: F64) -> Scene {
     board: play.board,
     dyes: colors,
     tips: moving_tips,
-    lit_ends: hand.lit_ends,
+    lit_ends: @lit_ends,
     show: play.show,
     age,
   }

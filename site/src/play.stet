@@ -4,7 +4,6 @@ import extra/undo
 import ./art/rings { Knot }
 import ./art/scene { Show }
 import ./hand
-import ./notebook
 import ./rules/board { Board }
 import ./rules/diary { Diary }
 import ./rules/forecast { Forecast, foretell }
@@ -12,6 +11,7 @@ import ./rules/meal { Dish, DishNumber, Meal, Portion }
 import ./rules/napkin { Napkin }
 import ./rules/pairing { Pair, Pairing }
 import ./rules/pencil { Mark }
+import ./scrolling
 
 // What the pad has to say about the latest move.
 pub type Remark =
@@ -204,7 +204,7 @@ pub fn ask() {
   }
 
   @remark = :answer(test, aside)
-  notebook.show_row(test)
+  scrolling.show_row(test)
   match @game.revealed() {
     none => begin(:counting(@game.tests[test].loops))
     some(noodles) => begin(:untangling(Knot { noodles, joins }))
@@ -239,7 +239,7 @@ pub fn name() {
     }
     :contradicts(test) => {
       @remark = :contradiction(guess, test, is_repeat, put_away_before.has(test))
-      notebook.show_row(test)
+      scrolling.show_row(test)
       begin(:untangling(Knot { noodles: guess, joins: @game.tests[test].joins }))
     }
     :wrong_but_possible => {
