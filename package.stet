@@ -15,6 +15,6 @@ limits site
   only site/src/play may use json.encode, json.decode, json.try_decode, Storage
 
   // The rules never see where a noodle lies, so no crossing can affect an answer.
-  only site/src/art/, site/src/hand, site/src/picture, site/src/play may use site/src/art/
+  only site/src/art/, site/src/hand, site/src/picture, site/src/show may use site/src/art/
 
 ui site/

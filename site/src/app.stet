@@ -9,6 +9,7 @@ import ./menu { Masthead }
 import ./pad { Pad }
 import ./picture { Picture }
 import ./play
+import ./show
 
 // How many pixels at the foot of the window the toasts take up.
 var toast_room = 0.0
@@ -32,7 +33,7 @@ view Page() {
     <section class="place" aria-label="The dish">
       <div class="dish">
         <Picture/>
-        if play.is_slate_out {
+        if show.is_slate_out {
           <SlateButton/>
         } else if not play.game.is_solved {
           <EndButtons end_count={play.board.size()} on.join={play.join(value.0, value.1)}/>

@@ -1,6 +1,7 @@
 // The list of tests so far, with the latest on top.
 import icons { Icon }
 import ./play
+import ./remark
 import ./rules/clue
 import ./rules/game { Test }
 import ./rules/pairing { Pairing }
@@ -76,12 +77,10 @@ fn put_away_and_move_on(position: Int) {
 view Entry(position: Int, test: Test) {
   found = clue.find(play.game.tests, position)
 
-  is_evidence = play.remark is :contradiction(_, cited, _, _) and cited == position
-
   <button
     class="plain entry"
     on.click={play.revisit(position)}
-    class.evidence={is_evidence}
+    class.evidence={remark.evidence == position}
     aria-current={play.board.partners == test.joins.partners}
   >
     <span class="margin">

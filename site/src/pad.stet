@@ -5,8 +5,8 @@ import ./chef
 import ./menu
 import ./notebook { Notebook }
 import ./play
-import ./remark { Remark }
 import ./rules/pairing { Pair }
+import ./waiter { Remark }
 import ./words
 
 pub view Pad() {

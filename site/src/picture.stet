@@ -7,9 +7,10 @@ import ./art/scene { Easel, Scene }
 import ./art/tips { Tip }
 import ./hand
 import ./play
+import ./show
 import ./words
 
-live description = match play.show {
+live description = match show.current {
   :untangling(knot) => words.describe_rings(rings.arrange(knot).map(ring => ring.ends))
   :lifting(noodles) | :lifted(noodles) =>
     "The noodles hang on a rack: {noodles.pairs().map(words.pair).join(", ")}"
@@ -42,9 +43,9 @@ fn animate(canvas: HTMLCanvasElement) {
     seconds = min(now - last_frame, 250.0) / 1000.0
     last_frame = now
 
-    age = if shows_seen == play.shows_begun { age + seconds } else { 0.0 }
-    shows_seen = play.shows_begun
-    if age > play.show.seconds() or prefers_stillness() { age = play.show.seconds() }
+    age = if shows_seen == show.times_begun { age + seconds } else { 0.0 }
+    shows_seen = show.times_begun
+    if age > show.current.seconds() or prefers_stillness() { age = show.current.seconds() }
 
     move_tips(edit moving_tips, seconds)
     colors.follow(play.board.joins())
@@ -67,7 +68,7 @@ fn current_scene(moving_tips: [Tip], colors: Dyes, age: F64) -> Scene {
     dyes: colors,
     tips: moving_tips,
     lit_ends: @lit_ends,
-    show: play.show,
+    show: show.current,
     age,
   }
 }

@@ -1,40 +1,21 @@
 // The state of play, and every move that changes it.
 import storage
 import extra/undo
-import ./art/rings { Knot }
-import ./art/scene { Show }
 import ./hand
+import ./remark { Asides }
 import ./rules/board { Board }
 import ./rules/diary { Diary }
 import ./rules/forecast { Forecast, foretell }
 import ./rules/meal { Dish, DishNumber, Meal, Portion }
 import ./rules/napkin { Napkin }
-import ./rules/pairing { Pair, Pairing }
-import ./rules/pencil { Mark }
+import ./rules/pairing { Pair }
 import ./scrolling
-
-// What the pad has to say about the latest move.
-pub type Remark =
-  | welcome
-  | answer(test: Int, aside: Aside?)
-  | contradiction(guess: Pairing, test: Int, is_repeat: Bool, was_put_away: Bool)
-  | wrong_but_possible(is_repeat: Bool)
-  | pinned(join: Pair)
-  | hint
-  | solved
-
-// What else happened as a test was asked, or gone back to.
-pub type Aside = repeat | wrong_pencil(List<Mark>) | unpinned(List<Pair>)
+import ./show
 
 live saved = storage.slot("noodle-loops", Diary(), on.outside_change: follow_other_tab())
 
 var sitting = meal_for(@saved.value.latest)
 var history = undo.History<Board>.new()
-pub var remark = Remark.welcome
-pub var show = Show.nothing
-
-// This tells the picture to begin again, even if the new show is just like the last.
-pub var shows_begun = 0
 
 pub live is_save_unreadable = @saved.is_unreadable
 pub live dish = @sitting.dish
@@ -49,7 +30,6 @@ pub live bar_to_best = @sitting.bar_to_best()
 pub live hint_count = @sitting.hinted_turns.size
 pub live can_hint = not @game.tests.is_empty() and not @game.is_solved
 pub live can_undo = @history.can_undo() and not @game.is_solved
-pub live is_slate_out = @show is :untangling(_)
 
 // The joins that the fork could be asked about, or that could be named.
 pub live ready_joins = if @game.is_solved { none } else { @board.pairing() }
@@ -111,19 +91,13 @@ fn was_behind() -> Bool {
 fn sit(next: Meal) {
   @sitting = next
   @history.clear()
-  @remark = if @game.tests.is_empty() { :welcome } else { :answer(@game.tests.size - 1, none) }
-  if @game.is_solved { show_solved() } else { begin(:nothing) }
+  remark.sum_up(@game)
+  show.rest(@game)
 }
 
 fn save() {
   current = copy @sitting
   @saved.change(it => it.keep(current))
-}
-
-fn begin(next: Show) {
-  hand.let_go()
-  @show = next
-  @shows_begun += 1
 }
 
 // The slate hides the joins, so it's put away before they change.
@@ -137,7 +111,7 @@ fn change_board(change: fn(edit Board)) {
 
 pub fn join(a: Int, b: Int) {
   if [a, b].first_where(end => @board.pins[end]) is some(end) {
-    @remark = :pinned(Pair.of(end, @board.partners[end]))
+    remark.say(:pinned(Pair.of(end, @board.partners[end])))
   }
 
   change_board(it => _ = it.join(a, b))
@@ -161,8 +135,9 @@ pub fn revisit(position: Int) {
   joins = copy @game.tests[position].joins
   pinned = @board.pinned_joins()
   change_board(it => it.restore(joins))
-  @remark = :answer(position, :unpinned(pinned.filter(it => not @board.pinned_joins().has(it))))
-  if @game.revealed() is some(noodles) { begin(:untangling(Knot { noodles, joins })) }
+  unpinned = pinned.filter(it => not @board.pinned_joins().has(it))
+  remark.say(:answer(position), adding: Asides { unpinned })
+  if @game.revealed() is some(noodles) { show.bring_slate_out(noodles, joins) }
 }
 
 pub fn put_test_away(position: Int) {
@@ -178,14 +153,9 @@ pub fn bring_tests_back() {
 }
 
 pub fn put_slate_away() {
-  if not @is_slate_out { return }
-  if @game.is_solved { show_solved() } else { begin(:nothing) }
-}
-
-fn show_solved() {
-  noodles = @game.revealed() else return
-  @remark = :solved
-  begin(:lifted(noodles))
+  if not show.is_slate_out { return }
+  if @game.is_solved { remark.say(:solved) }
+  show.rest(@game)
 }
 
 pub fn ask() {
@@ -193,21 +163,14 @@ pub fn ask() {
   joins = @ready_joins else return
   known = @game.tests.size
   test = @sitting.game.ask(joins)
-  wrong = @sitting.pencil.rub_out(copy @napkin)
+  wrong_pencil = @sitting.pencil.rub_out(copy @napkin)
   save()
-  aside: Aside? = if test < known {
-    :repeat
-  } else if wrong.is_empty() {
-    none
-  } else {
-    :wrong_pencil(wrong)
-  }
-
-  @remark = :answer(test, aside)
+  asides = if test < known { Asides { is_repeat: true } } else { Asides { wrong_pencil } }
+  remark.say(:answer(test), adding: asides)
   scrolling.show_row(test)
   match @game.revealed() {
-    none => begin(:counting(@game.tests[test].loops))
-    some(noodles) => begin(:untangling(Knot { noodles, joins }))
+    none => show.begin(:counting(@game.tests[test].loops))
+    some(noodles) => show.bring_slate_out(noodles, joins)
   }
 }
 
@@ -222,7 +185,7 @@ pub fn take_hint() {
   put_slate_away()
   @sitting.take_hint()
   save()
-  @remark = :hint
+  remark.say(:hint)
 }
 
 pub fn name() {
@@ -234,17 +197,18 @@ pub fn name() {
   save()
   match verdict {
     :right => {
-      @remark = :solved
-      begin(:lifting(guess))
+      remark.say(:solved)
+      show.begin(:lifting(guess))
     }
     :contradicts(test) => {
-      @remark = :contradiction(guess, test, is_repeat, put_away_before.has(test))
+      was_put_away = put_away_before.has(test)
+      remark.say(:contradiction(guess, test), adding: Asides { is_repeat, was_put_away })
       scrolling.show_row(test)
-      begin(:untangling(Knot { noodles: guess, joins: @game.tests[test].joins }))
+      show.bring_slate_out(guess, @game.tests[test].joins)
     }
     :wrong_but_possible => {
-      @remark = :wrong_but_possible(is_repeat)
-      begin(:refusing)
+      remark.say(:wrong_but_possible, adding: Asides { is_repeat })
+      show.begin(:refusing)
     }
   }
 }

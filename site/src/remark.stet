@@ -1,137 +1,44 @@
-// What the pad says about the latest move.
-import ./chef
-import ./help
-import ./play { Aside }
-import ./prose { Prose }
-import ./rules/clue
-import ./rules/loops { count_loops }
+// What the pad has to say about the latest move. It isn't saved, and waiter.stet says it.
+import ./rules/game { Game }
 import ./rules/pairing { Pair, Pairing }
-import ./words
+import ./rules/pencil { Mark }
 
-pub view Remark() {
-  <div class="remark" role="status">
-    match play.remark {
-      :welcome => <Welcome/>
-      :answer(_, _) if play.foretold is not none => <h2>"You can tell without the fork"</h2>
-      :answer(test, aside) => <Answer position={test} aside={aside}/>
-      :contradiction(guess, test, is_repeat, was_put_away) => <Contradiction
-        guess={guess}
-        position={test}
-        is_repeat={is_repeat}
-        was_put_away={was_put_away}
-      />
-      :wrong_but_possible(is_repeat) => <WrongButPossible is_repeat={is_repeat}/>
-      :pinned(join) => <Pinned join={join}/>
-      :hint => <chef.Hint/>
-      :solved => <Solved/>
-    }
-    if play.foretold is some(found) { <p class="forecast">{words.foretell(found)}</p> }
-  </div>
+// Tests are named by their positions.
+pub type Topic =
+  | welcome
+  | answer(test: Int)
+  | contradiction(guess: Pairing, test: Int)
+  | wrong_but_possible
+  | pinned(join: Pair)
+  | hint
+  | solved
+
+// What else happened in that move.
+pub data Asides {
+  is_repeat: Bool = false,
+  was_put_away: Bool = false,
+  wrong_pencil: List<Mark> = [],
+  unpinned: List<Pair> = [],
 }
 
-view Welcome() {
-  <h2>"Which ends share a noodle?"</h2>
-  <p>
-    if play.game.is_see_through {
-      "This sauce is thin enough to see through. Join the ends in any pairs you like, and ask the "
-      "fork. It will pull the loops apart, to show you what it counts."
-    } else if play.board.loose_count() > 0 {
-      "{play.game.noodle_count()} noodles hide under the sauce. Drag one numbered end to another, or press both, to pinch them together. "
-      "When none is loose, the fork can count your loops. "
-      <button class="link" on.click={help.open()}>"How does it work?"</button>
-    } else {
-      "Every end is joined, so ask the fork how many closed loops that makes. "
-      "The right joins make {play.game.noodle_count()}, one for each noodle. When you think that you have them, name them."
-    }
-  </p>
+pub var topic = Topic.welcome
+pub var asides = Asides {}
+
+// The test that's cited against a wrong naming.
+pub live evidence: Int? = if @topic is :contradiction(_, test) { test } else { none }
+
+pub fn say(about: Topic, adding: Asides = Asides {}) {
+  @topic = about
+  @asides = adding
 }
 
-view Answer(position: Int, aside: Aside?) {
-  test = play.game.tests.get(position) else return
-
-  <h2><strong>{words.loops(test.loops)}</strong> " in test {position + 1}"</h2>
-  <p>
-    if aside is some(:repeat) { "You've asked this before, so it's free. " }
-    if play.game.is_solved {
-      "These are the loops that the fork counted, with the noodles in gold and your joins in white."
-    } else if test.loops == play.game.noodle_count() {
-      "Every noodle is a loop by itself. Name them!"
-    } else if clue.find(play.game.tests, position) is some(found) {
-      <Prose text={words.explain(found)}/>
-    } else {
-      "Drag an end to a new partner, which changes two joins, and ask again. You're after {play.game.noodle_count()}."
-    }
-    if aside is some(:wrong_pencil(marks)) {
-      " "<em class="aside"><Prose text={words.correct_pencil(marks)}/></em>
-    }
-    if aside is some(:unpinned(joins)) { <PinsOut joins={joins}/> }
-  </p>
-}
-
-// Undo puts the pins back, and then there's nothing to say.
-view PinsOut(joins: List<Pair>) {
-  still_out = joins.filter(it => not play.board.pinned_joins().has(it))
-
-  if still_out.is_empty() { return }
-
-  " "<em class="aside"><Prose text={words.pins_out(still_out)}/></em>
-}
-
-const named_before = "You've named these before, so it's free. "
-
-view Contradiction(guess: Pairing, position: Int, is_repeat: Bool, was_put_away: Bool) {
-  test = play.game.tests.get(position) else return
-
-  <h2><strong>"No."</strong> " Test {position + 1} rules that out"</h2>
-  <p>
-    if is_repeat { {named_before} }
-    "If your pairs were the noodles, the joins in test {position + 1} would have made "
-    "{words.loops(count_loops(guess, test.joins))}. The fork counted {test.loops}."
-    if play.is_slate_out {
-      " In the picture, your pairs are gold and those joins are white."
-    }
-    if was_put_away and play.game.is_listed(position) {
-      " "<em class="aside">"That test was put away, and is back on the list."</em>
-    }
-  </p>
-}
-
-view WrongButPossible(is_repeat: Bool) {
-  <h2><strong>"No."</strong> " But it could have been"</h2>
-  <p>
-    if is_repeat { {named_before} }
-    if play.game.tests.is_empty() {
-      "Those aren't the noodles. You have no tests to go on yet, so ask the fork."
-    } else {
-      "Those pairs fit every test so far, but they aren't the noodles. You need more tests."
-    }
-  </p>
-}
-
-view Pinned(join: Pair) {
-  live is_still_pinned =
-    play.board.pins.get(join.low) == true and play.board.partners[join.low] == join.high
-
-  if @is_still_pinned {
-    <h2>"{words.pair(join)} is pinned"</h2>
-    <p>"To move those ends, first press {words.pair(join)} in your joins to take the pin out."</p>
+// Says where a game stands, with no move to remark on.
+pub fn sum_up(game: Game) {
+  if game.is_solved {
+    say(:solved)
+  } else if game.tests.is_empty() {
+    say(:welcome)
   } else {
-    <h2>"{words.pair(join)} is unpinned"</h2>
-    <p>"Those ends can be moved again."</p>
+    say(:answer(game.tests.size - 1))
   }
-}
-
-view Solved() {
-  <h2><strong>"Bravo!"</strong> " Solved in {words.turns(play.game.turns())}"</h2>
-  <p>
-    "That took {words.effort(play.game, play.hint_count)}. "
-    if play.dish.portion.par is some(par) { "{words.against_par(play.game.turns(), par)} " }
-    match play.bar_to_best {
-      some(:second_helping) => "You've had this dish before, so it can't set a best result. "
-      some(:hint) => "This dish took a hint, so it can't set a best result. "
-      some(:practice) | none => {}
-    }
-    if play.best is some(best) { "Your best without hints is {words.turns(best)}. " }
-    if not play.game.tests.is_empty() { "Press any test below to see the loops that it made." }
-  </p>
 }
