@@ -2,6 +2,7 @@
 import widgets/dialog
 import widgets/shortcuts { Command }
 import ./hand
+import ./meals
 import ./play
 
 type Shortcut = ask | name | join_the_rest | undo | hint | help
@@ -38,7 +39,7 @@ pub fn hear_key(event: KeyEvent) {
 
 fn practice() {
   @is_open = false
-  play.switch_to(:practice)
+  meals.switch_to(:practice)
 }
 
 pub view Help() {

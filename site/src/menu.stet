@@ -5,16 +5,17 @@ import router
 import widgets/dialog
 import widgets/toasts
 import ./help
+import ./meals
 import ./play
 import ./rules/meal { Dish, DishNumber, Portion }
 import ./words
 
 task open {
-  if play.is_save_unreadable {
+  if meals.is_save_unreadable {
     warn("Your saved games couldn't be read, so this is a fresh start.")
   }
 
-  play.open()
+  meals.open()
   if router.query("dish") is none and router.query("portion") is none { return }
   linked = linked_dish()
 
@@ -38,7 +39,7 @@ fn linked_dish() -> Dish? {
 action order(dish: Dish) {
   skip if running
 
-  play.switch_to(dish.portion)
+  meals.switch_to(dish.portion)
 
   // Another tab may change the dish while the question is open, and a yes isn't about that one.
   var given_up: Dish? = none
@@ -51,13 +52,13 @@ action order(dish: Dish) {
       decline: "Keep it",
     )
     if not is_sure { return }
-    play.catch_up()
+    meals.catch_up()
   }
 
-  if play.dish != dish { play.serve(dish.number) }
+  if play.dish != dish { meals.serve(dish.number) }
 }
 
-pub fn order_another() { order(play.any_dish(play.dish.portion)) }
+pub fn order_another() { order(meals.any_dish(play.dish.portion)) }
 
 // The link says which dish to serve, and has none of this player's tests.
 pub action share() {
@@ -78,7 +79,7 @@ pub view Masthead() {
     <div class="menu">
       <div class="segmented" role="group" aria-label="Portion">
         for portion in Portion.all {
-          <button aria-pressed={portion == play.dish.portion} on.click={play.switch_to(portion)}>
+          <button aria-pressed={portion == play.dish.portion} on.click={meals.switch_to(portion)}>
             {portion.label}
           </button>
         }

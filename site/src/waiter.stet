@@ -1,6 +1,7 @@
 // The waiter, who puts the remark about the latest move at the top of the pad.
 import ./chef
 import ./help
+import ./meals
 import ./play
 import ./prose { Prose }
 import ./remark
@@ -133,7 +134,7 @@ view Solved() {
       some(:hint) => "This dish took a hint, so it can't set a best result. "
       some(:practice) | none => {}
     }
-    if play.best is some(best) { "Your best without hints is {words.turns(best)}. " }
+    if meals.best is some(best) { "Your best without hints is {words.turns(best)}. " }
     if not play.game.tests.is_empty() { "Press any test below to see the loops that it made." }
   </p>
 }
