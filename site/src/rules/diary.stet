@@ -63,15 +63,15 @@ pub fn Diary.serve(self, dish: Dish) -> Meal {
 pub fn Diary.best(self, portion: Portion) -> Int? { @fewest_turns.get(portion.name) }
 
 // Only a first helping that was solved without hints or seeing the noodles can set a record.
-pub fn Diary.keep(edit self, sitting: Meal) {
-  spec may_count = sitting.game.is_solved
-    and not sitting.game.is_see_through
-    and sitting.hinted_turns.size == 0
-    and not sitting.is_second_helping
-  spec turns = sitting.game.tests.count(test => not test.is_free) + sitting.game.wrong_names.size
-  claim @meals.get(sitting.dish.portion.name) == sitting and @latest == sitting.dish.portion
+pub fn Diary.keep(edit self, meal: Meal) {
+  spec may_count = meal.game.is_solved
+    and not meal.game.is_see_through
+    and meal.hinted_turns.size == 0
+    and not meal.is_second_helping
+  spec turns = meal.game.tests.count(test => not test.is_free) + meal.game.wrong_names.size
+  claim @meals.get(meal.dish.portion.name) == meal and @latest == meal.dish.portion
   claim every other: Portion {
-    if other != sitting.dish.portion { @meals.get(other.name) == old @meals.get(other.name) }
+    if other != meal.dish.portion { @meals.get(other.name) == old @meals.get(other.name) }
   }
 
   claim every portion: Portion {
@@ -81,22 +81,20 @@ pub fn Diary.keep(edit self, sitting: Meal) {
   // A best result only ever changes to the turns that such a meal of that portion took.
   claim every portion: Portion {
     @best(portion) == old @best(portion)
-      or (may_count and portion == sitting.dish.portion and @best(portion) == turns)
+      or (may_count and portion == meal.dish.portion and @best(portion) == turns)
   }
 
   // Such a meal is never passed over.
-  claim if may_count { @best(sitting.dish.portion) is some(now) and now <= turns }
+  claim if may_count { @best(meal.dish.portion) is some(now) and now <= turns }
 
   // Any test, turn, hint or solution counts as a taste of this dish, and of no other.
-  spec has_learned = sitting.game.tests.size > 0
-    or turns > 0
-    or sitting.hinted_turns.size > 0
-    or sitting.game.is_solved
+  spec has_learned =
+    meal.game.tests.size > 0 or turns > 0 or meal.hinted_turns.size > 0 or meal.game.is_solved
   claim every dish: Dish {
-    @has_tasted(dish) == (old @has_tasted(dish) or (dish == sitting.dish and has_learned))
+    @has_tasted(dish) == (old @has_tasted(dish) or (dish == meal.dish and has_learned))
   }
 
-  (portion, game) = (sitting.dish.portion, sitting.game)
+  (portion, game) = (meal.dish.portion, meal.game)
   if @meals.get(portion.name) is some(before)
       and before.dish.portion == portion
       and before.is_tasted()
@@ -105,8 +103,8 @@ pub fn Diary.keep(edit self, sitting: Meal) {
   }
 
   @latest = portion
-  @meals[portion.name] = sitting
-  if game.is_solved and sitting.bar_to_best() is none {
+  @meals[portion.name] = meal
+  if game.is_solved and meal.bar_to_best() is none {
     @fewest_turns[portion.name] = min(game.turns(), @best(portion) else game.turns())
   }
 }

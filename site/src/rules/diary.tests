@@ -4,15 +4,15 @@ import ./samples { shuffled }
 
 // Dish 7 is shuffled from the seed 7, so the test can name its noodles.
 fn solved(portion: Portion, test_count: Int, has_hint: Bool = false) -> Meal {
-  var sitting = Meal.serve(Dish { portion, number: 7 })
+  var meal = Meal.serve(Dish { portion, number: 7 })
   for seed in 0..test_count {
-    _ = sitting.game.ask(shuffled(portion.noodle_count, 100 + seed))
+    _ = meal.game.ask(shuffled(portion.noodle_count, 100 + seed))
   }
 
-  if has_hint { sitting.take_hint() }
-  _ = sitting.game.name(shuffled(portion.noodle_count, 7))
-  expect sitting.game.is_solved
-  sitting
+  if has_hint { meal.take_hint() }
+  _ = meal.game.name(shuffled(portion.noodle_count, 7))
+  expect meal.game.is_solved
+  meal
 }
 
 test "the best is the fewest turns for each portion, leaving out hints, practice and unsolved dishes" {
@@ -27,10 +27,10 @@ test "the best is the fewest turns for each portion, leaving out hints, practice
 }
 
 test "wrong namings count toward a best result" {
-  var diary = Diary(), sitting = Meal.serve(Dish { portion: :dinner, number: 7 })
-  _ = sitting.game.ask(shuffled(8, 100))
-  for seed in [100, 101, 7] { _ = sitting.game.name(shuffled(8, seed)) }
-  diary.keep(sitting)
+  var diary = Diary(), meal = Meal.serve(Dish { portion: :dinner, number: 7 })
+  _ = meal.game.ask(shuffled(8, 100))
+  for seed in [100, 101, 7] { _ = meal.game.name(shuffled(8, seed)) }
+  diary.keep(meal)
   expect diary.best(:dinner) == 3
 }
 
@@ -40,19 +40,19 @@ data Visit { number: FewDishes, test_count: FewDishes, misses_once: Bool, ending
 
 // Saves after each move, as the page does.
 fn eat(edit diary: Diary, visit: Visit) {
-  var sitting = diary.serve(Dish { portion: :lunch, number: visit.number })
-  diary.keep(sitting)
+  var meal = diary.serve(Dish { portion: :lunch, number: visit.number })
+  diary.keep(meal)
   for seed in 0..visit.test_count {
-    _ = sitting.game.ask(shuffled(5, 100 + seed))
-    diary.keep(sitting)
+    _ = meal.game.ask(shuffled(5, 100 + seed))
+    diary.keep(meal)
   }
 
-  if visit.misses_once { _ = sitting.game.name(shuffled(5, 100)) }
-  if visit.ending is :takes_a_hint | :solves_it_with_a_hint { sitting.take_hint() }
-  diary.keep(sitting)
+  if visit.misses_once { _ = meal.game.name(shuffled(5, 100)) }
+  if visit.ending is :takes_a_hint | :solves_it_with_a_hint { meal.take_hint() }
+  diary.keep(meal)
   if visit.ending is :solves_it | :solves_it_with_a_hint {
-    _ = sitting.game.name(shuffled(5, visit.number))
-    diary.keep(sitting)
+    _ = meal.game.name(shuffled(5, visit.number))
+    diary.keep(meal)
   }
 }
 

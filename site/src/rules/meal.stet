@@ -1,4 +1,4 @@
-// All that belongs to one sitting: which dish was served, the game, and the player's joins.
+// A meal is one serving of a dish, with its game and the player's joins, pencil and hints.
 import json { Json }
 import random
 import ./board { Board }
@@ -34,9 +34,9 @@ pub data Meal {
 
 pub Meal is Json
 
-pub spec fn fits_together(sitting: Meal) -> Bool {
-  sitting.game.end_count() == 2 * sitting.dish.portion.noodle_count
-    and sitting.board.size() == sitting.game.end_count()
+pub spec fn fits_together(meal: Meal) -> Bool {
+  meal.game.end_count() == 2 * meal.dish.portion.noodle_count
+    and meal.board.size() == meal.game.end_count()
 }
 
 // The same dish always has the same noodles.
