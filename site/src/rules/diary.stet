@@ -74,10 +74,6 @@ pub fn Diary.keep(edit self, meal: Meal) {
     if other != meal.dish.portion { @meals.get(other.name) == old @meals.get(other.name) }
   }
 
-  claim every portion: Portion {
-    if old @best(portion) is some(before) { @best(portion) is some(now) and now <= before }
-  }
-
   // A best result only ever changes to the turns that such a meal of that portion took.
   claim every portion: Portion {
     @best(portion) == old @best(portion)

@@ -128,7 +128,8 @@ test "a saved game is refused if what's put away is no test, or its dish is solv
   }
 }
 
-// The ticket's words, with the brief's rule where the list has no answer.
+// A wrong naming is answered from the listed tests that it contradicts, or from those put away if
+// there are none. Among them, it's the test of those very pairs, or else the latest.
 fn expected_verdict(tests: [Test], away: [Int], guess: Pairing) -> Verdict {
   against = List.filled_by(tests.size, it => it).filter(it => not tests[it].allows(guess))
   on_list = against.filter(it => not away.has(it))

@@ -61,7 +61,8 @@ pub fn Meal.is_tasted(self) -> Bool {
   @game.turns() > 0 or @game.is_solved or not @hinted_turns.is_empty()
 }
 
-// Whether there's any work that a new dish would throw away.
+// Whether this is an unsolved, hidden dish that has taken a turn, which is when a new dish asks
+// first. So practice, a solved dish, and joins or pencil before the first turn all go unasked.
 pub fn Meal.is_under_way(self) -> Bool {
   @game.turns() > 0 and not @game.is_solved and not @game.is_see_through
 }
