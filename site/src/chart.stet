@@ -92,7 +92,7 @@ fn square_after(from: Pair, key: Str, end_count: Int) -> Pair? {
 
 fn caption(pair: Pair) -> Text {
   match play.napkin.reason(pair) {
-    some(reason) => words.give_reason(pair, reason, play.game.tests)
+    some(reason) => words.give_reason(pair, reason)
     none => "{words.pair(pair)} is {state_of(pair)}."
   }
 }

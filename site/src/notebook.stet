@@ -76,6 +76,7 @@ fn put_away_and_move_on(position: Int) {
 
 view Entry(position: Int, test: Test) {
   found = clue.find(play.game.tests, position)
+  made = found?.change.made()
 
   <button
     class="plain entry"
@@ -89,9 +90,7 @@ view Entry(position: Int, test: Test) {
     </span>
     <span class="pairs">
       for pair in test.joins.pairs() key pair.low {
-        <span class.changed={found?.made.0 == pair or found?.made.1 == pair}>
-          {words.pair(pair)}
-        </span>
+        <span class.changed={made?.0 == pair or made?.1 == pair}>{words.pair(pair)}</span>
       }
     </span>
     <span class="outcome">

@@ -1,12 +1,11 @@
 // How things are put on the screen, where ends are numbered from 1.
-import ./rules/clue { Clue }
+import ./rules/clue { Clue, Way }
 import ./rules/forecast { Forecast }
-import ./rules/game { Game, Test }
+import ./rules/game { Game }
 import ./rules/napkin { Reason }
 import ./rules/odds { Odds }
 import ./rules/pairing { Pair }
 import ./rules/pencil { Mark }
-import ./rules/swap { Swap }
 
 pub fn pair(ends: Pair) -> Text { "{ends.low + 1}–{ends.high + 1}" }
 pub fn loops(count: Int) -> Text { count.with_noun("loop", "loops") }
@@ -35,14 +34,15 @@ pub fn challenge(game: Game, hints: Int, is_second_helping: Bool) -> Text {
   "I named these {game.noodle_count()} noodles in {turns(game.turns())}{help}{again}. Can you beat that?"
 }
 
-fn both(pairs: (Pair, Pair)) -> Text { "{pair(pairs.0)} and {pair(pairs.1)}" }
+fn both(way: Way) -> Text { "{pair(way.0)} and {pair(way.1)}" }
 
 pub fn explain(clue: Clue) -> Text {
-  (undone, made, earlier) = (both(clue.undone), both(clue.made), "test {clue.earlier + 1}")
+  (undone, made) = (both(clue.change.undone()), both(clue.change.made()))
+  earlier = "test {clue.earlier + 1}"
   match clue.effect {
     :split => "A split! {undone} were on one loop in {earlier}. Now {made} are on different loops."
     :merged => "A merge. {undone} were on different loops in {earlier}. Now {made} are on one."
-    :twisted(third_way) => "Only a twist: {undone} were on one loop in {earlier}. Joining {both(third_way)} would split it."
+    :twisted => "Only a twist: {undone} were on one loop in {earlier}. Joining {both(clue.best_way)} would split it."
   }
 }
 
@@ -50,7 +50,7 @@ pub fn summarize(clue: Clue) -> Text {
   effect = match clue.effect {
     :split => "split"
     :merged => "merge"
-    :twisted(_) => "twist"
+    :twisted => "twist"
   }
 
   "{effect} of test {clue.earlier + 1}"
@@ -83,28 +83,16 @@ fn list_pairs(pairs: [Pair]) -> Text {
   if listed.is_empty() { last } else { "{listed.join(", ")} and {last}" }
 }
 
-pub fn give_reason(settled: Pair, reason: Reason, tests: [Test]) -> Text {
+pub fn give_reason(settled: Pair, reason: Reason) -> Text {
   why = match reason {
     :one_loop(test) => "It was joined in test {test + 1}, which made just 1 loop. A noodle would have made a loop of its own."
     :every_loop(test) => "It was joined in test {test + 1}, which made a loop for every noodle."
-    :lower_way(earlier, later) => compare_ways(tests, earlier, later)
+    :lower_way(clue) => "Tests {clue.earlier + 1} and {clue.later + 1} show that joining {both(clue.best_way)} instead gains a loop. If it were a noodle, that would lose one."
     :last_at(end) => "Every other pair at end {end + 1} is ruled out."
     :taken_by(sure) => "It shares an end with {pair(sure)}, which is sure."
   }
 
   "{pair(settled)} is {standing(reason)}. {why}"
-}
-
-fn compare_ways(tests: [Test], earlier: Int, later: Int) -> Text {
-  (before, after) = (tests[earlier], tests[later])
-  change = Swap.between(before.joins, after.joins) else panic("they're two joins apart")
-  best = match after.loops - before.loops {
-    1 => change.made()
-    -1 => change.undone()
-    else => change.third_way()
-  }
-
-  "Tests {earlier + 1} and {later + 1} show that joining {both(best)} instead gains a loop. If it were a noodle, that would lose one."
 }
 
 pub fn describe_rings(rings: [List<Int>]) -> Text {

@@ -11,16 +11,26 @@ fn check_clue(noodles: Pairing, before: Pairing, new_join: Pair) {
   if new_join.low == new_join.high or before.has(new_join) { return }
   after = rejoined(before, new_join)
   clue = find(tests_of(noodles, [before, after]), 1) else panic("a swap is always a clue")
-  expect before.has(clue.undone.0) and before.has(clue.undone.1)
-  expect after.has(clue.made.0) and after.has(clue.made.1)
-  expect not after.has(clue.undone.0) and not after.has(clue.undone.1)
-  expect not before.has(clue.made.0) and not before.has(clue.made.1)
-  expect share_a_loop(clue.undone, noodles, before) == (clue.effect != :merged)
-  expect share_a_loop(clue.made, noodles, after) == (clue.effect != :split)
-  if clue.effect is :twisted((first, second)) {
-    third = rejoined(after, first)
-    expect third.has(second) and count_loops(noodles, third) == count_loops(noodles, after) + 1
-  }
+  (undone, made) = (clue.change.undone(), clue.change.made())
+  expect before.has(undone.0) and before.has(undone.1)
+  expect after.has(made.0) and after.has(made.1)
+  expect not after.has(undone.0) and not after.has(undone.1)
+  expect not before.has(made.0) and not before.has(made.1)
+  expect share_a_loop(undone, noodles, before) == (clue.effect != :merged)
+  expect share_a_loop(made, noodles, after) == (clue.effect != :split)
+
+  // This asks the fork about each of the three ways.
+  [best, lower, other] = [clue.best_way, clue.lower_ways.0, clue.lower_ways.1].map(way => {
+    joins = rejoined(after, way.0)
+    expect joins.has(way.1)
+    joins
+  }) else panic("there are three ways")
+
+  [third] = [best, lower, other].filter(it => it != before and it != after) else panic("no third")
+  expect lower != other and count_loops(noodles, lower) == count_loops(noodles, other)
+  expect count_loops(noodles, best) == count_loops(noodles, lower) + 1
+  expect clue.third_way_loops() == count_loops(noodles, third)
+  expect (best == third) == (clue.effect == :twisted)
 }
 
 // Any other noodles are these with their ends renumbered.

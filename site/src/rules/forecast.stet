@@ -1,4 +1,5 @@
 // A count that follows from two tests, so that the fork needn't be asked for it.
+import ./clue
 import ./game { Test }
 import ./loops { trace_loops }
 import ./pairing { Pairing }
@@ -18,7 +19,8 @@ pub fn foretell(tests: [Test], joins: Pairing) -> Forecast? {
   }
 
   (earlier, later) = try find_grounds(tests, joins)
-  Forecast { loops: third_count(tests[earlier].loops, tests[later].loops), earlier, later }
+  grounds = try clue.between(tests, earlier, later)
+  Forecast { loops: grounds.third_way_loops(), earlier, later }
 }
 
 pub fn is_foretold(tests: [Test], joins: Pairing) -> Bool {
@@ -44,7 +46,7 @@ fn find_grounds(tests: [Test], joins: Pairing) -> (Int, Int)? {
   none
 }
 
-fn third_count(first: Int, second: Int) -> Int {
+spec fn third_count(first: Int, second: Int) -> Int {
   if first == second { first + 1 } else { min(first, second) }
 }
 

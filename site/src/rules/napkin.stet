@@ -1,18 +1,17 @@
 // The napkin's chart of which pairs are ruled out and which are sure. It's given only the tests.
+import ./clue { Clue }
 import ./game { Test }
 import ./pairing { Pair, Pairing }
 import ./proofs/splitting { noodle_is_a_loop }
 import ./proofs/three_ways { Ways, noodle_is_in_best_way, one_way_is_best, with_join }
-import ./swap { Swap }
 
 part proofs/napkin
 
-// Tests are named by their positions. A `lower_way` is one of the two ways, out of the three that
-// those tests leave to join four ends, that make fewer loops.
+// Tests are named by their positions. A `lower_way` is a join of one of its clue's two lower ways.
 pub type Reason =
   | one_loop(test: Int)
   | every_loop(test: Int)
-  | lower_way(earlier: Int, later: Int)
+  | lower_way(Clue)
   | last_at(end: Int)
   | taken_by(sure: Pair)
 
@@ -82,23 +81,8 @@ fn Napkin.read_one(edit self, position: Int) {
 fn Napkin.read_two(edit self, earlier: Int, later: Int) {
   proved require earlier < later
 
-  for pair in lower_joins(@tests[earlier], @tests[later]) {
-    @write(pair, :lower_way(earlier, later))
-  }
-}
-
-// The four joins of the two ways that make fewer loops, if these tests are just two joins apart.
-fn lower_joins(before: Test, after: Test) -> List<Pair> {
-  change = Swap.between(before.joins, after.joins) else return []
-  (first, second) = if before.loops == after.loops {
-    (change.undone(), change.made())
-  } else if before.loops < after.loops {
-    (change.undone(), change.third_way())
-  } else {
-    (change.made(), change.third_way())
-  }
-
-  [first.0, first.1, second.0, second.1]
+  found = clue.between(@tests, earlier, later) else return
+  for pair in found.lower_joins() { @write(pair, :lower_way(found)) }
 }
 
 // Rule 3, at one end.

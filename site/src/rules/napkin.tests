@@ -51,8 +51,8 @@ fn is_true_reason(note: Note, above: Napkin, tests: [Test], end_count: Int) -> B
   match note.reason {
     :one_loop(at) => tests[at].joins.has(pair) and tests[at].loops == 1
     :every_loop(at) => tests[at].joins.has(pair) and tests[at].loops == end_count / 2
-    :lower_way(earlier, later) => {
-      (a, b) = (tests[earlier], tests[later])
+    :lower_way(found) => {
+      (a, b) = (tests[found.earlier], tests[found.later])
       is_in_best_way = if a.loops == b.loops {
         not a.joins.has(pair) and not b.joins.has(pair)
       } else {

@@ -13,6 +13,11 @@ spec fn share_one_end(a: Pair, b: Pair) -> Bool {
     and (a.low == b.low or a.low == b.high or a.high == b.low or a.high == b.high)
 }
 
+spec fn is_clue_of(tests: [Test], found: Clue) -> Bool {
+  0 <= found.earlier < found.later < tests.size
+    and clue.between(tests, found.earlier, found.later) == found
+}
+
 spec fn follows(pair: Pair, reason: Reason, above: [Note], end_count: Int, tests: [Test]) -> Bool {
   match reason {
     :one_loop(at) => tests.get(at) is some(test)
@@ -21,8 +26,7 @@ spec fn follows(pair: Pair, reason: Reason, above: [Note], end_count: Int, tests
       and test.joins.size() > 2
     :every_loop(at) =>
       tests.get(at) is some(test) and test.joins.has(pair) and 2 * test.loops == test.joins.size()
-    :lower_way(earlier, later) =>
-      0 <= earlier < later < tests.size and lower_joins(tests[earlier], tests[later]).has(pair)
+    :lower_way(found) => is_clue_of(tests, found) and found.lower_joins().has(pair)
     :last_at(end) => 0 <= end < end_count and every other in 0..end_count {
       other == end or Pair.of(end, other) == pair or says(above, Pair.of(end, other), false)
     }
@@ -37,18 +41,17 @@ spec fn all_follow(notes: [Note], end_count: Int, tests: [Test]) -> Bool {
 }
 
 // A way that joined a noodle would make more loops than the other two.
-proof fn lower_joins_are_no_noodles(before: Test, after: Test, noodles: Pairing) {
-  require before.allows(noodles), after.allows(noodles)
-  claim every pair in lower_joins(before, after) { not noodles.has(pair) }
+proof fn lower_joins_are_no_noodles(tests: [Test], found: Clue, noodles: Pairing) {
+  require is_clue_of(tests, found)
+  require tests[found.earlier].allows(noodles), tests[found.later].allows(noodles)
+  claim every pair in found.lower_joins() { not noodles.has(pair) }
 
-  if Swap.between(before.joins, after.joins) is some(change) {
-    third = with_join(before.joins, change.a, change.d)
-    ways = Ways { first: before.joins, second: after.joins, third }
-    one_way_is_best(noodles, ways, change.a)
-    noodle_is_in_best_way(noodles, ways, change.a)
-    noodle_is_in_best_way(noodles, ways, change.b)
-    noodle_is_in_best_way(noodles, ways, change.c)
-  }
+  (first, second, change) = (tests[found.earlier].joins, tests[found.later].joins, found.change)
+  ways = Ways { first, second, third: with_join(first, change.a, change.d) }
+  one_way_is_best(noodles, ways, change.a)
+  noodle_is_in_best_way(noodles, ways, change.a)
+  noodle_is_in_best_way(noodles, ways, change.b)
+  noodle_is_in_best_way(noodles, ways, change.c)
 }
 
 proof fn note_is_true(note: Note, above: [Note], tests: [Test], noodles: Pairing) {
@@ -59,8 +62,8 @@ proof fn note_is_true(note: Note, above: [Note], tests: [Test], noodles: Pairing
 
   if note.reason is :one_loop(at) and noodles.has(note.pair) {
     noodle_is_a_loop(noodles, tests[at].joins, note.pair.low, note.pair.high)
-  } else if note.reason is :lower_way(earlier, later) {
-    lower_joins_are_no_noodles(tests[earlier], tests[later], noodles)
+  } else if note.reason is :lower_way(found) {
+    lower_joins_are_no_noodles(tests, found, noodles)
   } else if note.reason is :last_at(end) {
     prove noodles.has(Pair.of(end, noodles.partners[end]))
   }
