@@ -132,94 +132,3 @@
   margin-inline: -0.5rem;
   padding-inline: 0.5rem;
 }
-
-/* Where sixteen columns would be too fine for a finger, the second band goes below the first. */
-@media (max-width: 34rem), (pointer: coarse) and (52rem < width < 75rem) {
-  .napkin-dinner {
-    --columns: 9;
-  }
-
-  .chart {
-    display: grid;
-  }
-
-  .band + .band .row-number {
-    display: grid;
-  }
-
-  .band .foot {
-    display: flex;
-  }
-}
-
-/* On a middling screen, the napkin and the notebook scroll with the pad, under its padding. */
-@media (52rem < width < 75rem), (52rem < width) and (height < 38rem) {
-  .reason.told {
-    bottom: calc(var(--toast-room) - 1.1rem);
-  }
-
-  .notebook {
-    min-height: 18rem;
-  }
-}
-
-/* On a large screen, the napkin leaves the pad and lies folded in the corner below the plate. Both
-   are measured in hundredths of the largest square that fits there, so they never overlap. */
-@media (min-width: 75rem) and (min-height: 38rem) {
-  .bistro {
-    position: relative;
-  }
-
-  .place .dish {
-    width: 87cqmin;
-    translate: 7.5cqmin -11.5cqmin;
-  }
-
-  .napkin {
-    position: absolute;
-    grid-area: place;
-    inset: 0;
-    container-type: size;
-    pointer-events: none;
-  }
-
-  .napkin > * {
-    pointer-events: auto;
-  }
-
-  .napkin .chart {
-    --square: calc(53.2cqmin / (var(--columns) + 1));
-    position: absolute;
-    bottom: calc(50% - 50cqmin);
-    left: calc(50% - 51.5cqmin);
-    justify-content: start;
-    width: 56.5cqmin;
-    height: 56.5cqmin;
-    margin: 0;
-    padding: 0 0 1cqmin 0.2cqmin;
-    border: double var(--stitch);
-    border-width: 0 0 4px 4px;
-    clip-path: polygon(0 0, 7% 0, 100% 93%, 100% 100%, 0 100%);
-  }
-
-  .napkin > :not(.chart) {
-    position: absolute;
-    inset: calc(50% + 28cqmin) calc(50% - 50cqmin) auto calc(50% + 7cqmin);
-    margin: 0;
-    padding: 0;
-    background: none;
-    color: var(--paper);
-  }
-
-  .pad .napkin h2 {
-    color: var(--pasta);
-  }
-
-  .napkin > .legend {
-    margin-top: 1.9rem;
-  }
-
-  .napkin > .reason {
-    margin-top: 3.6rem;
-  }
-}
