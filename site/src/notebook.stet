@@ -12,7 +12,12 @@ pub view Notebook() {
   live away_count = play.game.tests_put_away.size
 
   // The focus falls back to the notebook when the button that had it goes.
-  <section class="notebook" tabindex="-1" aria-label="Your tests">
+  <section
+    class="notebook"
+    style.--ring-width="{scrolling.ring_width}px"
+    tabindex="-1"
+    aria-label="Your tests"
+  >
     <header>
       <h2>"Your tests"</h2>
       <span class="turns">
@@ -79,7 +84,7 @@ view Entry(position: Int, test: Test) {
   made = found?.change.made()
 
   <button
-    class="plain entry"
+    class="plain entry notebook-row"
     on.click={play.revisit(position)}
     class.evidence={remark.evidence == position}
     aria-current={play.board.partners == test.joins.partners}
@@ -101,7 +106,7 @@ view Entry(position: Int, test: Test) {
 }
 
 view WrongNaming(guess: Pairing) {
-  <li class="miss">
+  <li class="miss notebook-row">
     <span class="margin"><Icon name={icons.utensils}/></span>
     <span class="pairs">
       for pair in guess.pairs() key pair.low { <span>{words.pair(pair)}</span> }

@@ -5,6 +5,7 @@ import ./art/point { Point }
 import ./canvas { Canvas }
 import ./diner { is_inside, joins, listed, open_page, put_away }
 import ./rules/dishes { first_test, noodles_of_dish_4242, second_test, third_test }
+import ./scrolling { ring_width }
 
 with test_tabs
 
@@ -205,9 +206,6 @@ test "on every screen, the notebook's rows fit with their buttons, and a wrong n
     }
   })
 }
-
-// The look draws its focus ring this far outside a control.
-const ring_width = 4.0
 
 test "on every screen, the notebook leaves room for the ring round whichever test has the focus" {
   set_time_limit(120s)

@@ -30,14 +30,20 @@
   text-align: center;
 }
 
-/* The list clips what's outside it, so the padding is room for the focus ring. */
+/* The list clips what's outside it, so the padding is room for the focus ring. --ring-width is
+   ring_width in scrolling.stet. */
 .notebook ol {
-  margin: -4px calc(-0.5rem - 4px);
-  padding: 4px;
-  scroll-padding: 4px;
+  margin: calc(-1 * var(--ring-width)) calc(-0.5rem - var(--ring-width));
+  padding: var(--ring-width);
+  scroll-padding: var(--ring-width);
   overflow-y: auto;
   list-style: none;
   scrollbar-width: thin;
+}
+
+.notebook ol :focus-visible {
+  outline-width: calc(var(--ring-width) / 2);
+  outline-offset: calc(var(--ring-width) / 2);
 }
 
 .notebook li {
@@ -74,14 +80,15 @@
   display: flex;
   align-items: center;
   gap: 0.6rem;
-  margin: 4px -0.5rem -0.5rem;
+  margin: var(--ring-width) -0.5rem -0.5rem;
   padding: 0.3rem 0.5rem 0;
   border-top: 1px solid var(--rule);
   color: var(--faint-ink);
   font-size: 0.85rem;
 }
 
-:is(.entry, .miss) {
+/* A row is a test's .entry or a wrong naming's .miss, and their columns line up. */
+.notebook-row {
   display: grid;
   grid-template-columns: 1.5rem 1fr 6.2rem;
   align-items: center;
@@ -110,7 +117,7 @@
   outline-color: var(--ink);
 }
 
-:is(.entry, .miss) .margin {
+.notebook-row .margin {
   display: flex;
   flex-direction: column;
   align-items: center;
@@ -125,7 +132,7 @@
   white-space: nowrap;
 }
 
-:is(.entry, .miss) .pairs {
+.notebook-row .pairs {
   display: grid;
   grid-template-columns: repeat(4, 1fr);
   gap: 2px;
@@ -140,7 +147,7 @@
   font-weight: 600;
 }
 
-:is(.entry, .miss) .outcome {
+.notebook-row .outcome {
   display: grid;
   text-align: end;
 }
@@ -150,7 +157,7 @@
   font-weight: 700;
 }
 
-:is(.entry, .miss) small {
+.notebook-row small {
   color: var(--faint-ink);
   font-size: 0.75rem;
   white-space: nowrap;

@@ -22,17 +22,17 @@
     min-height: 5.2rem;
   }
 
-  :is(.entry, .miss) {
+  .notebook-row {
     grid-template-columns: 1.5rem 1fr 9.2rem;
     padding-block: 0.3rem;
   }
 
-  :is(.entry, .miss) .pairs {
+  .notebook-row .pairs {
     grid-template-columns: repeat(8, 1fr);
     gap: 4px;
   }
 
-  :is(.entry, .miss) .outcome {
+  .notebook-row .outcome {
     display: flex;
     flex-direction: row-reverse;
     align-items: baseline;
@@ -226,11 +226,11 @@
 
 /* Beside "Put away", a small phone has no room for "merge of test 12" on one line. */
 @media (max-width: 25rem) {
-  :is(.entry, .miss) {
+  .notebook-row {
     grid-template-columns: 1.5rem 1fr 3.4rem;
   }
 
-  :is(.entry, .miss) small {
+  .notebook-row small {
     line-height: 1.1;
     white-space: normal;
   }
@@ -242,7 +242,7 @@
     display: none;
   }
 
-  :is(.entry, .miss) {
+  .notebook-row {
     grid-template-columns: 1rem 1fr 3.2rem;
     gap: 0.2rem;
   }
