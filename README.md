@@ -1,144 +1,139 @@
 # Count the Noodle Loops
 
-A game of deduction on a plate of spaghetti. Sixteen numbered ends stick out from under the sauce. Pinch them together in pairs, and a magic fork tells you only how many closed loops that makes. Work out which ends share a noodle, in as few turns as you can.
+This is a game of deduction on a plate of spaghetti. Sixteen numbered ends stick out from under the sauce. You pinch them together in pairs, and a magic fork tells you only how many closed loops that makes. The aim is to work out which ends share a noodle, in as few turns as you can.
 
-It's a web page that draws on a 2D canvas, written in Stet. Stet's pages are experimental, and this one has only been tried in Chromium.
+It's a web page that draws on a 2D canvas. It's written in Stet, whose pages are experimental, and has only been tried in Chromium.
+
+## Running it
 
     stet run --watch    # serves it at http://127.0.0.1:8080, and needs Node 22.15 or later
     stet test           # runs the tests, of which the page's need Chromium
-    stet test --scripts # also resets Chromium's graphics under the page, and needs Python 3
+    stet test --scripts # also runs the scripts in test/, which need Python 3
     stet prove          # proves the claims
     stet release        # writes the site to site/dist, to be served at the top of a site
 
+## A first dish
+
+1. Run `stet run --watch`, and open <http://127.0.0.1:8080/?dish=4242&portion=lunch>, which has ten ends.
+2. Press end 1 and then end 2 to join them. Join 3–4, 5–6, 7–9 and 8–10 too, and press "Ask the fork". The pad says "2 loops in test 1".
+3. Join 1–8, which makes 2 and 10 join up as well. Ask again, and you get 3 loops. That's a split, which is progress.
+4. Join 3–5 and ask, for 4 loops. Join 4–7 and ask, for 5, which is one for each noodle.
+5. Press "Name the noodles". The pad says "Bravo! Solved in 4 turns", and the fork lifts each noodle clear.
+
 ## How to play
 
-1. **Join the ends.** Drag one to another, or press both. If both were already joined, the two that they leave join up too, so one move changes two joins.
-2. **Ask the fork.** When a test is two joins away from an earlier one, the pad explains whether you split a loop, merged two, or only twisted one.
-3. **Name the noodles** when you think that your joins are the real pairs. If you're right, the fork lifts each noodle clear. If a test rules your pairs out, the page draws the loops that they would have made in it.
+There are three portions: sixteen ends, ten, and a see-through six for practice. Press `?` for help and the keys.
 
-Each join has a color of its own. Press one in the list to pin it, which turns it green, and press a test to go back to its joins. The pad says which pins that takes out. Once the dish is solved, pressing a test shows its real loops. There's also a dish of ten ends, and a see-through one of six for practice. Press `?` for help and the keys.
+**Join the ends** by dragging one to another, or pressing both. If both were already joined, the two that they leave join up too. Each join has its own color. Press one in "Your joins" to pin it, which turns it green and holds it still.
+
+**Ask the fork** once every end is joined. That's a *test*. If it's two joins away from an earlier one, the pad explains whether you split a loop, merged two, or only twisted one.
+
+**Name the noodles** when you think that your joins are the real pairs. A wrong naming is answered with a test that it contradicts, and the page draws the loops that your pairs would have made in it. That's the test of those very pairs if there is one, and otherwise the latest. If it contradicts none, you're only told that it's wrong.
+
+**A test or a wrong naming takes a turn.** A repeat of either is free, and so is the right naming. Par is 8 turns for ten ends, and 22 for sixteen.
 
 ### The napkin
 
-The napkin charts every pair of ends as open, ruled out or sure. It isn't a hint. It fills itself from your tests, by these rules and no others:
+The napkin charts every pair of ends as open, ruled out or sure, and "Your joins" wears its marks. It isn't a hint. It learns nothing from namings, and fills itself from your tests by just these rules:
 
-1. A test with one loop rules out each of its joins. One with a loop for every noodle makes each sure.
-2. Any two tests that differ by just two joins leave a third way to join those four ends. If their counts are equal, it makes one loop more, and otherwise the lower count. The two ways with the lower count have their joins of those ends ruled out.
-3. When an end has just one pair that isn't ruled out, that pair is sure. A sure pair rules out the others at both its ends. This repeats until nothing changes.
+1. A test with one loop rules out its joins. One with a loop for every noodle makes them sure.
+2. Two tests that differ by just two joins leave a third way to join those four ends. If their counts are equal, it makes one loop more, and otherwise the lower count. The two ways with the lower count have their joins of those ends ruled out.
+3. The last pair that's left at an end is sure, and a sure pair rules out the others at both its ends. This repeats until nothing changes.
 
-On a large screen it lies beside the plate, and otherwise it's on the pad. The arrow keys move about it, and "Your joins" wears its marks. Press a settled pair for its reason. Press an open one to pencil a no, then a yes, then nothing. Pencil is saved with the meal, affects nothing else, and isn't touched by Undo. A mark goes once the napkin settles its pair, and the pad says if it was wrong.
+When your joins are a third way that you haven't tested, the pad foretells their count, and asking is a free test.
 
-When your joins are a third way that isn't in the notebook, the pad foretells their count, and asking is a **free test**, which takes no turn. **Par** is 8 turns for ten ends and 22 for sixteen.
+The napkin lies beside the plate on a large screen, and otherwise on the pad. The arrow keys move about it. Press a settled pair for its reason, or an open one to pencil a no, then a yes, then nothing. Pencil affects nothing else. A mark goes once the napkin settles its pair, and the pad says if it was wrong.
 
-### The notebook's list
+### The notebook
 
-After you ask, or a test answers your wrong naming, the list scrolls just far enough to show that test's whole row. It stays still if the row already shows, and at every other time. Only the list moves. So where the list is below the screen, as on a phone, you scroll down to it yourself. In a large window under about 650 pixels high, the pad's edge can still cut off the list's last row.
+The notebook lists your tests, the latest first, and then your wrong namings. Press a test to go back to its joins, and the pad says which pins that takes out. Once the dish is solved, pressing one shows its real loops.
+
+When you ask, or a test answers a wrong naming, the list scrolls just far enough to show that test's whole row. It stays still at every other time, and nothing moves with it.
+
+"Put away" takes a test off the list, and the others keep their numbers. The notebook says how many are put away, and "Bring back" returns them all. Asking one again brings back just that one, and solving the dish brings back all for good. Wrong namings can't be put away.
+
+Putting a test away isn't a hint, and the test still counts for everything, except that a wrong naming is answered from the list. If only tests that are put away contradict it, one of those answers it and comes back, and the pad says so.
 
 ### Hints and best results
 
-A dish that takes a hint can't set a best result, and the help says so. While a hint would cost a dish that chance, words below the Hint button say so, from before the first test. They're gone after a hint, in practice and on a second helping. If a hint is all that barred a dish, "Bravo!" says so. Neither looks at your turns, so both also show for a dish that's already too slow to beat your best.
+Hints, and the count of possible dishes, are worked out from your tests and wrong namings alone.
 
-### Putting tests away
+Your best result for a portion is the fewest turns in which you've solved one of its dishes. Practice doesn't count, and nor does a dish that took a hint, or a *second helping*. That's a dish that you order again by its link, after a turn, a hint or a solution. A challenge to a friend owns up to hints and second helpings.
 
-"Put away" takes a test off the notebook's list, and the others keep their numbers. Below the list, the notebook says how many are put away, and "Bring back" returns them all. Asking a test's joins again brings back that test alone. Solving the dish brings back every test, and none can be put away after that. Wrong namings can't be put away.
+The help says what a hint costs. So do words below the Hint button, for as long as the dish could set a best, and "Bravo!" if a hint was all that barred it. Those two ignore your turns, so they also show for a dish that's too slow to beat your best.
 
-What's put away is saved with the meal, isn't touched by Undo, and isn't a hint. It still counts for turns, the napkin, foretold counts, explanations, possible dishes and hints. All that it changes is which test answers a wrong naming, which is one on the list.
+### Saving, and new dishes
 
-**If only tests that are put away contradict a naming, one of those answers it.** That test alone comes back to the list, and the pad says so. The ticket asked for answers from the list, but the brief says that a wrong pairing is answered with a test that it contradicts whenever there is one, and "it could have been" would be false.
+The browser keeps one *meal* of each portion, which is a dish with your tests, joins, pencil and what's put away. Undo only takes back joins and pins. Tabs share the meals, and if one has fallen behind, its next move only brings it up to date.
 
-### What the brief left open
+An older save opens with its napkin filled and its tests listed. It keeps its turns and best results, even where a test would now be free.
 
-- The fork only answers when every end is joined.
-- A test or a wrong naming takes a turn. A repeat of either is free, and so are a foretold test and the right naming. A test that was saved before there were free ones keeps its turn.
-- Wrong namings are listed below the tests. The napkin learns nothing from them, or from the right one.
-- A naming that contradicts several tests is shown the test of those very pairs if there is one, and otherwise the latest. That choice is made among the tests on the list, or among the rest if none of those contradicts it. One that contradicts none is only told that it's wrong.
-- The count of possible dishes, and the hints, are worked out from your tests and wrong namings alone.
-- A second helping, which is a dish that you've played before and order again by its link, doesn't count toward your best result. A challenge owns up to that, and to hints.
-- The browser keeps one meal of each size, and its tabs share them. If a tab has fallen behind another, its next move only brings it up to date.
-- A new dish only replaces the one on the table, so a link to another portion turns to that portion first. It asks just when an unsolved dish of ten or sixteen ends has taken a turn.
+A new dish only replaces the one on the table, so a link to another portion turns to that portion first. It asks just when an unsolved dish of ten or sixteen ends has taken a turn. The page says if a link names no dish, and shows your own link if the browser won't copy it.
+
+## Known limits
+
 - "Name them!" stays on the pad after the joins change, and naming them then takes a turn.
+- Where the notebook is below the screen, as on a phone, you scroll down to it yourself. In a large window under about 650 pixels high, the pad's edge can cut off its last row.
+- With sixteen ends, three joins can cross at one spot, and only their colors tell them apart.
 - A link that's cut short can name another dish, and the page can't tell.
-- A best result can't be reset.
-- The noodles are in the browser's storage, and follow from a shared link's number, so nothing stops a determined cheat. Nor does one browser know which dishes you've had in another.
+- A best result can't be reset. It's lost if the save is cleared or damaged, as is the record of which dishes you've had, which no other browser shares.
+- Two tabs that save within a few milliseconds can lose one of the saves.
+- Nothing stops a determined cheat, since the noodles are in the browser's storage, and follow from a link's number.
 
-## The rules that it keeps
+## How sure each rule is
 
 ### Proved
 
 These are proved of the code in site/src/rules, for every input.
 
-The dish and the fork:
-
-- **Every end belongs to exactly one noodle,** and is in one join at most. A shuffle always pairs every end, and a list of the noodles has each end once.
-- **The loop count is exact.** Each loop that's counted is a closed path of noodles and joins, and every end is on exactly one of them. There are as many loops as noodles just when every join is right.
-- **Asking and naming never disturb the noodles,** and every answer in the notebook is true of them. A repeat is free, and no turn is ever taken back.
-- **A naming is accepted just when it's right. A wrong one is answered with a test that it really contradicts, whenever there is one.** That test is chosen as described above. If it was put away, it alone comes back to the list.
-- Each wrong naming on record really is wrong, and is recorded once.
-- **The answers give nothing extra away.** If two hidden dishes have given the same answers so far, the next test tells them apart only by its count. A naming that's wrong for both gets the same answer from both.
-- The game only shows its noodles once it's solved, or in practice.
-
-The napkin and free tests:
-
-- **The napkin never rules out a real noodle, or calls a false pair sure.** That holds for every dish that fits your tests, so **it gives away nothing that your tests don't.** It never sees your pencil.
-- Each reason that the napkin writes down follows from the tests, or from pairs that were settled earlier, so none goes round in a circle. Finding that reason again when you press its pair is only tested.
-- **A foretold count is the count that the fork gives,** and follows from the two tests that are named. Only an untested third way is ever foretold.
-- **A new test is free just when it was foretold,** and otherwise takes one turn.
-- A press of the pencil takes one pair to its next mark, and changes no other. Rubbing out removes just the marks on settled pairs, and reports just those that were wrong.
-
-So what the napkin and the forecasts say is proved true. That they miss nothing is only tested: that the napkin finishes and settles all that its rules allow, and that every untested third way is foretold, and so is free.
-
-Putting tests away:
-
-- **Putting a test away never changes your turns, any test's number, or the tests that the napkin is given.** It takes just that test off the list, which has all that aren't put away, the latest first.
-- Asking a test that's put away brings back that one alone. Solving the dish brings back all of them.
-- **Bringing the tests back leaves the game just as if none had been put away,** whatever was asked or named in between.
-
-Best results and joins:
-
-- **Only a first helping that's solved without a hint, and isn't practice, sets a best result.** The result is its wrong namings plus its tests that weren't free, and counts for its own portion alone. A better result always replaces the best, and a worse one never does.
-- Taking a hint is named as what bars a best result if nothing barred it before, and never in place of another reason. That the page's words follow this is only tested.
-- A dish is a second helping just when an earlier meal of it was saved with a turn, a hint or a solution.
-- Making a join never moves a pinned one, or any join that doesn't touch those two ends. "Join the rest" moves no join, and "Loosen" leaves the pinned ones.
-
-The proofs stop at that folder. It's only tested that the page gives the rules your joins, notes each hint, rubs out pencil after each test, and shows what the rules answer. The same goes for saving: if the browser's save is cleared or damaged, your best results go with it, and so does the record of which dishes you've had.
+- **Every end belongs to exactly one noodle,** and is in one join at most. A shuffle pairs every end, and a list of the noodles has each end once.
+- **The loop count is exact.** Each loop is a closed path of noodles and joins, and every end is on just one. There are as many loops as noodles just when every join is right.
+- **Asking and naming never disturb the noodles,** and every answer is true of them. Turns are counted as described, and none is taken back.
+- **A naming is accepted just when it's right.** A wrong one is recorded once, and is answered with the test described above, whenever it contradicts any.
+- **The answers give nothing extra away.** If two hidden dishes have answered alike, the next test tells them apart only by its count, and a naming that's wrong for both gets one answer. The game only shows its noodles once it's solved, or in practice.
+- **The napkin never rules out a real noodle, or calls a false pair sure.** That holds for every dish that fits your tests, so it gives away nothing that they don't. Each reason follows from the tests, or from pairs that were settled earlier.
+- **A foretold count is the one that the fork gives,** and follows from the two tests that are named. Only an untested third way is foretold.
+- Pencil changes only the pair that's pressed. Rubbing out removes just the marks on settled pairs, and reports just the wrong ones.
+- **Putting a test away only changes the list,** and tests come back as described. Bringing them back leaves the game as if none had been put away, whatever was played in between.
+- **Best results and second helpings follow their rules.** A better result always replaces the best, and a worse one never does. A hint is named as the bar just when nothing else barred the dish.
+- A join never moves a pinned one, or any that doesn't touch its two ends. "Join the rest" moves no join, and "Loosen" leaves the pinned ones.
 
 ### Checked by the compiler
 
-The limits in package.stet keep these true:
-
-- **Crossings never affect the answer,** because the rules can't call the picture's code. The count is a function of two pairings, and a noodle's route is only made up when it's drawn.
-- Outside the rules, only play.stet may serve a dish, question a game or use the storage. So the hints and the picture can't peek in those ways. That stops a slip, but not code that means to cheat, which could work the noodles out from a dish's number, or read them by one of the rarer JSON functions.
+The limits in package.stet keep the rules from calling the picture's code, so **crossings never affect the answer.** Outside the rules, only meals.stet may serve a dish or use the storage, and only play.stet may make a move or question a game. That stops a hint or the picture from peeking by a slip. It doesn't stop code that means to, which could use the dish's number or one of the rarer JSON functions.
 
 ### Checked as it runs
 
-A saved game is checked as it's read. If its noodles don't pair every end, an answer is false, a test is free that wasn't foretold, a wrong naming is right, repeated or of another size, or something is put away that isn't a test of an unsolved dish, all that was saved is set aside, best results included. The page says so, and serves a fresh dish.
+A save is checked as it's read. It's refused if its noodles don't pair every end, an answer is false, or a test is free that wasn't foretold. It's also refused if a wrong naming is right, repeated or of another size, or if what's put away isn't a test of an unsolved dish. Then all that was saved is set aside, and the page says so and serves a fresh dish.
 
 ### Only tested
 
-- **That the page fits the screen from 320 pixels up,** with touch or without, and that its buttons, dialogs, warnings and reasons show whole. A reason stays above any warning that's up. That's tried at the narrowest size of each layout, with touch emulated, and on no real phone.
-- **That pressing a number or a button that you can see works that one, the first time.** No tooltip takes a press.
-- That the picture comes back by itself after the browser resets its graphics. test/graphics_reset.py crashes Chromium's GPU under the dish and the slate. It also fakes the loss of each canvas alone, under those, the rack and a practice dish.
-- That the list shows the test that the pad cites, and that nothing else moves.
-- That a hint is warned of, and blamed, just when the same meal would have set a first best result without it.
-- The explanations of splits, merges and twists, on every swap of eight ends and on random ones of sixteen.
-- That the napkin follows its three rules and no others, against a slow model that asks the fork about every third way. That's tried after any three tests of six ends, and in random games of every size.
-- That joins can be followed by eye. On every plate of six or ten ends, and random ones of sixteen, they only touch where they have to cross, and no pinch touches another join. With sixteen, three joins can still cross at one spot, and then their colors tell them apart. Practice noodles only meet where they have to cross, two at a time.
-- That a game from before the napkin opens with it filled, and keeps its turns and its best result. One from before tests could be put away lists them all.
-- That the page works out its napkin, forecasts, explanations and count of dishes from every test, listed or not. That what's put away outlasts Undo and a reload, and that its buttons work by mouse, keyboard and an emulated finger.
-- The count of possible dishes and the hints, against trying every dish of six, eight or ten ends. For sixteen they're compared with trying the dishes near a good test, and the count with a formula. The count on the page is checked against the notebook after every frame of a short game.
-- That the shuffle is even, that links work, and that the page says when one names no dish.
-- That a new dish asks when it should, and asks about the tests in view.
-- That each dish and each move is saved, and that a tab which missed another's save doesn't undo it. Browsers have no lock on their storage, so two saves within a few milliseconds can still lose one.
-- That hidden dishes look alike on the page. Two that share no noodle, but give the same answers, are compared after tests, hints, wrong namings and a reload, by all their words and at over 250 spots of the picture.
-- All else that the page does with the rules. The tests read back its words, and read the numbers on the plate, the rack, the slate and the fork's count from the canvas's pixels. That reader knows the digits of Liberation Sans, and may misread them on a machine that paints in Avenir Next or Trebuchet MS. The small words on the canvas have only been checked by eye.
+Everything else is only tested, including all that the page does: giving the rules your moves, showing their answers, saving, tabs and links.
+
+- The napkin's rules are compared with a slow model, which shows that it finishes and misses nothing. That's tried after any three tests of six ends, and in random games. Finding a pressed pair's reason is only tested too, as is foretelling every third way.
+- Splits, merges, twists and which way gains a loop are tried on every swap of eight ends, and random ones of sixteen.
+- Hints and the count of dishes are compared with trying every dish of up to ten ends. For sixteen, they're compared with the dishes near a good test, and the count with a formula.
+- The shuffle is tested for being even.
+- Two hidden dishes that answer alike look alike, in all their words and at over 250 spots of the picture.
+- Joins, and practice noodles, only touch where they have to cross, and no pinch touches another join. That's tried on every smaller plate, and random ones of sixteen.
+- The page fits each layout's narrowest screen, from 320 pixels up. Its buttons, dialogs, warnings and reasons show whole, and a reason stays above any warning. Touch is emulated, and no real phone was used.
+- A number or a button that you can see works at the first press, which no tooltip takes.
+- The picture comes back by itself after the browser resets its graphics.
+- The numbers on the canvas are read back from its pixels. That reader knows Liberation Sans, and may misread Avenir Next or Trebuchet MS. The canvas's small words have only been checked by eye.
 
 ## The code
 
-| In site/src | |
-|-|-|
-| rules/ | The rules, with no vars or views. Start with pairing.stet, loops.stet and game.stet, and then napkin.stet and forecast.stet. Why their deductions are true is in proofs/, from splitting.stet on. |
-| art/ | The picture's geometry and painting. scene.stet puts a frame together. |
-| play.stet, hand.stet | The state of play, and the gestures that change it. |
-| The rest | The views, of which chart.stet is the napkin, and words.stet for their sentences. |
+These are in site/src.
 
-It uses Stet's look, icons, dialog, toasts, tooltips, shortcuts, list_keys and extra/undo. It leaves out extra/data_table, since the notebook is a list of buttons whose order matters, with nothing to sort or filter. Nor does its grid suit the napkin, which is a triangle of buttons that are narrower than its columns can be. On a phone the napkin splits into two bands, so it doesn't need extra/zoomable. It leaves out widgets/tabs too, since choosing a portion changes the whole game and not a panel, and the look's segmented buttons do that.
+| Where | What's there |
+|-|-|
+| rules/ | The rules have no vars or views. Start with pairing.stet, loops.stet and game.stet. The main idea is in clue.stet, and the longer proofs are in proofs/. |
+| art/ | This is the picture's geometry and painting, which scene.stet puts together. |
+| play.stet, meals.stet | The first has every move. The second saves them, and keeps up with other tabs. |
+| history.stet, remark.stet, show.stet, hand.stet | These hold what isn't saved: Undo, the pad's remark, the picture's show and the end in the hand. |
+| The other .stet files | These are the views, of which chart.stet is the napkin. words.stet puts the rules' answers into sentences. |
+| The .tests files | Each is named for what it tests, such as naming.tests or saving.tests. The helpers are diner, canvas, figures, rules/dishes and rules/samples. |
+
+Every layout is in site/styles/screens.css.
+
+The page uses Stet's look, icons, dialog, toasts, tooltips, shortcuts, list_keys and extra/undo. It leaves out extra/data_table, since the notebook has nothing to sort or filter, and the napkin is a triangle of buttons too narrow for its columns. It doesn't need extra/zoomable, since the napkin splits into two bands on a phone. It leaves out widgets/tabs, since a portion changes the whole game and not a panel.
